@@ -1,20 +1,17 @@
 // The command line.
 import cli
 import io
-import ./problems { Problem }
-import ./rules { Rules }
+import ./mosque { Mosque }
 
 // Runs a mosque's lights, ventilation and announcements around its prayer timetable.
 type Miqat =
-  | preview(rules: cli.File)  // check the rules
+  | preview(rules: cli.File, timetable: cli.File)  // check the two files
 
 Miqat is cli.Cli
 
 fn run(command: Miqat) {
   match command {
-    :preview(file) => _ = Rules.parse(io.read(file.path())) catch Problem(problem) {
-      fail Problem("{file.text()}: {problem.message}")
-    }
+    :preview(rules, timetable) => _ = Mosque.load(rules.path(), timetable.path())
   }
 }
 

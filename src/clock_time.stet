@@ -1,0 +1,38 @@
+// A time as the mosque writes it.
+import time { Date, TimeOfDay }
+import zone { LocalTime, Zone }
+import ./problems { Problem }
+
+// Hours from 24 on are after the following midnight, so a late isha stays with its own evening.
+pub data ClockTime { hour: Hour, minute: Minute }
+
+pub type Hour = Int where 0 <= it < 48
+pub type Minute = Int where 0 <= it < 60
+
+pub ClockTime is Shown {
+  fn text(self) -> Text { "{@hour.zero_pad(2)}:{@minute.zero_pad(2)}" }
+}
+
+pub ClockTime is FromText {
+  misfit = "must be a 24-hour time, such as 06:15 or 19:30"
+
+  // Both digits of the hour are required, since 1:30 is probably from a 12-hour clock.
+  fn read(text: Str) -> ClockTime? {
+    (hour, some(minute)) = text.cut(':') else return none
+    if hour.size != 2 or minute.size != 2 { return none }
+    ClockTime {
+      hour: try Hour.of(try hour.parse_digits(10)),
+      minute: try Minute.of(try minute.parse_digits(10)),
+    }
+  }
+}
+
+// If the clocks go back and show this time twice, it means the first.
+pub fn ClockTime.on(self, date: Date, local: Zone) -> Moment {
+  midnight = LocalTime { date, time: TimeOfDay { hour: 0, minute: 0, second: 0, ms: 0 } }
+  wall = midnight.plus(1h * @hour + 1m * @minute) else fail Problem("that's after the year 9999")
+  match local.to_moment(wall) {
+    :unique(moment) | :ambiguous(moment, _) => moment
+    :skipped(_, _) => fail Problem("the clocks go forward past {self} on {date}")
+  }
+}

@@ -1,0 +1,27 @@
+// The two files that the mosque has approved.
+import io
+import zone { Zone }
+import ./problems { Problem }
+import ./rules { Rules }
+import ./timetable { Timetable }
+
+pub data Mosque { rules: Rules, zone: Zone, timetable: Timetable }
+
+pub fn Mosque.load(rules_file: Path, timetable_file: Path) -> Mosque {
+  approved = Rules.parse(io.read(rules_file)) catch Problem(problem) {
+    fail problem.in_file(rules_file)
+  }
+
+  local = approved.zone()
+  Mosque {
+    timetable: read_timetable(timetable_file, approved, local),
+    rules: approved,
+    zone: local,
+  }
+}
+
+fn read_timetable(file: Path, approved: Rules, local: Zone) -> Timetable {
+  Timetable.parse(io.read_text(file), approved, local) catch Problem(problem) {
+    fail problem.in_file(file)
+  }
+}
