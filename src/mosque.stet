@@ -1,11 +1,14 @@
 // The two files that the mosque has approved.
 import io
+import time { Date }
 import zone { Zone }
 import ./problems { Problem }
 import ./rules { Rules }
 import ./timetable { Timetable }
 
 pub data Mosque { rules: Rules, zone: Zone, timetable: Timetable }
+
+pub fn Mosque.date_at(self, moment: Moment) -> Date { @zone.to_local(moment).date }
 
 pub fn Mosque.load(rules_file: Path, timetable_file: Path) -> Mosque {
   approved = Rules.parse(io.read(rules_file)) catch Problem(problem) {

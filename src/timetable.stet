@@ -12,6 +12,8 @@ const daily_prayers: List<Text> = ["fajr", "dhuhr", "asr", "maghrib", "isha"]
 // When each gathering starts, by its date and then its name.
 pub data Timetable { days: Map<Date, Map<Text, Moment>> }
 
+pub fn Timetable.start(self, date: Date, name: Str) -> Moment? { (try @days.get(date)).get(name) }
+
 pub fn Timetable.parse(text: Str, rules: Rules, local: Zone) -> Timetable {
   var reader = csv.named_reader(text, ',') catch e { fail Problem("{e}") }
   if not reader.names.has("date") { fail Problem("there's no column named date") }

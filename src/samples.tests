@@ -1,0 +1,19 @@
+// Values for the tests of planning. They're all on one day, in UTC.
+import time { Date }
+import ./gatherings { Gathering, Id }
+import ./periods { Period }
+import ./rules { Kind }
+
+pub const today = Date { year: 2027, month: 3, day: 1 }
+
+pub fn at(clock: Str) -> Moment {
+  time.parse("{today}T{clock}:00Z") else panic("that's a time")
+}
+
+pub fn between(from: Str, to: Str) -> Period { Period { from: at(from), to: at(to) } }
+
+// It lasts ten minutes, and is protected from two minutes before until three minutes after.
+pub fn prayer(name: Str, start: Str) -> Gathering {
+  timing = Kind { lasts: 10, quiet_before: 2, quiet_after: 3 }
+  Gathering { id: Id { date: today, name }, kind: name, timing, start: at(start) }
+}
