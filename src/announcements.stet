@@ -1,0 +1,63 @@
+// When each announcement may begin.
+import ./gatherings { Gathering }
+import ./periods { Period }
+import ./rules { Announcement }
+
+// A program takes a moment to start, so none is started this close to a protected period.
+const start_margin = 2s
+
+// One announcement for one gathering. It has no time in it, so a changed time can't make it new.
+pub data Occasion { gathering: gatherings.Id, announcement: Text }
+
+// An announcement that may begin during `window`.
+pub data Cue { occasion: Occasion, rule: Announcement, gathering_start: Moment, window: Period }
+
+fn window(rule: Announcement, gathering: Gathering) -> Period {
+  due = match rule.when {
+    :before(minutes) => gathering.start - 1m * minutes
+    :after(minutes) => gathering.end() + 1m * minutes
+  }
+
+  // It has all of the minute in which it's due, even if it can't wait.
+  limit = due + 1m * (rule.max_wait + 1)
+  Period { from: due, to: if due < gathering.start { min(limit, gathering.start) } else { limit } }
+}
+
+// Returns the announcements for these gatherings, in the order that they fall due.
+pub fn cues(announcements: Map<Text, Announcement>, all: [Gathering]) -> List<Cue> {
+  var found = List<Cue>()
+  for gathering in all {
+    for name, rule in announcements {
+      if not rules.applies(rule.kinds, gathering.kind) { continue }
+      found.push(Cue {
+        occasion: Occasion { gathering: gathering.id, announcement: name },
+        rule,
+        gathering_start: gathering.start,
+        window: window(rule, gathering),
+      })
+    }
+  }
+
+  found.sorted_by(cue => cue.window.from)
+}
+
+fn quiet_period(gathering: Gathering) -> Period {
+  protected = gathering.protected()
+  Period { from: protected.from - start_margin, to: protected.to }
+}
+
+// Returns the first moment from `now` on at which it may begin, or none if it has to be skipped.
+pub fn Cue.next_chance(self, all: [Gathering], now: Moment) -> Moment? {
+  earliest = max(now, @window.from)
+  chance = if @rule.is_routine {
+    periods.first_free(all.map(gathering => quiet_period(gathering)), earliest)
+  } else {
+    earliest
+  }
+
+  if chance < @window.to { chance } else { none }
+}
+
+pub fn Cue.may_begin(self, all: [Gathering], made: Set<Occasion>, now: Moment) -> Bool {
+  @window.has(now) and not made.has(@occasion) and @next_chance(all, now) == now
+}
