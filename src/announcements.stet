@@ -9,6 +9,10 @@ const start_margin = 2s
 // One announcement for one gathering. It has no time in it, so a changed time can't make it new.
 pub data Occasion { gathering: gatherings.Id, announcement: Text }
 
+pub Occasion is Shown {
+  fn text(self) -> Text { "{@announcement} for {@gathering.name}" }
+}
+
 // An announcement that may begin during `window`.
 pub data Cue { occasion: Occasion, rule: Announcement, gathering_start: Moment, window: Period }
 

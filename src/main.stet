@@ -1,17 +1,29 @@
 // The command line.
 import cli
 import io
+import time { Date }
+import ./day_ahead
 import ./mosque { Mosque }
 
 // Runs a mosque's lights, ventilation and announcements around its prayer timetable.
 type Miqat =
-  | preview(rules: cli.File, timetable: cli.File)  // check the two files
+  // check the files, and print a day's plan
+  | preview(rules: cli.File, timetable: cli.File, Preview)
+
+data Preview {
+  date: Date?,  // the day to print, if it isn't today
+}
 
 Miqat is cli.Cli
 
+fn preview(mosque: Mosque, date: Date?) {
+  io.write_stdout(day_ahead.whole_day(mosque, date else mosque.date_at(Clock.now()), Set()))
+}
+
 fn run(command: Miqat) {
   match command {
-    :preview(rules, timetable) => _ = Mosque.load(rules.path(), timetable.path())
+    :preview(rules, timetable, options) =>
+      preview(Mosque.load(rules.path(), timetable.path()), options.date)
   }
 }
 

@@ -2,6 +2,7 @@
 import io
 import time { Date }
 import zone { Zone }
+import ./periods { Period }
 import ./problems { Problem }
 import ./rules { Rules }
 import ./timetable { Timetable }
@@ -9,6 +10,13 @@ import ./timetable { Timetable }
 pub data Mosque { rules: Rules, zone: Zone, timetable: Timetable }
 
 pub fn Mosque.date_at(self, moment: Moment) -> Date { @zone.to_local(moment).date }
+
+pub fn Mosque.clock(self, moment: Moment) -> Text { @zone.format("%H:%M", moment) }
+
+pub fn Mosque.whole_day(self, date: Date) -> Period {
+  next = date.plus_days(1) else fail Problem("that day ends after the year 9999")
+  Period { from: @zone.start_of_day(date), to: @zone.start_of_day(next) }
+}
 
 pub fn Mosque.load(rules_file: Path, timetable_file: Path) -> Mosque {
   approved = Rules.parse(io.read(rules_file)) catch Problem(problem) {
