@@ -1,17 +1,5 @@
-// These tests run the real main on a simulated machine.
-import server/scenarios { CommandResult, run_command, write_file }
-
-const example_rules: [u8] = embed "../example/rules.json"
-const example_timetable: [u8] = embed "../example/timetable.csv"
-
-fn with_example(scene: fn()) {
-  files: [(Str, [u8])] = [("rules.json", example_rules), ("times.csv", example_timetable)]
-  scenarios.run(main, autostart: false, files: files, scene)
-}
-
-fn refused(message: Str) -> CommandResult {
-  CommandResult { exit_code: 1, stderr: "miqat: {message}\n" }
-}
+import server/scenarios { run_command, write_file }
+import ./scenes { refused, with_example }
 
 test "preview says which file is wrong" with scenarios {
   with_example(() => {

@@ -1,0 +1,53 @@
+// Runs the caretaker's programs, side by side, so that one that hangs holds up no other.
+import children { Children }
+import exec
+import ./rules { CommandLine, Equipment }
+
+// How long a program has to clean up, between SIGTERM and SIGKILL.
+const grace = 2s
+
+// What a program controls. Each has at most one program running at a time.
+pub type Device = equipment(name: Text)
+
+pub data Finished { device: Device, failure: LogLine? }
+
+pub type Commands { running: Children<Device> }
+
+pub fn Commands.new() -> Commands { Commands { running: Children<Device>.new(0) } }
+
+pub fn Commands.switch(edit self, name: Str, equipment: Equipment, to_on: Bool) {
+  line = if to_on { equipment.on } else { equipment.off }
+  @start(:equipment(name), line, 1s * equipment.timeout_seconds)
+}
+
+fn Commands.start(edit self, device: Device, line: CommandLine, timeout: Duration) {
+  // A program that exits by itself may leave a process behind, such as one that holds a relay.
+  options = exec.Start { output: :inherit, error: :inherit, group: :tree_until_exit }
+  started = exec.start(exec.any_program(line[0], line[1..]), options)
+  if not @running.add(device, started, timeout, exec.StopOptions { grace }) {
+    panic("a device is given a command only when it's idle")
+  }
+}
+
+// Waits until a program has finished, or the task is canceled.
+pub fn Commands.wait(edit self) { @running.wait() }
+
+pub fn Commands.next_finished(edit self) -> Finished? {
+  :exited(device, result) = try @running.next() else panic("no program has a pipe")
+  Finished { device, failure: failure(result.status) }
+}
+
+pub fn Commands.stop_all(edit self) { @running.stop_all() }
+
+fn failure(status: exec.ExitStatus) -> LogLine? {
+  match status {
+    :exited(0) => none
+    :exited(code) => "exited with code {code}"
+    :killed(signal) => "was killed by signal {signal}"
+    :timed_out => "took too long"
+    :needs_terminal => "needed a terminal"
+    :too_large | :canceled => "was stopped"
+    :not_runnable => "isn't a program"
+    :failed(cause) => "didn't start: {cause}"
+  }
+}

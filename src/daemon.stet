@@ -1,0 +1,75 @@
+// The event loop, which owns all of the daemon's state.
+import io
+import sockets { SignalQueue }
+import tasks
+import time { Date }
+import ./commands { Commands }
+import ./day_ahead { Progress }
+import ./gatherings
+import ./mosque { Mosque }
+import ./periods { Period }
+import ./problems { Problem }
+import ./switches { Switches }
+
+pub data Places { rules: Path, timetable: Path, state: Path }
+
+type Daemon { mosque: Mosque, commands: Commands, switches: Switches, printed_on: Date? = none }
+
+// Runs until SIGTERM or SIGINT. It leaves the equipment as it is, since people may be praying.
+pub fn serve(places: Places) {
+  approved = Mosque.load(places.rules, places.timetable)
+  io.make_folders(places.state)
+  _lock = io.lock("{places.state}/lock", 0s) catch io.Error { reason: :busy, .. } {
+    fail Problem("another daemon is using {places.state.display()}")
+  }
+
+  var daemon = Daemon { mosque: approved, commands: Commands.new(), switches: Switches.new() }
+  sockets.receive_signals([:term, :int], signals => daemon.run(signals))
+}
+
+fn Daemon.run(edit self, signals: SignalQueue) {
+  while not tasks.is_canceled() {
+    now = Clock.now()
+    @follow_plan(now)
+    if @printed_on != @mosque.date_at(now) { @print_day_ahead(now) }
+
+    pause = min(time_to_next_minute(now), @switches.time_to_retry())
+    (_, signal) = tasks.race(() => @commands.wait(), () => signals.next(max(pause, 1ms)))
+    @collect_finished()
+    if signal is not none { break }
+  }
+
+  @commands.stop_all()
+}
+
+// Everything is planned in whole minutes. This counts from the moment that was last acted on, so
+// that slow work doesn't skip one, and is at most a minute even if the clock was just set back.
+fn time_to_next_minute(acted_on: Moment) -> Duration {
+  min(acted_on.round_down(1m) + 1m - Clock.now(), 1m)
+}
+
+fn Daemon.follow_plan(edit self, now: Moment) {
+  all = gatherings.around(@mosque, Period { from: now, to: now })
+  @switches.follow_plan(edit @commands, @mosque.rules.equipment, all, now)
+}
+
+fn Daemon.collect_finished(edit self) {
+  while @commands.next_finished() is some(finished) {
+    match finished.device {
+      :equipment(name) => @switches.finish(name, finished.failure)
+    }
+  }
+}
+
+fn Daemon.day_ahead(self, now: Moment) -> Text {
+  day_ahead.next_24_hours(@mosque, Progress { now, made: Set(), running: @switches.running() })
+}
+
+fn Daemon.print_day_ahead(edit self, now: Moment) {
+  @printed_on = @mosque.date_at(now)
+
+  // The building still has to run if nobody is reading the output.
+  tasks.limit_waits(1s, () => io.write_stdout(@day_ahead(now))) catch e {
+    Log.line("couldn't print the day ahead: {e}")
+  }
+}

@@ -1,0 +1,59 @@
+// Helpers that run the real daemon on a simulated machine. A scene begins on Monday 1 March 2027
+// at 09:00, when the example's timetable has dhuhr at 13:00, asr at 16:15, maghrib at 17:48 and
+// isha at 19:30.
+import exec { Script }
+import time
+import zone
+import server/scenarios { CommandResult, checkpoint, main_host, move_clock, wait }
+import ./main
+
+pub const example_rules: [u8] = embed "../example/rules.json"
+pub const example_timetable: [u8] = embed "../example/timetable.csv"
+pub const serve_line = "serve rules.json times.csv --state state"
+
+with scenarios
+
+pub fn with_example(scene: fn()) {
+  files: [(Str, [u8])] = [("rules.json", example_rules), ("times.csv", example_timetable)]
+  scenarios.run(main.main, autostart: false, files: files, () => {
+    Exec.register("echo", Script {})
+    scene()
+  })
+}
+
+// `clock` is a time in UTC on the first day, or has a date too, as in 2027-03-02T05:00.
+fn time_until(clock: Str) -> Duration {
+  full = if clock.contains("T") { "{clock}:00Z" } else { "2027-03-01T{clock}:00Z" }
+  (time.parse(full) else panic("that's a time")) - Moment.from_ms(checkpoint().at)
+}
+
+pub fn set_clock(clock: Str) { move_clock(time_until(clock)) }
+
+pub fn start_at(clock: Str) {
+  set_clock(clock)
+  main_host().start_service(serve_line)
+  wait(1s)
+}
+
+// The arguments of each of the example's commands that has been run.
+pub fn commands_run() -> List<Text> { Exec.calls.map(words => words[1..].join(" ")) }
+
+pub fn times_run(command: Str) -> Int { commands_run().count(each => each == command) }
+
+// Lets time pass until halfway through this minute, and lists what was run, with its time.
+pub fn watch_until(clock: Str) -> List<Text> {
+  var seen = List<Text>()
+  while time_until(clock) > -30s {
+    before = Exec.calls.size
+    now = Moment.from_ms(checkpoint().at)
+    minute = (now + 30s).round_down(1m)
+    wait(minute + 30s - now)
+    for command in commands_run()[before..] { seen.push("{zone.format("%R", minute)} {command}") }
+  }
+
+  seen
+}
+
+pub fn refused(message: Str) -> CommandResult {
+  CommandResult { exit_code: 1, stderr: "miqat: {message}\n" }
+}
