@@ -1,4 +1,5 @@
 // When each announcement may begin.
+import json { Json }
 import ./gatherings { Gathering }
 import ./periods { Period }
 import ./rules { Announcement }
@@ -8,6 +9,8 @@ const start_margin = 2s
 
 // One announcement for one gathering. It has no time in it, so a changed time can't make it new.
 pub data Occasion { gathering: gatherings.Id, announcement: Text }
+
+Occasion is Json
 
 pub Occasion is Shown {
   fn text(self) -> Text { "{@announcement} for {@gathering.name}" }

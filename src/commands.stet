@@ -1,28 +1,47 @@
 // Runs the caretaker's programs, side by side, so that one that hangs holds up no other.
 import children { Children }
 import exec
+import zone { Zone }
+import ./announcements { Cue }
 import ./rules { CommandLine, Equipment }
 
 // How long a program has to clean up, between SIGTERM and SIGKILL.
 const grace = 2s
 
 // What a program controls. Each has at most one program running at a time.
-pub type Device = equipment(name: Text)
+pub type Device = equipment(name: Text) | loudspeaker
 
 pub data Finished { device: Device, failure: LogLine? }
 
-pub type Commands { running: Children<Device> }
+pub type Commands { running: Children<Device>, zone: Zone }
 
-pub fn Commands.new() -> Commands { Commands { running: Children<Device>.new(0) } }
+pub fn Commands.new(local: Zone) -> Commands {
+  Commands { running: Children<Device>.new(0), zone: local }
+}
 
 pub fn Commands.switch(edit self, name: Str, equipment: Equipment, to_on: Bool) {
   line = if to_on { equipment.on } else { equipment.off }
-  @start(:equipment(name), line, 1s * equipment.timeout_seconds)
+  @start(:equipment(name), line, 1s * equipment.timeout_seconds, [])
 }
 
-fn Commands.start(edit self, device: Device, line: CommandLine, timeout: Duration) {
+pub fn Commands.announce(edit self, cue: Cue) {
+  env: List<exec.Variable> = [
+    exec.Variable { name: "MIQAT_GATHERING", value: cue.occasion.gathering.name },
+    exec.Variable { name: "MIQAT_TIME", value: @zone.format("%H:%M", cue.gathering_start) },
+  ]
+
+  @start(:loudspeaker, cue.rule.command, 1s * cue.rule.timeout_seconds, env)
+}
+
+fn Commands.start(
+  edit self,
+  device: Device,
+  line: CommandLine,
+  timeout: Duration,
+  env: List<exec.Variable>,
+) {
   // A program that exits by itself may leave a process behind, such as one that holds a relay.
-  options = exec.Start { output: :inherit, error: :inherit, group: :tree_until_exit }
+  options = exec.Start { output: :inherit, error: :inherit, group: :tree_until_exit, env }
   started = exec.start(exec.any_program(line[0], line[1..]), options)
   if not @running.add(device, started, timeout, exec.StopOptions { grace }) {
     panic("a device is given a command only when it's idle")

@@ -3,6 +3,8 @@ import io
 import sockets { SignalQueue }
 import tasks
 import time { Date }
+import ./announcements
+import ./announcer { Announcer }
 import ./commands { Commands }
 import ./day_ahead { Progress }
 import ./gatherings
@@ -13,7 +15,13 @@ import ./switches { Switches }
 
 pub data Places { rules: Path, timetable: Path, state: Path }
 
-type Daemon { mosque: Mosque, commands: Commands, switches: Switches, printed_on: Date? = none }
+type Daemon {
+  mosque: Mosque,
+  commands: Commands,
+  switches: Switches,
+  announcer: Announcer,
+  printed_on: Date? = none,
+}
 
 // Runs until SIGTERM or SIGINT. It leaves the equipment as it is, since people may be praying.
 pub fn serve(places: Places) {
@@ -23,7 +31,13 @@ pub fn serve(places: Places) {
     fail Problem("another daemon is using {places.state.display()}")
   }
 
-  var daemon = Daemon { mosque: approved, commands: Commands.new(), switches: Switches.new() }
+  var daemon = Daemon {
+    commands: Commands.new(approved.zone),
+    mosque: approved,
+    switches: Switches.new(),
+    announcer: Announcer.load("{places.state}/announced.json"),
+  }
+
   sockets.receive_signals([:term, :int], signals => daemon.run(signals))
 }
 
@@ -51,18 +65,21 @@ fn time_to_next_minute(acted_on: Moment) -> Duration {
 fn Daemon.follow_plan(edit self, now: Moment) {
   all = gatherings.around(@mosque, Period { from: now, to: now })
   @switches.follow_plan(edit @commands, @mosque.rules.equipment, all, now)
+  @announcer.follow_plan(edit @commands, announcements.cues(@mosque.rules.announcements, all), all)
 }
 
 fn Daemon.collect_finished(edit self) {
   while @commands.next_finished() is some(finished) {
     match finished.device {
       :equipment(name) => @switches.finish(name, finished.failure)
+      :loudspeaker => @announcer.finish(finished.failure)
     }
   }
 }
 
 fn Daemon.day_ahead(self, now: Moment) -> Text {
-  day_ahead.next_24_hours(@mosque, Progress { now, made: Set(), running: @switches.running() })
+  progress = Progress { now, made: @announcer.made, running: @switches.running() }
+  day_ahead.next_24_hours(@mosque, progress)
 }
 
 fn Daemon.print_day_ahead(edit self, now: Moment) {

@@ -9,6 +9,7 @@ import ./main
 
 pub const example_rules: [u8] = embed "../example/rules.json"
 pub const example_timetable: [u8] = embed "../example/timetable.csv"
+pub const phones = "Please silence your phones."
 pub const serve_line = "serve rules.json times.csv --state state"
 
 with scenarios

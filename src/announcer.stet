@@ -1,0 +1,58 @@
+// Makes announcements, one at a time, and keeps the record that stops any from being made twice.
+import io
+import json { Json }
+import ./announcements { Cue, Occasion }
+import ./commands { Commands }
+import ./gatherings { Gathering }
+import ./problems { Problem }
+
+// Nothing is ever dropped from this, since a clock that's set back could bring any date round
+// again.
+data Record { made: Set<Occasion> }
+
+Record is Json { is_saved = true }
+
+pub type Announcer { file: Path, pub readonly made: Set<Occasion>, playing: Occasion? = none }
+
+pub fn Announcer.load(file: Path) -> Announcer {
+  saved = io.read(file) catch io.Error { reason: :missing, .. } {
+    return Announcer { file, made: Set() }
+  }
+
+  record = json.decode<Record>(saved) catch e { fail Problem("{e}").in_file(file) }
+  Announcer { file, made: record.made }
+}
+
+fn save(file: Path, record: Record) { io.save(file, json.encode(record)) }
+
+// Begins the first announcement that's due, unless one is still playing.
+pub fn Announcer.follow_plan(edit self, edit programs: Commands, cues: [Cue], all: [Gathering]) {
+  if @playing is not none { return }
+  now = Clock.now()
+  cue = cues.first_where(each => each.may_begin(all, @made, now)) else return
+
+  // It's recorded first, so a crash may lose an announcement, but can't repeat one.
+  var record = Record { made: @made }
+  record.made.add(cue.occasion)
+  save(@file, record) catch e {
+    Log.line("not announcing {cue.occasion}, since it couldn't be recorded: {e}")
+    return
+  }
+
+  // On a slow disk, a protected period may have begun during the save.
+  if not cue.may_begin(all, @made, Clock.now()) {
+    Log.line("not announcing {cue.occasion} now, since recording it took too long")
+    return
+  }
+
+  programs.announce(cue)
+  @made = record.made
+  @playing = cue.occasion
+  Log.line("announcing {cue.occasion}")
+}
+
+// One that failed isn't tried again, since some of it may have been heard.
+pub fn Announcer.finish(edit self, failure: LogLine?) {
+  occasion = @playing.take() else panic("it was noted when it began")
+  if failure is some(reason) { Log.line("the command to announce {occasion} {reason}") }
+}
