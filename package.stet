@@ -4,5 +4,8 @@ stet 55 sha384:26ddffcae810c9e652173bd82c143449b901fbec22662ef3d37be99e9c436ea6b
 limits src/main.stet
   may read args
   may edit $--state
+  may listen on $MIQAT_SOCKET or /run/miqat/socket
+  may connect to $MIQAT_SOCKET or /run/miqat/socket
   may run anything  // The caretaker's rules name the programs.
   only src/commands may use programs
+  only src/control may use network

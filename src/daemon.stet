@@ -6,14 +6,16 @@ import time { Date }
 import ./announcements
 import ./announcer { Announcer }
 import ./commands { Commands }
+import ./control { Call, Control }
 import ./day_ahead { Progress }
 import ./gatherings
 import ./mosque { Mosque }
 import ./periods { Period }
 import ./problems { Problem }
+import ./requests { Reply }
 import ./switches { Switches }
 
-pub data Places { rules: Path, timetable: Path, state: Path }
+pub data Places { rules: Path, timetable: Path, state: Path, socket: Path }
 
 type Daemon {
   mosque: Mosque,
@@ -38,19 +40,24 @@ pub fn serve(places: Places) {
     announcer: Announcer.load("{places.state}/announced.json"),
   }
 
-  sockets.receive_signals([:term, :int], signals => daemon.run(signals))
+  var staff = Control.listen(places.socket)
+  sockets.receive_signals([:term, :int], signals => daemon.run(edit staff, signals))
 }
 
-fn Daemon.run(edit self, signals: SignalQueue) {
+fn Daemon.run(edit self, edit staff: Control, signals: SignalQueue) {
   while not tasks.is_canceled() {
     now = Clock.now()
     @follow_plan(now)
     if @printed_on != @mosque.date_at(now) { @print_day_ahead(now) }
 
     pause = min(time_to_next_minute(now), @switches.time_to_retry())
-    (_, signal) = tasks.race(() => @commands.wait(), () => signals.next(max(pause, 1ms)))
+    (_, signal) = tasks.race(
+      () => tasks.cancel_when_with(edit staff, () => @commands.wait(), (edit each) => each.wait()),
+      () => signals.next(max(pause, 1ms)),
+    )
     @collect_finished()
     if signal is not none { break }
+    while staff.next_call() is some(call) { staff.reply(call.connection, @answer(call)) }
   }
 
   @commands.stop_all()
@@ -73,6 +80,21 @@ fn Daemon.collect_finished(edit self) {
     match finished.device {
       :equipment(name) => @switches.finish(name, finished.failure)
       :loudspeaker => @announcer.finish(finished.failure)
+    }
+  }
+}
+
+fn Daemon.answer(edit self, call: Call) -> Reply {
+  text = @carry_out(call) catch e { return :refused("{e}") }
+  :ok(text)
+}
+
+fn Daemon.carry_out(edit self, call: Call) -> Text {
+  match call.request {
+    :day(day) => if day.date is some(date) {
+      day_ahead.whole_day(@mosque, date, @announcer.made)
+    } else {
+      @day_ahead(Clock.now())
     }
   }
 }

@@ -1,24 +1,29 @@
-// The command line.
+// The command line, for the daemon and for the staff who talk to it.
 import cli
 import io
+import settings
 import time { Date }
+import ./control
 import ./daemon
 import ./day_ahead
 import ./mosque { Mosque }
+import ./requests { Request }
 
 // Runs a mosque's lights, ventilation and announcements around its prayer timetable.
 type Miqat =
   // run the daemon
   | serve(rules: cli.File, timetable: cli.File, Serve)
-  // check the files, and print a day's plan
-  | preview(rules: cli.File, timetable: cli.File, Preview)
+  // check the files, and print a day's plan from them alone
+  | preview(rules: cli.File, timetable: cli.File, OnDate)
+  // print the daemon's plan for the next 24 hours, or for a date
+  | day(OnDate)
 
 data Serve {
   state: cli.File,  // the folder for the daemon's own files
 }
 
-data Preview {
-  date: Date?,  // the day to print, if it isn't today
+data OnDate {
+  date: Date?,  // the date, as YYYY-MM-DD, if it isn't today
 }
 
 Miqat is cli.Cli
@@ -28,15 +33,20 @@ fn preview(mosque: Mosque, date: Date?) {
   io.write_stdout(day_ahead.whole_day(mosque, date else mosque.date_at(Clock.now()), Set()))
 }
 
+fn socket() -> Path { settings.path("MIQAT_SOCKET") else "/run/miqat/socket" }
+
+fn ask(request: Request) { io.write_stdout(control.ask(socket(), request)) }
+
 fn run(command: Miqat) {
   match command {
     :serve(rules, timetable, options) => daemon.serve(daemon.Places {
       rules: rules.path(),
       timetable: timetable.path(),
       state: options.state.path(),
+      socket: socket(),
     })
-    :preview(rules, timetable, options) =>
-      preview(Mosque.load(rules.path(), timetable.path()), options.date)
+    :preview(rules, timetable, on) => preview(Mosque.load(rules.path(), timetable.path()), on.date)
+    :day(on) => ask(:day(requests.Day { date: on.date }))
   }
 }
 

@@ -16,10 +16,16 @@ with scenarios
 
 pub fn with_example(scene: fn()) {
   files: [(Str, [u8])] = [("rules.json", example_rules), ("times.csv", example_timetable)]
-  scenarios.run(main.main, autostart: false, files: files, () => {
-    Exec.register("echo", Script {})
-    scene()
-  })
+  scenarios.run(
+    main.main,
+    autostart: false,
+    settings: ["MIQAT_SOCKET=socket"],
+    files: files,
+    () => {
+      Exec.register("echo", Script {})
+      scene()
+    },
+  )
 }
 
 // `clock` is a time in UTC on the first day, or has a date too, as in 2027-03-02T05:00.

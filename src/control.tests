@@ -1,0 +1,50 @@
+import server/scenarios { main_host, run_command }
+import ./scenes { start_at, with_example }
+
+with scenarios
+
+// Sends the pieces a second apart, and returns the reply.
+fn send_raw(pieces: [Text]) -> Text {
+  main_host().run_function(() => {
+    connection = net.connect_at("socket")
+    for piece in pieces {
+      connection.add(piece)
+      _ = tasks.sleep(1s)
+    }
+
+    (connection.next() else []).utf8_lossy()
+  })
+}
+
+test "day prints what's left to do" {
+  with_example(() => {
+    expect run_command("day").stderr.starts_with("miqat: can't reach the daemon")
+    start_at("13:05")
+    expect run_command("day").stdout.starts_with("""
+      Monday 1 March 2027
+        13:05  lights still on
+        13:05  ventilation still on
+        13:05  DHUHR began at 13:00, protected 12:58 to 13:13
+        13:20  ventilation off
+      """)
+    expect run_command("day --date 2027-03-05").stdout.contains("11:45  lights on")
+  })
+}
+
+test "a request may come in pieces, and a bad one is refused" {
+  with_example(() => {
+    start_at("09:00")
+    expect send_raw([`{"request"`, `:"day"}`, "\n"]).starts_with(`{"ok":"Monday`)
+    expect send_raw(["day\n"]).starts_with(`{"refused":`)
+    expect send_raw(["x".repeat(5000)]).trim() == `{"refused":"the request is too long"}`
+  })
+}
+
+test "the first and last dates don't stop the daemon" {
+  with_example(() => {
+    start_at("09:00")
+    expect run_command("day --date {each("0000-01-01", "9999-12-30")}").exit_code == 0
+    expect run_command("day --date 9999-12-31")
+      == scenes.refused("that day ends after the year 9999")
+  })
+}

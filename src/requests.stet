@@ -1,0 +1,13 @@
+// What staff can ask of the daemon. A request and its reply are each one line of JSON.
+import json { Json }
+import time { Date }
+
+pub type Request = day(Day)
+
+// With no date, it's for the next 24 hours.
+pub data Day { date: Date? = none }
+
+pub type Reply = ok(Text) | refused(Text)
+
+Request is Json { tag = :member("request") }
+Reply is Json
