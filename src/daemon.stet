@@ -1,13 +1,16 @@
 // The event loop, which owns all of the daemon's state.
 import io
 import sockets { SignalQueue }
+import system
 import tasks
 import time { Date }
 import ./announcements
 import ./announcer { Announcer }
+import ./changes { Change }
 import ./commands { Commands }
 import ./control { Call, Control }
 import ./day_ahead { Progress }
+import ./entries { Entries }
 import ./gatherings
 import ./mosque { Mosque }
 import ./periods { Period }
@@ -17,7 +20,10 @@ import ./switches { Switches }
 
 pub data Places { rules: Path, timetable: Path, state: Path, socket: Path }
 
+fn Places.entries(self) -> Path { "{@state}/entries.json" }
+
 type Daemon {
+  places: Places,
   mosque: Mosque,
   commands: Commands,
   switches: Switches,
@@ -34,8 +40,9 @@ pub fn serve(places: Places) {
   }
 
   var daemon = Daemon {
+    places,
     commands: Commands.new(approved.zone),
-    mosque: approved,
+    mosque: Mosque { ..approved, entries: Entries.load(places.entries()) },
     switches: Switches.new(),
     announcer: Announcer.load("{places.state}/announced.json"),
   }
@@ -90,13 +97,34 @@ fn Daemon.answer(edit self, call: Call) -> Reply {
 }
 
 fn Daemon.carry_out(edit self, call: Call) -> Text {
+  now = Clock.now()
   match call.request {
     :day(day) => if day.date is some(date) {
       day_ahead.whole_day(@mosque, date, @announcer.made)
     } else {
-      @day_ahead(Clock.now())
+      @day_ahead(now)
     }
+    :delay(delay) => @apply(changes.delay(@mosque, delay, now), call)
   }
+}
+
+fn Daemon.apply(edit self, take change: Change, call: Call) -> Text {
+  change.entries.save(@places.entries()) catch e {
+    // A save can fail after it has replaced the file, and a restart would then find the change.
+    @mosque.entries.save(@places.entries()) catch again { Log.line("{again}") }
+    fail Problem("the change couldn't be saved, so it isn't in force: {e}")
+  }
+
+  @mosque.entries = change.entries
+  @replan(change.summary, call)
+}
+
+// Logs a change, and returns the new plan. The loop's next round acts on it, and prints it.
+fn Daemon.replan(edit self, summary: Str, call: Call) -> Text {
+  who: LogLine = if call.user is some(user) { "user {user}" } else { "an unknown user" }
+  Log.line("{who}: {system.unquoted_line(summary)}")
+  @printed_on = none
+  "{summary}\n\n{@day_ahead(Clock.now())}"
 }
 
 fn Daemon.day_ahead(self, now: Moment) -> Text {

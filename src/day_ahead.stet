@@ -63,6 +63,10 @@ fn equipment_lines(
 fn gathering_line(mosque: Mosque, gathering: Gathering, span: Period) -> Line {
   var text = gathering.id.name.upper_ascii()
   if gathering.start < span.from { text.add(" began at {mosque.clock(gathering.start)}") }
+  if gathering.moves.first() is some(move) and move.from != gathering.start {
+    text.add(", moved from {mosque.clock(move.from)}")
+  }
+
   protected = gathering.protected()
   text.add(", protected {mosque.clock(protected.from)} to {mosque.clock(protected.to)}")
   Line { at: max(gathering.start, span.from), text }

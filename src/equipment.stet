@@ -3,8 +3,20 @@ import ./gatherings { Gathering }
 import ./periods { Period }
 import ./rules { Equipment, Need }
 
+fn around_start(need: Need, gathering: Gathering, start: Moment) -> Period {
+  Period { from: start - 1m * need.before, to: start + 1m * (gathering.timing.lasts + need.after) }
+}
+
 fn needed_period(need: Need, gathering: Gathering) -> Period {
-  Period { from: gathering.start - 1m * need.before, to: gathering.end() + 1m * need.after }
+  var period = around_start(need, gathering, gathering.start)
+
+  // If its time was changed once the equipment was on for it, then people are there and waiting.
+  for move in gathering.moves {
+    was = around_start(need, gathering, move.from)
+    if was.has(move.entered) { period.from = min(period.from, was.from) }
+  }
+
+  period
 }
 
 fn needed_periods(equipment: Equipment, all: [Gathering]) -> List<Period> {

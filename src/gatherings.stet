@@ -1,5 +1,6 @@
 // Which gatherings take place, and when.
 import time { Date }
+import ./entries { Move }
 import ./mosque { Mosque }
 import ./periods { Period }
 import ./rules { Kind }
@@ -11,7 +12,7 @@ const reach_in_days = 6
 // A gathering keeps its id when its time changes.
 pub data Id { date: Date, name: Text }
 
-pub data Gathering { id: Id, kind: Text, timing: Kind, start: Moment }
+pub data Gathering { id: Id, kind: Text, timing: Kind, start: Moment, moves: List<Move> = [] }
 
 pub fn Gathering.end(self) -> Moment { @start + 1m * @timing.lasts }
 
@@ -34,8 +35,13 @@ pub fn on_date(mosque: Mosque, date: Date) -> List<Gathering> {
   var found = List<Gathering>()
   for name, timing in mosque.rules.gatherings {
     start = mosque.timetable.start(date, name) else continue
-    found.push(Gathering { id: Id { date, name }, kind: name, timing, start })
+    found.push(with_moves(mosque, Gathering { id: Id { date, name }, kind: name, timing, start }))
   }
 
   found
+}
+
+fn with_moves(mosque: Mosque, take gathering: Gathering) -> Gathering {
+  moves = mosque.entries.moves.get(gathering.id) else return gathering
+  Gathering { ..gathering, start: moves.last()?.to else gathering.start, moves }
 }

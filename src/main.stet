@@ -3,6 +3,7 @@ import cli
 import io
 import settings
 import time { Date }
+import ./clock_time { ClockTime }
 import ./control
 import ./daemon
 import ./day_ahead
@@ -17,6 +18,8 @@ type Miqat =
   | preview(rules: cli.File, timetable: cli.File, OnDate)
   // print the daemon's plan for the next 24 hours, or for a date
   | day(OnDate)
+  // give a congregation a later time, as HH:MM
+  | delay(gathering: Text, time: ClockTime, OnDate)
 
 data Serve {
   state: cli.File,  // the folder for the daemon's own files
@@ -47,6 +50,7 @@ fn run(command: Miqat) {
     })
     :preview(rules, timetable, on) => preview(Mosque.load(rules.path(), timetable.path()), on.date)
     :day(on) => ask(:day(requests.Day { date: on.date }))
+    :delay(gathering, time, on) => ask(:delay(requests.Delay { gathering, time, date: on.date }))
   }
 }
 

@@ -1,13 +1,14 @@
-// The two files that the mosque has approved.
+// All that the mosque has decided: the two files that it approved, and what its staff have entered.
 import io
 import time { Date }
 import zone { Zone }
+import ./entries { Entries }
 import ./periods { Period }
 import ./problems { Problem }
 import ./rules { Rules }
 import ./timetable { Timetable }
 
-pub data Mosque { rules: Rules, zone: Zone, timetable: Timetable }
+pub data Mosque { rules: Rules, zone: Zone, timetable: Timetable, entries: Entries = Entries {} }
 
 pub fn Mosque.date_at(self, moment: Moment) -> Date { @zone.to_local(moment).date }
 

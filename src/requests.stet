@@ -1,11 +1,14 @@
 // What staff can ask of the daemon. A request and its reply are each one line of JSON.
 import json { Json }
 import time { Date }
+import ./clock_time { ClockTime }
 
-pub type Request = day(Day)
+pub type Request = day(Day) | delay(Delay)
 
 // With no date, it's for the next 24 hours.
 pub data Day { date: Date? = none }
+
+pub data Delay { gathering: Text, time: ClockTime, date: Date? = none }
 
 pub type Reply = ok(Text) | refused(Text)
 

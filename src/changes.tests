@@ -1,0 +1,91 @@
+import server/scenarios { main_host, run_command, set_disk_fault, wait, write_file }
+import ./scenes { commands_run, phones, refused, start_at, times_run, watch_until, with_example }
+
+with scenarios
+
+fn plan() -> Text { run_command("day").stdout }
+
+test "a delay moves the commands that are still to come" {
+  with_example(() => {
+    start_at("12:20")
+    expect run_command("delay dhuhr 13:10").stdout
+      .starts_with("dhuhr on 2027-03-01 is now at 13:10\n")
+    expect watch_until("13:45")
+      == ["13:00 relay 2 on", "13:05 {phones}", "13:30 relay 2 off", "13:40 relay 1 off"]
+  })
+}
+
+test "a long delay at the last minute repeats nothing, and leaves nobody in the dark" {
+  with_example(() => {
+    start_at("12:56")
+    expect commands_run() == ["relay 1 on", "relay 2 on", phones]
+    expect run_command("delay dhuhr 13:10").exit_code == 0
+    expect run_command("delay dhuhr 14:30").stdout
+      .contains("14:25  (silence-phones for dhuhr was already made)")
+    main_host().power_loss()
+    main_host().start()
+    wait(1s)
+    expect commands_run()[3..] == ["relay 1 on", "relay 2 on"]
+    expect watch_until("14:55") == ["14:50 relay 2 off"]
+  })
+}
+
+test "a prayer that's delayed onto another's announcement is protected from it" {
+  with_example(() => {
+    start_at("19:15")
+    expect run_command("delay maghrib 19:20").exit_code == 0
+    wait(1s)
+    expect times_run(phones) == 1  // This one is maghrib's. Isha's would be at 19:25.
+    expect watch_until("19:45").is_empty()
+  })
+}
+
+test "an isha after midnight is still that evening's" {
+  with_example(() => {
+    write_file("times.csv", "date,isha\n2027-03-01,24:10\n2027-03-02,24:10\n")
+    start_at(each("23:55", "2027-03-02T00:05"))
+    expect run_command("delay isha 24:20").stdout.starts_with("isha on 2027-03-01 is now")
+    expect plan().contains("00:20  ISHA, moved from 00:10")
+  })
+}
+
+test "a delay that makes no sense, or can't be saved, changes nothing" {
+  with_example(() => {
+    start_at("14:00")
+    before = plan()
+    expect run_command("delay isha 19:29")
+      == refused("isha can't be earlier than the timetable's 19:30")
+    expect run_command("delay isha 07:45")
+      == refused("07:45 on 2027-03-01 has passed (1 pm is 13:00, and midnight is 24:00)")
+    expect run_command("delay jumuah 15:00")
+      == refused("there's no jumuah on 2027-03-01, which has fajr, dhuhr, asr, maghrib, isha")
+    expect run_command("delay isha 20:00 --date 2027-04-01")
+      == refused("there's no isha on 2027-04-01, which has nothing")
+    expect run_command("delay isha 8pm").exit_code == 2
+    set_disk_fault(:full)
+    expect run_command("delay isha 20:00").stderr.contains("couldn't be saved")
+    set_disk_fault(:ok)
+    expect plan() == before
+  })
+}
+
+test "going back to the timetable's time undoes a delay" {
+  with_example(() => {
+    start_at("14:00")
+    before = plan()
+    expect run_command("delay isha 20:00").exit_code == 0 and plan() != before
+    expect run_command("delay isha 19:30").exit_code == 0 and plan() == before
+  })
+}
+
+test "whatever fails, a delay that was accepted is kept" {
+  with_example(() => {
+    start_at("14:00")
+    answer = simulate(() => run_command("delay isha 20:00"))
+    main_host().power_loss()
+    main_host().start()
+    after = plan()
+    expect after.contains("20:00  ISHA")
+      or (answer.exit_code != 0 and after.contains("19:30  ISHA"))
+  })
+}
