@@ -6,7 +6,8 @@
     "jumuah": { "lasts": 40, "quiet_before": 2, "quiet_after": 3 },
     "asr": { "lasts": 10, "quiet_before": 2, "quiet_after": 3 },
     "maghrib": { "lasts": 10, "quiet_before": 2, "quiet_after": 3 },
-    "isha": { "lasts": 15, "quiet_before": 2, "quiet_after": 3 }
+    "isha": { "lasts": 15, "quiet_before": 2, "quiet_after": 3 },
+    "funeral": { "lasts": 10, "quiet_before": 2, "quiet_after": 5 }
   },
   "equipment": {
     "lights": {
@@ -32,6 +33,12 @@
       "for": ["fajr", "isha"],
       "when": { "after": 5 },
       "max_wait": 15
+    },
+    "funeral-call": {
+      "command": ["echo", "Please form rows for the funeral prayer."],
+      "for": ["funeral"],
+      "when": { "before": 1 },
+      "routine": false
     }
   }
 }

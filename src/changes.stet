@@ -1,11 +1,12 @@
 // Decides whether a change that staff ask for makes sense, and what it does to their entries.
 import time { Date }
 import ./clock_time { ClockTime }
-import ./entries { Entries, Move }
+import ./entries { Entries, Funeral, Move }
 import ./gatherings { Gathering }
 import ./mosque { Mosque }
 import ./problems { Problem }
-import ./requests { Delay }
+import ./requests { Cancel, Delay }
+import ./rules
 
 // The entries as they'll be once they're saved, and a sentence that says what changed.
 pub data Change { entries: Entries, summary: Text }
@@ -25,6 +26,37 @@ pub fn delay(mosque: Mosque, request: Delay, now: Moment) -> Change {
   }
 
   Change { entries: changed, summary: "{name} on {date} is now at {request.time}" }
+}
+
+pub fn add_funeral(mosque: Mosque, request: requests.Funeral, now: Moment) -> Change {
+  (date, start) = upcoming(mosque, request.time, request.date, now)
+
+  // Two people may enter the same funeral, or one may try again after getting no answer.
+  that_day = gatherings.on_date(mosque, date)
+  if that_day.first_where(each => each.kind == rules.funeral and each.start == start)
+      is some(same) {
+    return Change {
+      entries: mosque.entries,
+      summary: "{same.id.name} on {date} is already at {request.time}",
+    }
+  }
+
+  var changed = mosque.entries
+  edit listed = changed.funerals.get_or_insert(date, [])
+  name = "{rules.funeral}-{listed.size + 1}"
+  listed.push(Funeral { name, start })
+  Change { entries: changed, summary: "{name} on {date} is at {request.time}" }
+}
+
+pub fn cancel_funeral(mosque: Mosque, request: Cancel, now: Moment) -> Change {
+  date = request.date else mosque.date_at(now)
+  name = request.funeral
+  missing = Problem("staff have added no {name} on {date}")
+  var changed = mosque.entries
+  edit listed = changed.funerals.get(date) else fail missing
+  edit funeral = listed.first_where(each => each.name == name) else fail missing
+  funeral.is_canceled = true
+  Change { entries: changed, summary: "{name} on {date} is canceled" }
 }
 
 // With no date, a time is today's. But just after midnight, 24:10 still belongs to last evening.

@@ -1,3 +1,4 @@
+import tasks
 import server/scenarios { main_host, run_command, set_disk_fault, wait, write_file }
 import ./scenes { commands_run, phones, refused, start_at, times_run, watch_until, with_example }
 
@@ -87,5 +88,40 @@ test "whatever fails, a delay that was accepted is kept" {
     after = plan()
     expect after.contains("20:00  ISHA")
       or (answer.exit_code != 0 and after.contains("19:30  ISHA"))
+  })
+}
+
+test "a funeral extends the runs, and only its own call is made in a protected period" {
+  with_example(() => {
+    start_at("13:05")
+    expect run_command("funeral 13:15").stdout.starts_with("funeral-1 on 2027-03-01 is at 13:15\n")
+    expect watch_until("13:50") == [
+      "13:14 Please form rows for the funeral prayer.",
+      "13:35 relay 2 off",
+      "13:45 relay 1 off",
+    ]
+  })
+}
+
+test "a funeral can be moved or canceled, and its name isn't used again" {
+  with_example(() => {
+    start_at("09:00")
+    expect run_command("funeral 14:00").exit_code == 0
+    expect run_command("delay funeral-1 13:30").stdout
+      .contains("13:30  FUNERAL-1, moved from 14:00")
+    expect run_command("cancel funeral-1").exit_code == 0 and not plan().contains("FUNERAL")
+    expect run_command("funeral 14:00").stdout.contains("14:00  FUNERAL-2, protected")
+    expect run_command("cancel isha") == refused("staff have added no isha on 2027-03-01")
+  })
+}
+
+test "staff who act at once lose no change, and don't add one funeral twice" {
+  with_example(() => {
+    start_at("09:00")
+    asked = ["funeral 14:00", "delay asr 16:30", "funeral 14:00", "funeral 15:00"]
+    answers = simulate(only: [], () => tasks.map(asked, line => run_command(line)))
+    expect answers.all(answer => answer.exit_code == 0)
+    after = plan()
+    expect ["14:00  FUNERAL", "15:00  FUNERAL", "16:30  ASR"].all(line => after.count(line) == 1)
   })
 }

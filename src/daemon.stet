@@ -105,6 +105,8 @@ fn Daemon.carry_out(edit self, call: Call) -> Text {
       @day_ahead(now)
     }
     :delay(delay) => @apply(changes.delay(@mosque, delay, now), call)
+    :funeral(funeral) => @apply(changes.add_funeral(@mosque, funeral, now), call)
+    :cancel(cancel) => @apply(changes.cancel_funeral(@mosque, cancel, now), call)
   }
 }
 

@@ -32,13 +32,30 @@ pub fn around(mosque: Mosque, span: Period) -> List<Gathering> {
 }
 
 pub fn on_date(mosque: Mosque, date: Date) -> List<Gathering> {
+  (timetabled(mosque, date) + funerals(mosque, date)).map(
+    gathering => with_moves(mosque, gathering)
+  )
+}
+
+fn timetabled(mosque: Mosque, date: Date) -> List<Gathering> {
   var found = List<Gathering>()
   for name, timing in mosque.rules.gatherings {
     start = mosque.timetable.start(date, name) else continue
-    found.push(with_moves(mosque, Gathering { id: Id { date, name }, kind: name, timing, start }))
+    found.push(Gathering { id: Id { date, name }, kind: name, timing, start })
   }
 
   found
+}
+
+fn funerals(mosque: Mosque, date: Date) -> List<Gathering> {
+  listed = mosque.entries.funerals.get(date) else return []
+  timing = mosque.rules.gatherings.get(rules.funeral) else panic("the rules have to describe one")
+  listed.filter(funeral => not funeral.is_canceled).map(funeral => Gathering {
+    id: Id { date, name: funeral.name },
+    kind: rules.funeral,
+    timing,
+    start: funeral.start,
+  })
 }
 
 fn with_moves(mosque: Mosque, take gathering: Gathering) -> Gathering {

@@ -20,6 +20,10 @@ type Miqat =
   | day(OnDate)
   // give a congregation a later time, as HH:MM
   | delay(gathering: Text, time: ClockTime, OnDate)
+  // add a funeral prayer, at HH:MM
+  | funeral(time: ClockTime, OnDate)
+  // cancel a funeral prayer, such as funeral-1
+  | cancel(funeral: Text, OnDate)
 
 data Serve {
   state: cli.File,  // the folder for the daemon's own files
@@ -51,6 +55,8 @@ fn run(command: Miqat) {
     :preview(rules, timetable, on) => preview(Mosque.load(rules.path(), timetable.path()), on.date)
     :day(on) => ask(:day(requests.Day { date: on.date }))
     :delay(gathering, time, on) => ask(:delay(requests.Delay { gathering, time, date: on.date }))
+    :funeral(time, on) => ask(:funeral(requests.Funeral { time, date: on.date }))
+    :cancel(funeral, on) => ask(:cancel(requests.Cancel { funeral, date: on.date }))
   }
 }
 

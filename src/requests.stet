@@ -3,12 +3,14 @@ import json { Json }
 import time { Date }
 import ./clock_time { ClockTime }
 
-pub type Request = day(Day) | delay(Delay)
+pub type Request = day(Day) | delay(Delay) | funeral(Funeral) | cancel(Cancel)
 
 // With no date, it's for the next 24 hours.
 pub data Day { date: Date? = none }
 
 pub data Delay { gathering: Text, time: ClockTime, date: Date? = none }
+pub data Funeral { time: ClockTime, date: Date? = none }
+pub data Cancel { funeral: Text, date: Date? = none }
 
 pub type Reply = ok(Text) | refused(Text)
 

@@ -12,6 +12,9 @@ pub type Seconds = Int where it >= 1
 // A program and its arguments. No shell reads them.
 pub type CommandLine = List<Text> where it.size > 0, "has to name a program"
 
+// The kind of gathering that staff can add. Each day's are named funeral-1, funeral-2 and so on.
+pub const funeral = "funeral"
+
 pub data Rules {
   time_zone: Text,
   gatherings: Map<Text, Kind>,
@@ -66,6 +69,15 @@ pub fn Rules.zone(self) -> Zone {
 pub fn Rules.parse(text: [u8]) -> Rules {
   rules = json.decode_strict<Rules>(text) catch e { fail Problem("{e}") }
   _ = rules.zone()
+
+  // The day of a funeral is the wrong time to find this out.
+  if not rules.gatherings.has(funeral) { fail Problem("the gatherings have to include {funeral}") }
+  for name, _ in rules.gatherings {
+    if name.starts_with("{funeral}-") {
+      fail Problem("{name} is kept for a funeral that staff add")
+    }
+  }
+
   for name, equipment in rules.equipment {
     for need in equipment.needs { rules.check_kinds(name, need.kinds) }
   }
