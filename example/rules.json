@@ -7,6 +7,8 @@
     "asr": { "lasts": 10, "quiet_before": 2, "quiet_after": 3 },
     "maghrib": { "lasts": 10, "quiet_before": 2, "quiet_after": 3 },
     "isha": { "lasts": 15, "quiet_before": 2, "quiet_after": 3 },
+    "taraweeh": { "lasts": 75, "quiet_before": 2, "season": "ramadan_evenings" },
+    "eid": { "lasts": 45, "quiet_before": 2, "season": "eid" },
     "funeral": { "lasts": 10, "quiet_before": 2, "quiet_after": 5 }
   },
   "equipment": {
@@ -20,7 +22,10 @@
       "on": ["echo", "relay", "2", "on"],
       "off": ["echo", "relay", "2", "off"],
       "join_within": 20,
-      "needs": [{ "before": 10, "after": 10 }]
+      "needs": [
+        { "before": 10, "after": 10 },
+        { "for": ["maghrib"], "season": "ramadan_days", "before": 30, "after": 65 }
+      ]
     }
   },
   "announcements": {
@@ -33,6 +38,12 @@
       "for": ["fajr", "isha"],
       "when": { "after": 5 },
       "max_wait": 15
+    },
+    "iftar": {
+      "command": ["echo", "Iftar is served in the hall."],
+      "for": ["maghrib"],
+      "season": "ramadan_days",
+      "when": { "after": 3 }
     },
     "funeral-call": {
       "command": ["echo", "Please form rows for the funeral prayer."],

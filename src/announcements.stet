@@ -35,7 +35,7 @@ pub fn cues(announcements: Map<Text, Announcement>, all: [Gathering]) -> List<Cu
   var found = List<Cue>()
   for gathering in all {
     for name, rule in announcements {
-      if not rules.applies(rule.kinds, gathering.kind) { continue }
+      if not gathering.matches(rule.kinds, rule.season) { continue }
       found.push(Cue {
         occasion: Occasion { gathering: gathering.id, announcement: name },
         rule,

@@ -3,7 +3,9 @@ import time { Date }
 import ./clock_time { ClockTime }
 import ./entries { Entries, Funeral, Move }
 import ./gatherings { Gathering }
+import ./months
 import ./mosque { Mosque }
+import ./periods { Period }
 import ./problems { Problem }
 import ./requests { Cancel, Delay }
 import ./rules
@@ -57,6 +59,32 @@ pub fn cancel_funeral(mosque: Mosque, request: Cancel, now: Moment) -> Change {
   edit funeral = listed.first_where(each => each.name == name) else fail missing
   funeral.is_canceled = true
   Change { entries: changed, summary: "{name} on {date} is canceled" }
+}
+
+pub fn confirm_ramadan(mosque: Mosque, first_day: Date, now: Moment) -> Change {
+  var changed = mosque.entries
+  months.confirm_ramadan(edit changed.ramadans, first_day)
+  keep_what_has_begun(edit changed, mosque, now)
+  Change { entries: changed, summary: "the first fast of Ramadan is on {first_day}" }
+}
+
+pub fn confirm_shawwal(mosque: Mosque, eid: Date, now: Moment) -> Change {
+  var changed = mosque.entries
+  months.confirm_shawwal(edit changed.ramadans, eid)
+  keep_what_has_begun(edit changed, mosque, now)
+  Change { entries: changed, summary: "Eid is on {eid}" }
+}
+
+// News of the moon can come in the middle of taraweeh, which mustn't then lose its lights.
+fn keep_what_has_begun(edit changed: Entries, before: Mosque, now: Moment) {
+  for gathering in gatherings.around(before, Period { from: now, to: now }) {
+    if gathering.protected().from > now { continue }
+    for season in gathering.seasons {
+      if not season.has(gathering.id.date, changed.ramadans) {
+        changed.kept_seasons.add((gathering.id, season))
+      }
+    }
+  }
 }
 
 // With no date, a time is today's. But just after midnight, 24:10 still belongs to last evening.

@@ -125,3 +125,39 @@ test "staff who act at once lose no change, and don't add one funeral twice" {
     expect ["14:00  FUNERAL", "15:00  FUNERAL", "16:30  ASR"].all(line => after.count(line) == 1)
   })
 }
+
+test "Ramadan's gatherings and rules wait for staff to confirm it" {
+  with_example(() => {
+    start_at("18:00")
+    expect not plan().contains("TARAWEEH") and not plan().contains("iftar")
+    expect run_command("ramadan 2027-03-02").exit_code == 0
+    main_host().power_loss()
+    main_host().start()
+    after = plan()
+    (tonight, some(tomorrow)) = after.cut_text("2 March 2027, in Ramadan") else panic("no heading")
+    expect tonight.contains("20:00  TARAWEEH") and tonight.contains("21:35  lights off")
+    expect not tonight.contains("iftar") and tonight.contains("the eve of Ramadan")
+    expect tomorrow.contains("17:20  ventilation on")
+    expect run_command("day --date 2027-03-02").stdout.contains("18:03  announce iftar")
+  })
+}
+
+test "confirming Shawwal drops that night's taraweeh, and chooses the day of Eid" {
+  with_example(() => {
+    start_at("2027-03-08T19:00")
+    expect run_command("ramadan 2027-02-08").exit_code == 0
+    expect plan().contains("TARAWEEH") and not plan().contains("EID")
+    expect run_command("shawwal 2027-03-09").exit_code == 0
+    expect not plan().contains("TARAWEEH") and plan().contains("08:00  EID")
+    expect not run_command("day --date 2027-03-10").stdout.contains("EID")
+  })
+}
+
+test "news of the moon during taraweeh leaves it lit and protected" {
+  with_example(() => {
+    start_at("2027-03-08T20:45")
+    expect run_command("ramadan 2027-02-08").exit_code == 0
+    after = run_command("shawwal 2027-03-09").stdout
+    expect after.contains("TARAWEEH began at 20:15") and after.contains("21:50  lights off")
+  })
+}

@@ -107,6 +107,8 @@ fn Daemon.carry_out(edit self, call: Call) -> Text {
     :delay(delay) => @apply(changes.delay(@mosque, delay, now), call)
     :funeral(funeral) => @apply(changes.add_funeral(@mosque, funeral, now), call)
     :cancel(cancel) => @apply(changes.cancel_funeral(@mosque, cancel, now), call)
+    :ramadan(start) => @apply(changes.confirm_ramadan(@mosque, start.date, now), call)
+    :shawwal(start) => @apply(changes.confirm_shawwal(@mosque, start.date, now), call)
   }
 }
 

@@ -67,9 +67,9 @@ test "the day ahead is printed at the start and at midnight" with scenarios {
 test "nothing is guessed once the timetable has run out" with scenarios {
   with_example(() => {
     since = checkpoint()
-    start_at("2027-03-08T12:55")
+    start_at("2027-03-15T12:55")
     expect commands_run() == ["relay 1 off", "relay 2 off"]
-    expect since.output().starts_with("Monday 8 March 2027\n  The timetable has no row")
+    expect since.output().starts_with("Monday 15 March 2027\n  The timetable has no row")
   })
 }
 

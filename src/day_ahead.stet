@@ -4,6 +4,7 @@ import zone
 import ./announcements { Cue, Occasion }
 import ./equipment
 import ./gatherings { Gathering }
+import ./months { Season }
 import ./mosque { Mosque }
 import ./periods { Period }
 
@@ -88,7 +89,7 @@ fn announcement_line(mosque: Mosque, cue: Cue, all: [Gathering], progress: Progr
 fn lay_out(mosque: Mosque, span: Period, lines: [Line]) -> Text {
   var text = ""
   for date in mosque.date_at(span.from).through(mosque.date_at(span.to - 1ms)) {
-    text.add("{zone.format("%A %-d %B %Y", date.start_of_day())}\n")
+    text.add("{zone.format("%A %-d %B %Y", date.start_of_day())}{season_note(mosque, date)}\n")
     if not mosque.timetable.days.has(date) {
       text.add("  The timetable has no row for this date.\n")
     }
@@ -99,4 +100,11 @@ fn lay_out(mosque: Mosque, span: Period, lines: [Line]) -> Text {
   }
 
   text
+}
+
+fn season_note(mosque: Mosque, date: Date) -> Text {
+  confirmed = mosque.entries.ramadans
+  if Season.eid.has(date, confirmed) { return ", Eid" }
+  if Season.ramadan_days.has(date, confirmed) { return ", in Ramadan" }
+  if Season.ramadan_evenings.has(date, confirmed) { ", the eve of Ramadan" } else { "" }
 }

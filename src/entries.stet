@@ -3,9 +3,16 @@ import io
 import json { Json }
 import time { Date }
 import ./gatherings { Id }
+import ./months { Ramadan, Season }
 import ./problems { Problem }
 
-pub data Entries { moves: Map<Id, List<Move>> = Map(), funerals: Map<Date, List<Funeral>> = Map() }
+pub data Entries {
+  moves: Map<Id, List<Move>> = Map(),
+  funerals: Map<Date, List<Funeral>> = Map(),
+  ramadans: List<Ramadan> = [],
+  // The seasons of gatherings that had already begun when a month's start was changed.
+  kept_seasons: Set<(Id, Season)> = Set(),
+}
 
 // A change to a gathering's start, and when it was entered.
 pub data Move { from: Moment, to: Moment, entered: Moment }
@@ -15,6 +22,10 @@ pub data Move { from: Moment, to: Moment, entered: Moment }
 pub data Funeral { name: Text, start: Moment, is_canceled: Bool = false }
 
 Entries is Json { is_saved = true }
+
+pub fn Entries.seasons_of(self, id: Id) -> List<Season> {
+  Season.all.filter(season => season.has(id.date, @ramadans) or @kept_seasons.has((id, season)))
+}
 
 pub fn Entries.load(file: Path) -> Entries {
   saved = io.read(file) catch io.Error { reason: :missing, .. } { return Entries {} }

@@ -23,7 +23,7 @@ fn needed_periods(equipment: Equipment, all: [Gathering]) -> List<Period> {
   var needed = List<Period>()
   for gathering in all {
     for need in equipment.needs {
-      if rules.applies(need.kinds, gathering.kind) { needed.push(needed_period(need, gathering)) }
+      if gathering.matches(need.kinds, need.season) { needed.push(needed_period(need, gathering)) }
     }
   }
 

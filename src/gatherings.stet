@@ -1,6 +1,7 @@
 // Which gatherings take place, and when.
 import time { Date }
-import ./entries { Move }
+import ./entries { Entries, Move }
+import ./months { Season }
 import ./mosque { Mosque }
 import ./periods { Period }
 import ./rules { Kind }
@@ -12,7 +13,19 @@ const reach_in_days = 6
 // A gathering keeps its id when its time changes.
 pub data Id { date: Date, name: Text }
 
-pub data Gathering { id: Id, kind: Text, timing: Kind, start: Moment, moves: List<Move> = [] }
+pub data Gathering {
+  id: Id,
+  kind: Text,
+  timing: Kind,
+  start: Moment,
+  moves: List<Move> = [],
+  seasons: List<Season>,
+}
+
+// Whether a rule is for this gathering. One with no list of kinds is for every kind.
+pub fn Gathering.matches(self, kinds: List<Text>?, season: Season) -> Bool {
+  @seasons.has(season) and (if kinds is some(listed) { listed.has(@kind) } else { true })
+}
 
 pub fn Gathering.end(self) -> Moment { @start + 1m * @timing.lasts }
 
@@ -32,16 +45,15 @@ pub fn around(mosque: Mosque, span: Period) -> List<Gathering> {
 }
 
 pub fn on_date(mosque: Mosque, date: Date) -> List<Gathering> {
-  (timetabled(mosque, date) + funerals(mosque, date)).map(
-    gathering => with_moves(mosque, gathering)
-  )
+  timetabled(mosque, date) + funerals(mosque, date)
 }
 
 fn timetabled(mosque: Mosque, date: Date) -> List<Gathering> {
   var found = List<Gathering>()
   for name, timing in mosque.rules.gatherings {
     start = mosque.timetable.start(date, name) else continue
-    found.push(Gathering { id: Id { date, name }, kind: name, timing, start })
+    gathering = with_entries(mosque.entries, Id { date, name }, name, timing, start)
+    if gathering.seasons.has(timing.season) { found.push(gathering) }
   }
 
   found
@@ -50,15 +62,24 @@ fn timetabled(mosque: Mosque, date: Date) -> List<Gathering> {
 fn funerals(mosque: Mosque, date: Date) -> List<Gathering> {
   listed = mosque.entries.funerals.get(date) else return []
   timing = mosque.rules.gatherings.get(rules.funeral) else panic("the rules have to describe one")
-  listed.filter(funeral => not funeral.is_canceled).map(funeral => Gathering {
-    id: Id { date, name: funeral.name },
-    kind: rules.funeral,
-    timing,
-    start: funeral.start,
-  })
+  var found = List<Gathering>()
+  for funeral in listed {
+    if funeral.is_canceled { continue }
+    id = Id { date, name: funeral.name }
+    found.push(with_entries(mosque.entries, id, rules.funeral, timing, funeral.start))
+  }
+
+  found
 }
 
-fn with_moves(mosque: Mosque, take gathering: Gathering) -> Gathering {
-  moves = mosque.entries.moves.get(gathering.id) else return gathering
-  Gathering { ..gathering, start: moves.last()?.to else gathering.start, moves }
+fn with_entries(
+  entered: Entries,
+  id: Id,
+  kind: Str,
+  timing: Kind,
+  first_start: Moment,
+) -> Gathering {
+  moves = entered.moves.get(id) else []
+  start = moves.last()?.to else first_start
+  Gathering { id, kind, timing, start, moves, seasons: entered.seasons_of(id) }
 }

@@ -24,6 +24,10 @@ type Miqat =
   | funeral(time: ClockTime, OnDate)
   // cancel a funeral prayer, such as funeral-1
   | cancel(funeral: Text, OnDate)
+  // confirm Ramadan's first day of fasting, as YYYY-MM-DD
+  | ramadan(date: Date)
+  // confirm the day of Eid, which ends Ramadan
+  | shawwal(date: Date)
 
 data Serve {
   state: cli.File,  // the folder for the daemon's own files
@@ -57,6 +61,8 @@ fn run(command: Miqat) {
     :delay(gathering, time, on) => ask(:delay(requests.Delay { gathering, time, date: on.date }))
     :funeral(time, on) => ask(:funeral(requests.Funeral { time, date: on.date }))
     :cancel(funeral, on) => ask(:cancel(requests.Cancel { funeral, date: on.date }))
+    :ramadan(date) => ask(:ramadan(requests.MonthStart { date }))
+    :shawwal(date) => ask(:shawwal(requests.MonthStart { date }))
   }
 }
 

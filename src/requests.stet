@@ -3,7 +3,13 @@ import json { Json }
 import time { Date }
 import ./clock_time { ClockTime }
 
-pub type Request = day(Day) | delay(Delay) | funeral(Funeral) | cancel(Cancel)
+pub type Request =
+  | day(Day)
+  | delay(Delay)
+  | funeral(Funeral)
+  | cancel(Cancel)
+  | ramadan(MonthStart)
+  | shawwal(MonthStart)
 
 // With no date, it's for the next 24 hours.
 pub data Day { date: Date? = none }
@@ -11,6 +17,7 @@ pub data Day { date: Date? = none }
 pub data Delay { gathering: Text, time: ClockTime, date: Date? = none }
 pub data Funeral { time: ClockTime, date: Date? = none }
 pub data Cancel { funeral: Text, date: Date? = none }
+pub data MonthStart { date: Date }
 
 pub type Reply = ok(Text) | refused(Text)
 

@@ -2,6 +2,7 @@
 import json { Json }
 import tzdata
 import zone { Zone }
+import ./months { Season }
 import ./problems { Problem }
 
 // A rule reaches at most a day from its gathering, which limits the dates that a plan has to read.
@@ -23,7 +24,12 @@ pub data Rules {
 }
 
 // A kind of gathering. It's protected while it lasts, and for the quiet time on each side.
-pub data Kind { lasts: Length, quiet_before: Minutes = 0, quiet_after: Minutes = 0 }
+pub data Kind {
+  lasts: Length,
+  quiet_before: Minutes = 0,
+  quiet_after: Minutes = 0,
+  season: Season = :all_year,
+}
 
 pub data Equipment {
   on: CommandLine,
@@ -34,12 +40,18 @@ pub data Equipment {
 }
 
 // From `before` a gathering's start until `after` its end.
-pub data Need { kinds: List<Text>? = none, before: Minutes = 0, after: Minutes = 0 }
+pub data Need {
+  kinds: List<Text>? = none,
+  before: Minutes = 0,
+  after: Minutes = 0,
+  season: Season = :all_year,
+}
 
 pub data Announcement {
   command: CommandLine,
   when: When,
   kinds: List<Text>? = none,
+  season: Season = :all_year,
   is_routine: Bool = true,
   max_wait: Minutes = 5,
   timeout_seconds: Seconds = 300,
@@ -54,11 +66,6 @@ Need is Json { kinds as "for" }
 Announcement is Json {
   kinds as "for"
   is_routine as "routine"
-}
-
-// A rule with no list of kinds is for every gathering.
-pub fn applies(kinds: List<Text>?, kind: Str) -> Bool {
-  if kinds is some(listed) { listed.has(kind) } else { true }
 }
 
 pub fn Rules.zone(self) -> Zone {

@@ -15,5 +15,11 @@ pub fn between(from: Str, to: Str) -> Period { Period { from: at(from), to: at(t
 // It lasts ten minutes, and is protected from two minutes before until three minutes after.
 pub fn prayer(name: Str, start: Str) -> Gathering {
   timing = Kind { lasts: 10, quiet_before: 2, quiet_after: 3 }
-  Gathering { id: Id { date: today, name }, kind: name, timing, start: at(start) }
+  Gathering {
+    id: Id { date: today, name },
+    kind: name,
+    timing,
+    start: at(start),
+    seasons: [:all_year],
+  }
 }
