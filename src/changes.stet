@@ -9,6 +9,7 @@ import ./periods { Period }
 import ./problems { Problem }
 import ./requests { Cancel, Delay }
 import ./rules
+import ./timetable { Timetable }
 
 // The entries as they'll be once they're saved, and a sentence that says what changed.
 pub data Change { entries: Entries, summary: Text }
@@ -83,6 +84,17 @@ fn keep_what_has_begun(edit changed: Entries, before: Mosque, now: Moment) {
       if not season.has(gathering.id.date, changed.ramadans) {
         changed.kept_seasons.add((gathering.id, season))
       }
+    }
+  }
+}
+
+// Next month's timetable may be put in place of this one's while people are praying.
+pub fn check_new_timetable(mosque: Mosque, proposed: Timetable, now: Moment) {
+  for gathering in gatherings.around(mosque, Period { from: now, to: now }) {
+    id = gathering.id
+    is_changed = proposed.start(id.date, id.name) != mosque.timetable.start(id.date, id.name)
+    if is_changed and gathering.protected().has(now) {
+      fail Problem("{id.name} is under way, and the new timetable moves or removes it")
     }
   }
 }

@@ -1,5 +1,5 @@
 import tasks
-import server/scenarios { main_host, run_command, set_disk_fault, wait, write_file }
+import server/scenarios { main_host, start_command, run_command, set_disk_fault, wait, write_file }
 import ./scenes { commands_run, phones, refused, start_at, times_run, watch_until, with_example }
 
 with scenarios
@@ -159,5 +159,38 @@ test "news of the moon during taraweeh leaves it lit and protected" {
     expect run_command("ramadan 2027-02-08").exit_code == 0
     after = run_command("shawwal 2027-03-09").stdout
     expect after.contains("TARAWEEH began at 20:15") and after.contains("21:50  lights off")
+  })
+}
+
+test "a new timetable is taken up, and repeats nothing that was announced" {
+  with_example(() => {
+    scenes.set_clock("12:56")
+    daemon = start_command(scenes.serve_line)
+    wait(1s)
+    expect run_command("delay asr 16:40").exit_code == 0
+    write_file("times.csv", "date,dhuhr,asr\n2027-03-01,13:05,16:20\n")
+    if each(true, false) {
+      daemon.signal(:hup)
+    } else {
+      expect run_command("reload").exit_code == 0
+    }
+
+    wait(1s)
+    expect plan().contains("13:05  DHUHR") and plan().contains("16:40  ASR")
+    wait(8m)
+    expect times_run(phones) == 1
+  })
+}
+
+test "a timetable that's wrong, or drops a prayer that's under way, leaves the old one in force" {
+  with_example(() => {
+    start_at("13:05")
+    before = plan()
+    write_file("times.csv", "dhuhr\n")
+    expect run_command("reload") == refused("times.csv: there's no column named date")
+    write_file("times.csv", "date,dhuhr\n2027-03-02,13:00\n")
+    expect run_command("reload")
+      == refused("dhuhr is under way, and the new timetable moves or removes it")
+    expect plan() == before
   })
 }

@@ -28,6 +28,7 @@ type Daemon {
   commands: Commands,
   switches: Switches,
   announcer: Announcer,
+  // When the plan was last printed, or none if it has changed since.
   printed_on: Date? = none,
 }
 
@@ -48,7 +49,7 @@ pub fn serve(places: Places) {
   }
 
   var staff = Control.listen(places.socket)
-  sockets.receive_signals([:term, :int], signals => daemon.run(edit staff, signals))
+  sockets.receive_signals([:term, :int, :hup], signals => daemon.run(edit staff, signals))
 }
 
 fn Daemon.run(edit self, edit staff: Control, signals: SignalQueue) {
@@ -63,7 +64,12 @@ fn Daemon.run(edit self, edit staff: Control, signals: SignalQueue) {
       () => signals.next(max(pause, 1ms)),
     )
     @collect_finished()
-    if signal is not none { break }
+    match signal {
+      none => {}
+      some(:hup) => @reload() catch e { Log.line("keeping the old timetable: {e}") }
+      some(_) => break
+    }
+
     while staff.next_call() is some(call) { staff.reply(call.connection, @answer(call)) }
   }
 
@@ -109,7 +115,18 @@ fn Daemon.carry_out(edit self, call: Call) -> Text {
     :cancel(cancel) => @apply(changes.cancel_funeral(@mosque, cancel, now), call)
     :ramadan(start) => @apply(changes.confirm_ramadan(@mosque, start.date, now), call)
     :shawwal(start) => @apply(changes.confirm_shawwal(@mosque, start.date, now), call)
+    :reload => {
+      @reload()
+      @report("the timetable was read again", call)
+    }
   }
+}
+
+fn Daemon.reload(edit self) {
+  timetable = mosque.read_timetable(@places.timetable, @mosque.rules, @mosque.zone)
+  changes.check_new_timetable(@mosque, timetable, Clock.now())
+  @mosque.timetable = timetable
+  @printed_on = none
 }
 
 fn Daemon.apply(edit self, take change: Change, call: Call) -> Text {
@@ -120,14 +137,14 @@ fn Daemon.apply(edit self, take change: Change, call: Call) -> Text {
   }
 
   @mosque.entries = change.entries
-  @replan(change.summary, call)
+  @printed_on = none
+  @report(change.summary, call)
 }
 
 // Logs a change, and returns the new plan. The loop's next round acts on it, and prints it.
-fn Daemon.replan(edit self, summary: Str, call: Call) -> Text {
+fn Daemon.report(self, summary: Str, call: Call) -> Text {
   who: LogLine = if call.user is some(user) { "user {user}" } else { "an unknown user" }
   Log.line("{who}: {system.unquoted_line(summary)}")
-  @printed_on = none
   "{summary}\n\n{@day_ahead(Clock.now())}"
 }
 

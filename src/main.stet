@@ -28,6 +28,8 @@ type Miqat =
   | ramadan(date: Date)
   // confirm the day of Eid, which ends Ramadan
   | shawwal(date: Date)
+  // have the daemon read its timetable again
+  | reload
 
 data Serve {
   state: cli.File,  // the folder for the daemon's own files
@@ -63,6 +65,7 @@ fn run(command: Miqat) {
     :cancel(funeral, on) => ask(:cancel(requests.Cancel { funeral, date: on.date }))
     :ramadan(date) => ask(:ramadan(requests.MonthStart { date }))
     :shawwal(date) => ask(:shawwal(requests.MonthStart { date }))
+    :reload => ask(:reload)
   }
 }
 

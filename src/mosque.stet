@@ -32,7 +32,7 @@ pub fn Mosque.load(rules_file: Path, timetable_file: Path) -> Mosque {
   }
 }
 
-fn read_timetable(file: Path, approved: Rules, local: Zone) -> Timetable {
+pub fn read_timetable(file: Path, approved: Rules, local: Zone) -> Timetable {
   Timetable.parse(io.read_text(file), approved, local) catch Problem(problem) {
     fail problem.in_file(file)
   }

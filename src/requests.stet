@@ -10,6 +10,7 @@ pub type Request =
   | cancel(Cancel)
   | ramadan(MonthStart)
   | shawwal(MonthStart)
+  | reload
 
 // With no date, it's for the next 24 hours.
 pub data Day { date: Date? = none }
