@@ -1,0 +1,46 @@
+#!/usr/bin/env python3
+"""Runs the built daemon on fifty years of timetable and of past announcements."""
+import datetime
+import json
+import os
+import pathlib
+import subprocess
+import time
+
+PROGRAM = os.environ["PROGRAM"]
+os.environ["MIQAT_SOCKET"] = "socket"
+today = datetime.datetime.now(datetime.timezone.utc).date()
+dates = [str(today + datetime.timedelta(days=n)) for n in range(-50 * 365, 5)]
+prayers = ["fajr", "dhuhr", "asr", "maghrib", "isha"]
+
+# Whatever the time is, this is due for some prayer.
+call = {"command": ["touch", "heard"], "when": {"before": 1440}, "max_wait": 1440, "routine": False}
+kinds = {name: {"lasts": 10} for name in prayers + ["funeral"]}
+rules = {"time_zone": "UTC", "gatherings": kinds, "announcements": {"call": call}}
+pathlib.Path("rules.json").write_text(json.dumps(rules))
+
+rows = "".join(f"{date},05:00,13:00,16:00,18:00,20:00\n" for date in dates)
+pathlib.Path("times.csv").write_text(f"date,{','.join(prayers)}\n{rows}")
+
+made = [
+    {"gathering": {"date": date, "name": name}, "announcement": "call"}
+    for date in dates[:-6]
+    for name in prayers
+]
+record = pathlib.Path("state/announced.json")
+record.parent.mkdir()
+record.write_text(json.dumps({"made": made}))
+
+began = time.monotonic()
+words = [PROGRAM, "serve", "rules.json", "times.csv", "--state", "state"]
+daemon = subprocess.Popen(words, stdout=subprocess.DEVNULL)
+try:
+    while not os.path.exists("heard"):
+        assert time.monotonic() < began + 40 and daemon.poll() is None
+        time.sleep(0.05)
+    assert "FAJR" in subprocess.check_output([PROGRAM, "day"], text=True)
+    print(f"announced and answered after {time.monotonic() - began:.1f} s")
+    now_made = json.loads(record.read_text())["made"]
+    assert len(now_made) > len(made) and now_made[: len(made)] == made
+finally:
+    daemon.kill()

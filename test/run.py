@@ -1,0 +1,106 @@
+#!/usr/bin/env python3
+"""Runs the built daemon with real processes, signals, a socket and the real clock."""
+import datetime
+import json
+import os
+import pathlib
+import signal
+import socket
+import subprocess
+import time
+
+PROGRAM = os.environ["PROGRAM"]
+os.environ["MIQAT_SOCKET"] = "socket"
+began = datetime.datetime.now(datetime.timezone.utc)
+today = str(began.date())
+events = pathlib.Path("events")
+
+
+def in_minutes(minutes):
+    """A time on the date that the test began, which may be after 24:00."""
+    return "%02d:%02d" % divmod(began.hour * 60 + began.minute + minutes, 60)
+
+
+def noting(text):
+    return ["sh", "-c", f'echo "{text}" >> events']
+
+
+def ask(*words):
+    return subprocess.run([PROGRAM, *words], capture_output=True, text=True, timeout=40)
+
+
+def accepted(*words):
+    result = ask(*words)
+    assert result.returncode == 0, result
+    return result.stdout
+
+
+def wait_for_events(*expected):
+    deadline = time.monotonic() + 20
+    while sorted(events.read_text().splitlines()) != sorted(expected):
+        assert time.monotonic() < deadline, events.read_text()
+        time.sleep(0.05)
+
+
+def start():
+    # Nobody reads its output, which mustn't stop it.
+    words = [PROGRAM, "serve", "rules.json", "times.csv", "--state", "state"]
+    process = subprocess.Popen(words, stdout=subprocess.PIPE)
+    process.stdout.close()
+    return process
+
+
+rules = {
+    "time_zone": "UTC",
+    "gatherings": {"isha": {"lasts": 10}, "funeral": {"lasts": 10}},
+    "equipment": {
+        "lights": {"on": noting("on"), "off": noting("off"), "needs": [{"before": 30}]},
+    },
+    "announcements": {
+        "call": {
+            "command": noting("$MIQAT_GATHERING at $MIQAT_TIME"),
+            "when": {"before": 30},
+            "max_wait": 30,
+        },
+    },
+}
+pathlib.Path("rules.json").write_text(json.dumps(rules))
+pathlib.Path("times.csv").write_text("date,isha\n")
+events.touch()
+
+daemon = start()
+try:
+    wait_for_events("off")
+    assert os.stat("socket").st_mode & 0o777 == 0o660
+    assert "another daemon" in ask("serve", "rules.json", "times.csv", "--state", "state").stderr
+    assert ask("serve", "rules.json", "times.csv", "--state", "other").returncode == 1
+
+    # A caller who says nothing holds up nobody else.
+    silent = socket.socket(socket.AF_UNIX)
+    silent.connect("socket")
+
+    accepted("funeral", in_minutes(20), "--date", today)
+    so_far = ["off", "on", f"funeral-1 at {in_minutes(20)}"]
+    wait_for_events(*so_far)
+    accepted("cancel", "funeral-1", "--date", today)
+    wait_for_events(*so_far, "off")
+
+    pathlib.Path("times.csv").write_text(f"date,isha\n{today},{in_minutes(15)}\n")
+    daemon.send_signal(signal.SIGHUP)
+    so_far += ["off", "on", f"isha at {in_minutes(15)}"]
+    wait_for_events(*so_far)
+
+    # After a delay and a crash, the lights are set again, and the announcement isn't repeated.
+    accepted("delay", "isha", in_minutes(25), "--date", today)
+    daemon.kill()
+    daemon.wait()
+    daemon = start()
+    wait_for_events(*so_far, "on")
+    assert "ISHA, moved from" in accepted("day")
+    time.sleep(0.5)
+
+    daemon.terminate()
+    assert daemon.wait(20) == 0
+    wait_for_events(*so_far, "on")
+finally:
+    daemon.kill()
