@@ -65,6 +65,26 @@ pub fn Cue.next_chance(self, all: [Gathering], now: Moment) -> Moment? {
   if chance < @window.to { chance } else { none }
 }
 
+// Written from the rule, apart from the code that plans around it.
+pub spec fn is_protected(gathering: Gathering, moment: Moment) -> Bool {
+  timing = gathering.timing
+  gathering.start - 1m * timing.quiet_before
+    <= moment
+    < gathering.start + 1m * (timing.lasts + timing.quiet_after)
+}
+
 pub fn Cue.may_begin(self, all: [Gathering], made: Set<Occasion>, now: Moment) -> Bool {
+  claim if result { not made.has(@occasion) }
+  claim if result and @rule.is_routine {
+    every gathering in all { not is_protected(gathering, now) }
+  }
+
+  // Nothing else holds back one that's due.
+  claim if @window.has(now)
+      and not made.has(@occasion)
+      and not all.any(gathering => quiet_period(gathering).has(now)) {
+    result
+  }
+
   @window.has(now) and not made.has(@occasion) and @next_chance(all, now) == now
 }

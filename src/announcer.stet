@@ -27,6 +27,24 @@ fn save(file: Path, record: Record) { io.save(file, json.encode(record)) }
 
 // Begins the first announcement that's due, unless one is still playing.
 pub fn Announcer.follow_plan(edit self, edit programs: Commands, cues: [Cue], all: [Gathering]) {
+  // By the latest reading of the clock, a routine announcement is outside every protected period.
+  claim before Commands.announce(_, begun) {
+    last Clock.now returned moment
+      and (not begun.rule.is_routine
+        or every gathering in all { not announcements.is_protected(gathering, moment) })
+  }
+
+  // It's new, it's on the disk before it begins, and it's never forgotten.
+  claim before Commands.announce(_, begun) { not (old @made).has(begun.occasion) }
+  claim before Commands.announce(_, begun) {
+    any save(_, saved) returned _ { saved.made.has(begun.occasion) }
+  }
+
+  claim before save(_, saved) { saved.made.has_all(old @made) }
+  claim every Commands.announce(_, begun) returned _ { @made.has(begun.occasion) }
+  claim @made.has_all(old @made)
+  claim Commands.announce.calls.size <= 1
+
   if @playing is not none { return }
   now = Clock.now()
   cue = cues.first_where(each => each.may_begin(all, @made, now)) else return

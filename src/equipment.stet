@@ -8,6 +8,8 @@ fn around_start(need: Need, gathering: Gathering, start: Moment) -> Period {
 }
 
 fn needed_period(need: Need, gathering: Gathering) -> Period {
+  claim result.covers(around_start(need, gathering, gathering.start))
+
   var period = around_start(need, gathering, gathering.start)
 
   // If its time was changed once the equipment was on for it, then people are there and waiting.
@@ -20,6 +22,12 @@ fn needed_period(need: Need, gathering: Gathering) -> Period {
 }
 
 fn needed_periods(equipment: Equipment, all: [Gathering]) -> List<Period> {
+  claim every gathering in all {
+    every need in equipment.needs {
+      if gathering.matches(need.kinds, need.season) { result.has(needed_period(need, gathering)) }
+    }
+  }
+
   var needed = List<Period>()
   for gathering in all {
     for need in equipment.needs {
@@ -40,5 +48,20 @@ pub fn runs(equipment: Equipment, all: [Gathering], now: Moment, is_on: Bool) ->
 }
 
 pub fn should_be_on(equipment: Equipment, all: [Gathering], now: Moment, is_on: Bool) -> Bool {
+  // It's on while any gathering needs it.
+  claim every gathering in all {
+    every need in equipment.needs {
+      if gathering.matches(need.kinds, need.season)
+          and gathering.start - 1m * need.before <= now < gathering.end() + 1m * need.after {
+        result
+      }
+    }
+  }
+
+  // It isn't switched off if a gathering is about to need it.
+  claim every period in needed_periods(equipment, all) {
+    if is_on and now < period.to and period.from - now <= 1m * equipment.join_within { result }
+  }
+
   runs(equipment, all, now, is_on).any(run => run.has(now))
 }

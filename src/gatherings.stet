@@ -33,8 +33,22 @@ pub fn Gathering.protected(self) -> Period {
   Period { from: @start - 1m * @timing.quiet_before, to: @end() + 1m * @timing.quiet_after }
 }
 
+// The latest time that staff gave it, or else the one in the timetable or in a funeral's entry.
+spec fn has_entered_time(mosque: Mosque, gathering: Gathering) -> Bool {
+  id = gathering.id
+  if mosque.entries.moves.get(id) is some(moves) and moves.last() is some(move) {
+    return gathering.start == move.to
+  }
+
+  mosque.timetable.start(id.date, id.name) == gathering.start
+    or (mosque.entries.funerals.get(id.date) is some(listed)
+      and listed.any(funeral => funeral.name == id.name and funeral.start == gathering.start))
+}
+
 // Returns every gathering that could affect the building during `span`, in order of their starts.
 pub fn around(mosque: Mosque, span: Period) -> List<Gathering> {
+  claim every gathering in result { has_entered_time(mosque, gathering) }
+
   first = mosque.date_at(span.from)
   var found = List<Gathering>()
   for n in -reach_in_days..=time.days_between(first, mosque.date_at(span.to)) + reach_in_days {
@@ -45,6 +59,8 @@ pub fn around(mosque: Mosque, span: Period) -> List<Gathering> {
 }
 
 pub fn on_date(mosque: Mosque, date: Date) -> List<Gathering> {
+  claim every gathering in result { has_entered_time(mosque, gathering) }
+
   timetabled(mosque, date) + funerals(mosque, date)
 }
 

@@ -3,12 +3,17 @@ import cli
 import io
 import settings
 import time { Date }
+import ./announcer
 import ./clock_time { ClockTime }
+import ./commands
 import ./control
 import ./daemon
 import ./day_ahead
 import ./mosque { Mosque }
 import ./requests { Request }
+
+// No announcement can get round the rules that are proved of this function.
+claim never uses commands.Commands.announce except [announcer.Announcer.follow_plan]
 
 // Runs a mosque's lights, ventilation and announcements around its prayer timetable.
 type Miqat =

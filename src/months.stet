@@ -22,6 +22,17 @@ fn Ramadan.length(self) -> Int {
 }
 
 pub fn Season.has(self, date: Date, confirmed: [Ramadan]) -> Bool {
+  // No season begins without a date from staff, or before it.
+  claim if result and self is :ramadan_days {
+    confirmed.any(each => days_between(each.first_day, date) >= 0)
+  }
+
+  claim if result and self is :ramadan_evenings {
+    confirmed.any(each => days_between(each.first_day, date) >= -1)
+  }
+
+  claim if result and self is :eid { confirmed.any(each => each.eid == date) }
+
   match self {
     :all_year => true
     :ramadan_days => confirmed.any(each => 0 <= days_between(each.first_day, date) < each.length())

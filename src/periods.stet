@@ -11,7 +11,9 @@ pub fn Period.overlaps(self, other: Period) -> Bool { @from < other.to and other
 // Joins the periods that overlap or are at most `gap` apart, and returns them in order.
 pub fn join(periods: [Period], gap: Duration) -> List<Period> {
   claim every period in periods { result.any(run => run.covers(period)) }
-  claim every i in 1..result.size { result[i].from - result[i - 1].to > gap }
+  claim every i in 0..result.size {
+    every j in 0..i { result[i].from - result[j].to > gap }
+  }
 
   in_order = periods.sorted_by(each => each.from)
   var runs = List<Period>()
