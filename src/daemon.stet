@@ -150,7 +150,8 @@ fn Daemon.report(self, summary: Str, call: Call) -> Text {
 
 fn Daemon.day_ahead(self, now: Moment) -> Text {
   progress = Progress { now, made: @announcer.made, running: @switches.running() }
-  day_ahead.next_24_hours(@mosque, progress)
+  warnings = @switches.failing.map(name => "Warning: the command for {name} is failing.\n")
+  warnings.join("") + day_ahead.next_24_hours(@mosque, progress)
 }
 
 fn Daemon.print_day_ahead(edit self, now: Moment) {

@@ -45,6 +45,16 @@ test "a command that fails or hangs is tried again, and holds up no other" with 
   })
 }
 
+test "the day ahead warns of equipment that isn't responding" with scenarios {
+  with_example(() => {
+    Exec.register_once("echo", Script { code: 1 }, ["1", "on"])
+    start_at("13:05")
+    expect run_command("day").stdout.starts_with("Warning: the command for lights is failing.\n")
+    wait(20s)
+    expect run_command("day").stdout.starts_with("Monday")
+  })
+}
+
 test "a clock that's set is followed within a minute" with scenarios {
   with_example(() => {
     start_at(each("09:00", "23:00"))

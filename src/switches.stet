@@ -11,7 +11,11 @@ const retry_delay = 15s
 data Switch { is_on: Bool, status: Status }
 type Status = sending | done | failed(retry_at: MonotonicTime)
 
-pub type Switches { by_name: Map<Text, Switch> }
+pub type Switches {
+  by_name: Map<Text, Switch>,
+  // A name stays here through its retries, until a command succeeds.
+  pub readonly failing: Set<Text> = Set(),
+}
 
 pub fn Switches.new() -> Switches { Switches { by_name: Map() } }
 
@@ -51,8 +55,10 @@ pub fn Switches.finish(edit self, name: Str, failure: LogLine?) {
   if failure is some(reason) {
     Log.line("the command to switch {name} {position(switch.is_on)} {reason}")
     switch.status = :failed(Clock.monotonic() + retry_delay)
+    @failing.add(name)
   } else {
     switch.status = :done
+    @failing.swap_remove(name)
   }
 }
 
