@@ -1,5 +1,6 @@
 // All that the mosque has decided: the two files that it approved, and what its staff have entered.
 import io
+import system
 import time { Date }
 import zone { Zone }
 import ./entries { Entries }
@@ -24,7 +25,8 @@ pub fn Mosque.load(rules_file: Path, timetable_file: Path) -> Mosque {
     fail problem.in_file(rules_file)
   }
 
-  local = approved.zone()
+  // The system's zones are kept up to date, unlike the copy that's built in.
+  local = zone.parse_tzif(system.time_zone_named(approved.time_zone)) else approved.zone()
   Mosque {
     timetable: read_timetable(timetable_file, approved, local),
     rules: approved,
