@@ -1,5 +1,14 @@
 # Notes
 
+## Open questions
+- **What ends Ramadan?** The spec only has staff confirm its start. They can also confirm Shawwal,
+  28 to 30 days later. If they don't, Ramadan's rules stop after the 30th day, and there's no Eid.
+- **Should a delay push back what follows,** such as taraweeh after isha? It doesn't, since nobody
+  would have entered that time. Staff delay each one.
+- **Should an announcement be cut off when a protected period begins?** It isn't, since the spec
+  only says where one may begin. A long one needs enough time before the prayer.
+- **Which announcements aren't routine?** Only those that the rules mark `"routine": false`.
+
 ## Rules that must always hold
 1. Every prayer time is one that the mosque entered, in its timetable or through its staff.
 2. Ramadan begins only on a date that staff confirmed.
@@ -8,3 +17,25 @@
 5. Equipment isn't switched off for a short gap between two gatherings.
 6. No announcement is made twice for one gathering, whatever happens to its time or to the daemon.
 7. A change that staff were told was accepted is never lost.
+
+## Other rules
+- Equipment that's already on for a gathering when it's delayed stays on, however long the delay.
+- Starting the daemon sends every piece of equipment a command. Stopping it switches nothing.
+- A switch that fails is tried again every 15 seconds, and the day ahead warns of it.
+- Announcements play one at a time, in the order that they fall due.
+- One that's due before a gathering is skipped once the gathering starts.
+- A routine one isn't started in the last two seconds before a protected period.
+- One whose command fails, or that a crash cuts off, counts as made. One that can't be recorded
+  isn't made.
+- A new time can't be in the past, or before the timetable's. A prayer whose time has come can still
+  be delayed, and its protected period moves with it.
+- A time from staff stands even if the timetable later changes.
+- A second funeral at the same time is the same prayer. One that's canceled and added again is a new
+  prayer, with its own announcements, so a change of time should be a delay.
+- A start of Ramadan within 300 days of another corrects it, and Shawwal has to be confirmed again.
+- Confirming a month doesn't remove a gathering whose protected period has begun.
+- A reload is refused if the new timetable moves or removes a prayer that's under way.
+- A timetable is refused if a day's five prayers are out of order, or the clocks skip one of its
+  times. A time that the clocks show twice means the first.
+- Nothing runs for a date that the timetable lacks, apart from funerals.
+- The daemon won't start if a file in its state folder is damaged.
