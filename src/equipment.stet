@@ -52,7 +52,9 @@ pub fn should_be_on(equipment: Equipment, all: [Gathering], now: Moment, is_on: 
   claim every gathering in all {
     every need in equipment.needs {
       if gathering.matches(need.kinds, need.season)
-          and gathering.start - 1m * need.before <= now < gathering.end() + 1m * need.after {
+          and gathering.start - 1m * need.before
+            <= now
+            < gathering.start + 1m * (gathering.timing.lasts + need.after) {
         result
       }
     }

@@ -18,6 +18,8 @@ pub fn join(periods: [Period], gap: Duration) -> List<Period> {
   in_order = periods.sorted_by(each => each.from)
   var runs = List<Period>()
   for at, period in in_order {
+    // Nothing that's left begins before a run does, so extending the last run is enough to cover
+    // it.
     invariant every done in in_order[..at] { runs.any(run => run.covers(done)) }
     invariant every left in in_order[at..] { runs.all(run => run.from <= left.from) }
 
