@@ -24,6 +24,11 @@ pub data Funeral { name: Text, start: Moment, is_canceled: Bool = false }
 Entries is Json { is_saved = true }
 
 pub fn Entries.seasons_of(self, id: Id) -> List<Season> {
+  claim every season: Season {
+    result.has(season)
+      == (months.is_in_season(season, id.date, @ramadans) or @kept_seasons.has((id, season)))
+  }
+
   Season.all.filter(season => season.has(id.date, @ramadans) or @kept_seasons.has((id, season)))
 }
 

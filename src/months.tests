@@ -32,3 +32,9 @@ test "Shawwal has to follow a confirmed Ramadan" {
   var confirmed: List<Ramadan> = [Ramadan { first_day: day("02-08") }]
   expect confirm_shawwal(edit confirmed, day(each("03-07", "03-11", "01-09"))) fails Problem { .. }
 }
+
+test "a saved Ramadan of an impossible length is refused" {
+  saved = `{"first_day":"2027-02-08","eid":"2027-03-10"}`
+  expect json.try_decode<Ramadan>(saved) == Ramadan { first_day: day("02-08"), eid: day("03-10") }
+  expect json.try_decode<Ramadan>(saved.replace("03-10", each("03-07", "03-11"))) is none
+}
