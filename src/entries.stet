@@ -23,11 +23,14 @@ pub data Funeral { name: Text, start: Moment, is_canceled: Bool = false }
 
 Entries is Json { is_saved = true }
 
+// A gathering has the seasons of its date, and any that it had when a month's start was changed.
+pub spec fn Entries.gives_season(self, id: Id, season: Season) -> Bool {
+  months.is_in_season(season, id.date, @ramadans) or @kept_seasons.has((id, season))
+}
+
 pub fn Entries.seasons_of(self, id: Id) -> List<Season> {
-  claim every season: Season {
-    result.has(season)
-      == (months.is_in_season(season, id.date, @ramadans) or @kept_seasons.has((id, season)))
-  }
+  claim never panics
+  claim every season: Season { result.has(season) == @gives_season(id, season) }
 
   Season.all.filter(season => season.has(id.date, @ramadans) or @kept_seasons.has((id, season)))
 }

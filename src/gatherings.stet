@@ -1,6 +1,6 @@
 // Which gatherings take place, and when.
 import time { Date }
-import ./entries { Entries, Move }
+import ./entries { Entries, Funeral, Move }
 import ./months { Season }
 import ./mosque { Mosque }
 import ./periods { Period }
@@ -45,6 +45,39 @@ spec fn has_entered_time(mosque: Mosque, gathering: Gathering) -> Bool {
       and listed.any(funeral => funeral.name == id.name and funeral.start == gathering.start))
 }
 
+// Whether the mosque holds this gathering, just as it's described. The claims of other modules
+// speak of every such gathering, on any date, so that a plan can't meet them by leaving one out.
+pub spec fn is_held(mosque: Mosque, gathering: Gathering) -> Bool {
+  mosque.rules.gatherings.get(gathering.kind) == gathering.timing
+    and gathering.moves == (mosque.entries.moves.get(gathering.id) else [])
+    and gathering.seasons == mosque.entries.seasons_of(gathering.id)
+    and (is_timetabled(mosque, gathering) or is_added_funeral(mosque, gathering))
+}
+
+spec fn is_timetabled(mosque: Mosque, gathering: Gathering) -> Bool {
+  id = gathering.id
+  gathering.kind == id.name
+    and mosque.entries.gives_season(id, gathering.timing.season)
+    and mosque.timetable.start(id.date, id.name) is some(approved)
+    and starts_at_latest(gathering, approved)
+}
+
+spec fn is_added_funeral(mosque: Mosque, gathering: Gathering) -> Bool {
+  mosque.entries.funerals.get(gathering.id.date) is some(listed)
+    and any funeral in listed { is_for(gathering, funeral) }
+}
+
+spec fn is_for(gathering: Gathering, funeral: Funeral) -> Bool {
+  gathering.kind == rules.funeral
+    and gathering.id.name == funeral.name
+    and not funeral.is_canceled
+    and starts_at_latest(gathering, funeral.start)
+}
+
+spec fn starts_at_latest(gathering: Gathering, first_start: Moment) -> Bool {
+  gathering.start == if gathering.moves.last() is some(move) { move.to } else { first_start }
+}
+
 // Returns every gathering that could affect the building during `span`, in order of their starts.
 pub fn around(mosque: Mosque, span: Period) -> List<Gathering> {
   claim every gathering in result { has_entered_time(mosque, gathering) }
@@ -60,15 +93,40 @@ pub fn around(mosque: Mosque, span: Period) -> List<Gathering> {
 
 pub fn on_date(mosque: Mosque, date: Date) -> List<Gathering> {
   claim every gathering in result { has_entered_time(mosque, gathering) }
+  claim every gathering in result { is_held(mosque, gathering) and gathering.id.date == date }
+  claim every gathering: Gathering {
+    if is_held(mosque, gathering) and gathering.id.date == date { result.has(gathering) }
+  }
 
   timetabled(mosque, date) + funerals(mosque, date)
 }
 
 fn timetabled(mosque: Mosque, date: Date) -> List<Gathering> {
+  claim every gathering in result { is_held(mosque, gathering) and gathering.id.date == date }
+  claim every gathering: Gathering {
+    if is_held(mosque, gathering)
+        and is_timetabled(mosque, gathering)
+        and gathering.id.date == date {
+      result.has(gathering)
+    }
+  }
+
   var found = List<Gathering>()
   for name, timing in mosque.rules.gatherings {
+    invariant every held: Gathering {
+      if is_held(mosque, held) and is_timetabled(mosque, held) and held.id.date == date {
+        _rest.has(held.kind) or found.has(held)
+      }
+    }
+
     start = mosque.timetable.start(date, name) else continue
     gathering = with_entries(mosque.entries, Id { date, name }, name, timing, start)
+    prove every held: Gathering {
+      if is_held(mosque, held) and is_timetabled(mosque, held) and held.id == gathering.id {
+        held == gathering
+      }
+    }
+
     if gathering.seasons.has(timing.season) { found.push(gathering) }
   }
 
@@ -76,10 +134,25 @@ fn timetabled(mosque: Mosque, date: Date) -> List<Gathering> {
 }
 
 fn funerals(mosque: Mosque, date: Date) -> List<Gathering> {
+  claim every gathering in result { is_held(mosque, gathering) and gathering.id.date == date }
+  claim every gathering: Gathering {
+    if is_held(mosque, gathering)
+        and is_added_funeral(mosque, gathering)
+        and gathering.id.date == date {
+      result.has(gathering)
+    }
+  }
+
   listed = mosque.entries.funerals.get(date) else return []
   timing = mosque.rules.gatherings.get(rules.funeral) else panic("the rules have to describe one")
   var found = List<Gathering>()
-  for funeral in listed {
+  for at, funeral in listed {
+    invariant every held: Gathering {
+      every done in listed[..at] {
+        if is_held(mosque, held) and held.id.date == date and is_for(held, done) { found.has(held) }
+      }
+    }
+
     if funeral.is_canceled { continue }
     id = Id { date, name: funeral.name }
     found.push(with_entries(mosque.entries, id, rules.funeral, timing, funeral.start))
