@@ -1,7 +1,7 @@
 // Decides whether a change that staff ask for makes sense, and what it does to their entries.
 import time { Date }
 import ./clock_time { ClockTime }
-import ./entries { Entries, Funeral, Move }
+import ./entries { Entries, Move }
 import ./gatherings { Gathering }
 import ./months
 import ./mosque { Mosque }
@@ -24,8 +24,7 @@ pub fn delay(mosque: Mosque, request: Delay, now: Moment) -> Change {
 
   var changed = mosque.entries
   if start != gathering.start {
-    move = Move { from: gathering.start, to: start, entered: now }
-    changed.moves.get_or_insert(gathering.id, []).push(move)
+    changed.add_move(gathering.id, Move { from: gathering.start, to: start, entered: now })
   }
 
   Change { entries: changed, summary: "{name} on {date} is now at {request.time}" }
@@ -45,21 +44,15 @@ pub fn add_funeral(mosque: Mosque, request: requests.Funeral, now: Moment) -> Ch
   }
 
   var changed = mosque.entries
-  edit listed = changed.funerals.get_or_insert(date, [])
-  name = "{rules.funeral}-{listed.size + 1}"
-  listed.push(Funeral { name, start })
+  name = changed.add_funeral(date, start)
   Change { entries: changed, summary: "{name} on {date} is at {request.time}" }
 }
 
 pub fn cancel_funeral(mosque: Mosque, request: Cancel, now: Moment) -> Change {
   date = request.date else mosque.date_at(now)
-  name = request.funeral
-  missing = Problem("staff have added no {name} on {date}")
   var changed = mosque.entries
-  edit listed = changed.funerals.get(date) else fail missing
-  edit funeral = listed.first_where(each => each.name == name) else fail missing
-  funeral.is_canceled = true
-  Change { entries: changed, summary: "{name} on {date} is canceled" }
+  changed.cancel_funeral(date, request.funeral)
+  Change { entries: changed, summary: "{request.funeral} on {date} is canceled" }
 }
 
 pub fn confirm_ramadan(mosque: Mosque, first_day: Date, now: Moment) -> Change {

@@ -115,6 +115,17 @@ test "a funeral can be moved or canceled, and its name isn't used again" {
   })
 }
 
+test "a saved time that's days from its date stops the daemon from starting" {
+  with_example(() => {
+    start_at("09:00")
+    expect run_command(each("funeral 20:00", "delay isha 20:00")).exit_code == 0
+    main_host().send_sigterm()
+    saved = scenarios.read_file("state/entries.json") else panic("it was accepted")
+    write_file("state/entries.json", saved.replace("03-01T20:00", "03-09T20:00"))
+    expect run_command(scenes.serve_line).stderr.starts_with("miqat: state/entries.json: ")
+  })
+}
+
 test "staff who act at once lose no change, and don't add one funeral twice" {
   with_example(() => {
     start_at("09:00")

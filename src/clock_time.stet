@@ -27,12 +27,23 @@ pub ClockTime is FromText {
   }
 }
 
+// Whether a time that's written for `date` could mean `moment`, in a zone within a day of UTC. A
+// plan only reads the dates around it, so it would miss a gathering that was any further away.
+pub fn is_near(date: Date, moment: Moment) -> Bool {
+  date.start_of_day() - 24h <= moment < date.start_of_day() + 72h
+}
+
 // If the clocks go back and show this time twice, it means the first.
 pub fn ClockTime.on(self, date: Date, local: Zone) -> Moment {
+  claim if succeeds { is_near(date, result) }
+
   midnight = LocalTime { date, time: TimeOfDay { hour: 0, minute: 0, second: 0, ms: 0 } }
   wall = midnight.plus(1h * @hour + 1m * @minute) else fail Problem("that's after the year 9999")
-  match local.to_moment(wall) {
+  found = match local.to_moment(wall) {
     :unique(moment) | :ambiguous(moment, _) => moment
     :skipped(_, _) => fail Problem("the clocks go forward past {self} on {date}")
   }
+
+  if not is_near(date, found) { fail Problem("the time zone is more than a day from UTC") }
+  found
 }

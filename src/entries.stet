@@ -2,17 +2,25 @@
 import io
 import json { Json }
 import time { Date }
+import ./clock_time { is_near }
 import ./gatherings { Id }
 import ./months { Ramadan, Season }
 import ./problems { Problem }
+import ./rules
 
-pub data Entries {
-  moves: Map<Id, List<Move>> = Map(),
-  funerals: Map<Date, List<Funeral>> = Map(),
-  ramadans: List<Ramadan> = [],
+pub type Entries {
+  pub readonly moves: Map<Id, List<Move>> = Map(),
+  pub readonly funerals: Map<Date, List<Funeral>> = Map(),
+  pub ramadans: List<Ramadan> = [],
   // The seasons of gatherings that had already begun when a month's start was changed.
-  kept_seasons: Set<(Id, Season)> = Set(),
+  pub kept_seasons: Set<(Id, Season)> = Set(),
 }
+  claim every id, listed in @moves {
+    every move in listed { is_near(id.date, move.from) and is_near(id.date, move.to) }
+  }
+  claim every date, listed in @funerals {
+    every funeral in listed { is_near(date, funeral.start) }
+  }
 
 // A change to a gathering's start, and when it was entered.
 pub data Move { from: Moment, to: Moment, entered: Moment }
@@ -22,6 +30,31 @@ pub data Move { from: Moment, to: Moment, entered: Moment }
 pub data Funeral { name: Text, start: Moment, is_canceled: Bool = false }
 
 Entries is Json { is_saved = true }
+
+pub fn Entries.new() -> Entries { Entries {} }
+
+pub fn Entries.add_move(edit self, id: Id, move: Move) {
+  proved require is_near(id.date, move.from) and is_near(id.date, move.to)
+
+  @moves.get_or_insert(id, []).push(move)
+}
+
+// Returns the funeral's name.
+pub fn Entries.add_funeral(edit self, date: Date, start: Moment) -> Text {
+  proved require is_near(date, start)
+
+  edit listed = @funerals.get_or_insert(date, [])
+  name = "{rules.funeral}-{listed.size + 1}"
+  listed.push(Funeral { name, start })
+  name
+}
+
+pub fn Entries.cancel_funeral(edit self, date: Date, name: Str) {
+  missing = Problem("staff have added no {name} on {date}")
+  edit listed = @funerals.get(date) else fail missing
+  edit funeral = listed.first_where(each => each.name == name) else fail missing
+  funeral.is_canceled = true
+}
 
 // A gathering has the seasons of its date, and any that it had when a month's start was changed.
 pub spec fn Entries.gives_season(self, id: Id, season: Season) -> Bool {

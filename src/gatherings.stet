@@ -1,13 +1,14 @@
 // Which gatherings take place, and when.
 import time { Date }
+import ./clock_time { is_near }
 import ./entries { Entries, Funeral, Move }
 import ./months { Season }
 import ./mosque { Mosque }
 import ./periods { Period }
 import ./rules { Kind }
 
-// A gathering starts within two days of its date's beginning. It lasts up to a day, and a rule then
-// reaches up to a day further, and waits or joins for up to another. One more is for clock changes.
+// A gathering starts within three days of its date's beginning in UTC. It lasts up to a day, and a
+// rule then reaches up to a day further, and waits or joins for up to another.
 const reach_in_days = 6
 
 // A gathering keeps its id when its time changes.
@@ -78,13 +79,48 @@ spec fn starts_at_latest(gathering: Gathering, first_start: Moment) -> Bool {
   gathering.start == if gathering.moves.last() is some(move) { move.to } else { first_start }
 }
 
+// Whether the longest rules that can be written could make the gathering matter during `span`.
+// Equipment can be held on for two days before any time that it has had, and an announcement can
+// wait until two days and a minute after its end.
+pub spec fn is_in_reach(gathering: Gathering, span: Period) -> Bool {
+  span.from < gathering.start + 1m * gathering.timing.lasts + 48h + 1m
+    and (gathering.start - 48h <= span.to
+      or any move in gathering.moves { move.from - 48h <= span.to })
+}
+
+pub proof fn stays_near_its_date(mosque: Mosque, gathering: Gathering) {
+  require is_held(mosque, gathering)
+
+  claim is_near(gathering.id.date, gathering.start)
+  claim every move in gathering.moves { is_near(gathering.id.date, move.from) }
+}
+
 // Returns every gathering that could affect the building during `span`, in order of their starts.
 pub fn around(mosque: Mosque, span: Period) -> List<Gathering> {
   claim every gathering in result { has_entered_time(mosque, gathering) }
+  claim every gathering in result { is_held(mosque, gathering) }
+  claim every gathering: Gathering {
+    if is_held(mosque, gathering) and is_in_reach(gathering, span) { result.has(gathering) }
+  }
 
-  first = mosque.date_at(span.from)
+  first = time.date(span.from)
+  days = time.days_between(first, time.date(span.to))
+  prove every held: Gathering {
+    if is_held(mosque, held) and is_in_reach(held, span) {
+      -reach_in_days <= time.days_between(first, held.id.date) <= days + reach_in_days
+    }
+  } by {
+    stays_near_its_date(mosque, held)
+  }
+
   var found = List<Gathering>()
-  for n in -reach_in_days..=time.days_between(first, mosque.date_at(span.to)) + reach_in_days {
+  for n in -reach_in_days..days + reach_in_days + 1 {
+    invariant every held: Gathering {
+      if is_held(mosque, held) and -reach_in_days <= time.days_between(first, held.id.date) < n {
+        found.has(held)
+      }
+    }
+
     if first.plus_days(n) is some(date) { found.append(on_date(mosque, date)) }
   }
 

@@ -9,7 +9,7 @@ import ./problems { Problem }
 import ./rules { Rules }
 import ./timetable { Timetable }
 
-pub data Mosque { rules: Rules, zone: Zone, timetable: Timetable, entries: Entries = Entries {} }
+pub data Mosque { rules: Rules, zone: Zone, timetable: Timetable, entries: Entries = Entries() }
 
 pub fn Mosque.date_at(self, moment: Moment) -> Date { @zone.to_local(moment).date }
 

@@ -3,14 +3,17 @@
 import csv
 import time { Date }
 import zone { Zone }
-import ./clock_time { ClockTime }
+import ./clock_time { ClockTime, is_near }
 import ./problems { Problem }
 import ./rules { Rules }
 
 const daily_prayers: List<Text> = ["fajr", "dhuhr", "asr", "maghrib", "isha"]
 
 // When each gathering starts, by its date and then its name.
-pub data Timetable { days: Map<Date, Map<Text, Moment>> }
+pub type Timetable { pub readonly days: Map<Date, Map<Text, Moment>> }
+  claim every date, starts in @days {
+    every _, start in starts { is_near(date, start) }
+  }
 
 pub fn Timetable.start(self, date: Date, name: Str) -> Moment? { (try @days.get(date)).get(name) }
 
@@ -38,6 +41,10 @@ pub fn Timetable.parse(text: Str, rules: Rules, local: Zone) -> Timetable {
 }
 
 fn parse_row(reader: csv.Reader, local: Zone) -> (Date, Map<Text, Moment>) {
+  claim if succeeds {
+    every _, start in result.1 { is_near(result.0, start) }
+  }
+
   written = (reader.get("date") else panic("the header was checked")).trim()
   date = Date.parse(written) else fail Problem("\"{written}\" isn't a date, such as 2027-03-01")
   var starts = Map<Text, Moment>()
