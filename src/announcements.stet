@@ -30,8 +30,32 @@ fn window(rule: Announcement, gathering: Gathering) -> Period {
   Period { from: due, to: if due < gathering.start { min(limit, gathering.start) } else { limit } }
 }
 
+// Whether `cue` is one of the rules' announcements for this gathering. It's known by the rule's
+// name and the gathering's id alone, and can't begin before it's due or once it has waited too
+// long.
+pub spec fn is_cue_for(
+  cue: Cue,
+  announcements: Map<Text, Announcement>,
+  gathering: Gathering,
+) -> Bool {
+  due = match cue.rule.when {
+    :before(minutes) => gathering.start - 1m * minutes
+    :after(minutes) => gathering.start + 1m * gathering.timing.lasts + 1m * minutes
+  }
+
+  cue.occasion.gathering == gathering.id
+    and announcements.get(cue.occasion.announcement) == cue.rule
+    and gathering.matches(cue.rule.kinds, cue.rule.season)
+    and cue.window.from == due
+    and cue.window.to <= due + 1m * (cue.rule.max_wait + 1)
+}
+
 // Returns the announcements for these gatherings, in the order that they fall due.
 pub fn cues(announcements: Map<Text, Announcement>, all: [Gathering]) -> List<Cue> {
+  claim every cue in result {
+    any gathering in all { is_cue_for(cue, announcements, gathering) }
+  }
+
   var found = List<Cue>()
   for gathering in all {
     for name, rule in announcements {

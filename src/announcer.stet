@@ -1,9 +1,10 @@
 // Makes announcements, one at a time, and keeps the record that stops any from being made twice.
 import io
 import json { Json }
-import ./announcements { Cue, Occasion }
+import ./announcements { Occasion }
 import ./commands { Commands }
-import ./gatherings { Gathering }
+import ./gatherings { Gathering, is_held }
+import ./mosque { Mosque }
 import ./problems { Problem }
 
 // Nothing is ever dropped from this, since a clock that's set back could bring any date round
@@ -23,15 +24,34 @@ pub fn Announcer.load(file: Path) -> Announcer {
   Announcer { file, made: record.made }
 }
 
-fn save(file: Path, record: Record) { io.save(file, json.encode(record)) }
+fn save(file: Path, record: Record) {
+  claim if succeeds {
+    any io.save(_, bytes, durable) returned _ { durable and json.spells(bytes, record) }
+  }
+
+  io.save(file, json.encode(record))
+}
 
 // Begins the first announcement that's due, unless one is still playing.
-pub fn Announcer.follow_plan(edit self, edit programs: Commands, cues: [Cue], all: [Gathering]) {
+pub fn Announcer.follow_plan(edit self, edit programs: Commands, mosque: Mosque) {
   // By the latest reading of the clock, a routine announcement is outside every protected period.
   claim before Commands.announce(_, begun) {
     last Clock.now returned moment
-      and (not begun.rule.is_routine
-        or every gathering in all { not announcements.is_protected(gathering, moment) })
+      and (not begun.rule.is_routine or every gathering: Gathering {
+        not (is_held(mosque, gathering) and announcements.is_protected(gathering, moment))
+      })
+  }
+
+  // It's one of the mosque's own, for a gathering that's held, and its time has come.
+  claim before Commands.announce(_, begun) {
+    any gathering: Gathering {
+      is_held(mosque, gathering)
+        and announcements.is_cue_for(begun, mosque.rules.announcements, gathering)
+    }
+  }
+
+  claim before Commands.announce(_, begun) {
+    last Clock.now returned moment and begun.window.has(moment)
   }
 
   // It's new, it's on the disk before it begins, and it's never forgotten.
@@ -47,6 +67,8 @@ pub fn Announcer.follow_plan(edit self, edit programs: Commands, cues: [Cue], al
 
   if @playing is not none { return }
   now = Clock.now()
+  all = gatherings.near(mosque, now)
+  cues = announcements.cues(mosque.rules.announcements, all)
   cue = cues.first_where(each => each.may_begin(all, @made, now)) else return
 
   // It's recorded first, so a crash may lose an announcement, but can't repeat one.
@@ -58,7 +80,8 @@ pub fn Announcer.follow_plan(edit self, edit programs: Commands, cues: [Cue], al
   }
 
   // On a slow disk, a protected period may have begun during the save.
-  if not cue.may_begin(all, @made, Clock.now()) {
+  later = Clock.now()
+  if not cue.may_begin(gatherings.near(mosque, later), @made, later) {
     Log.line("not announcing {cue.occasion} now, since recording it took too long")
     return
   }

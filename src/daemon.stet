@@ -4,7 +4,6 @@ import sockets { SignalQueue }
 import system
 import tasks
 import time { Date }
-import ./announcements
 import ./announcer { Announcer }
 import ./changes { Change }
 import ./commands { Commands }
@@ -85,7 +84,7 @@ fn time_to_next_minute(acted_on: Moment) -> Duration {
 fn Daemon.follow_plan(edit self, now: Moment) {
   all = gatherings.around(@mosque, Period { from: now, to: now })
   @switches.follow_plan(edit @commands, @mosque.rules.equipment, all, now)
-  @announcer.follow_plan(edit @commands, announcements.cues(@mosque.rules.announcements, all), all)
+  @announcer.follow_plan(edit @commands, @mosque)
 }
 
 fn Daemon.collect_finished(edit self) {

@@ -25,6 +25,10 @@ pub data Gathering {
 
 // Whether a rule is for this gathering. One with no list of kinds is for every kind.
 pub fn Gathering.matches(self, kinds: List<Text>?, season: Season) -> Bool {
+  claim if not @seasons.has(season) { not result }
+  claim if @seasons.has(season) and kinds is none { result }
+  claim if @seasons.has(season) and kinds is some(listed) { result == listed.has(@kind) }
+
   @seasons.has(season) and (if kinds is some(listed) { listed.has(@kind) } else { true })
 }
 
@@ -125,6 +129,18 @@ pub fn around(mosque: Mosque, span: Period) -> List<Gathering> {
   }
 
   found.sorted_by(gathering => gathering.start)
+}
+
+// Returns every gathering that could affect the building at this moment.
+pub fn near(mosque: Mosque, now: Moment) -> List<Gathering> {
+  claim every gathering in result { is_held(mosque, gathering) }
+  claim every gathering: Gathering {
+    if is_held(mosque, gathering) and is_in_reach(gathering, Period { from: now, to: now }) {
+      result.has(gathering)
+    }
+  }
+
+  around(mosque, Period { from: now, to: now })
 }
 
 pub fn on_date(mosque: Mosque, date: Date) -> List<Gathering> {

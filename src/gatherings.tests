@@ -24,15 +24,10 @@ test "the longest rules find their gathering, in the furthest zones" {
     join_within: 1440,
   }
 
-  expect equipment.should_be_on(
-    heating,
-    around(mosque, Period { from: early, to: early }),
-    early,
-    true,
-  )
+  expect equipment.should_be_on(heating, near(mosque, early), early, true)
 
   late = start + 72h + 59s
-  all = around(mosque, Period { from: late, to: late })
+  all = near(mosque, late)
   thanks = Announcement { command: ["say"], when: :after(1440), max_wait: 1440 }
   expect announcements.cues(Map.of_pairs([("thanks", thanks)]), all)
     .any(cue => cue.may_begin(all, Set(), late))
