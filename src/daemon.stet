@@ -10,9 +10,7 @@ import ./commands { Commands }
 import ./control { Call, Control }
 import ./day_ahead { Progress }
 import ./entries { Entries }
-import ./gatherings
 import ./mosque { Mosque }
-import ./periods { Period }
 import ./problems { Problem }
 import ./requests { Reply }
 import ./switches { Switches }
@@ -82,8 +80,7 @@ fn time_to_next_minute(acted_on: Moment) -> Duration {
 }
 
 fn Daemon.follow_plan(edit self, now: Moment) {
-  all = gatherings.around(@mosque, Period { from: now, to: now })
-  @switches.follow_plan(edit @commands, @mosque.rules.equipment, all, now)
+  @switches.follow_plan(edit @commands, @mosque, now)
   @announcer.follow_plan(edit @commands, @mosque)
 }
 

@@ -2,8 +2,7 @@
 // the state is worked out afresh each time, so a missed moment or a restart can't leave it wrong.
 import ./commands { Commands }
 import ./equipment
-import ./gatherings { Gathering }
-import ./rules { Equipment }
+import ./mosque { Mosque }
 
 const retry_delay = 15s
 
@@ -31,18 +30,12 @@ fn position(is_on: Bool) -> Text {
   if is_on { "on" } else { "off" }
 }
 
-pub fn Switches.follow_plan(
-  edit self,
-  edit programs: Commands,
-  installed: Map<Text, Equipment>,
-  all: [Gathering],
-  now: Moment,
-) {
-  for name, rule in installed {
+pub fn Switches.follow_plan(edit self, edit programs: Commands, mosque: Mosque, now: Moment) {
+  for name, rule in mosque.rules.equipment {
     latest = @by_name.get(name)
 
     // After a restart it may have been left on, so it isn't switched off just before it's needed.
-    is_on = equipment.should_be_on(rule, all, now, latest?.is_on else true)
+    is_on = equipment.planned_state(mosque, rule, now, latest?.is_on else true)
     if latest is some(switch) and not switch.needs_command(is_on, Clock.monotonic()) { continue }
     Log.line("switching {name} {position(is_on)}")
     programs.switch(name, rule, is_on)
