@@ -20,11 +20,21 @@ pub fn Commands.new(local: Zone) -> Commands {
 }
 
 pub fn Commands.switch(edit self, name: Str, equipment: Equipment, to_on: Bool) {
+  claim Commands.start.calls.size == 1
+  claim before Commands.start(_, device, started) {
+    device == :equipment(name) and started == if to_on { equipment.on } else { equipment.off }
+  }
+
   line = if to_on { equipment.on } else { equipment.off }
   @start(:equipment(name), line, 1s * equipment.timeout_seconds, [])
 }
 
 pub fn Commands.announce(edit self, cue: Cue) {
+  claim Commands.start.calls.size == 1
+  claim before Commands.start(_, device, started) {
+    device is :loudspeaker and started == cue.rule.command
+  }
+
   env: List<exec.Variable> = [
     exec.Variable { name: "MIQAT_GATHERING", value: cue.occasion.gathering.name },
     exec.Variable { name: "MIQAT_TIME", value: @zone.format("%H:%M", cue.gathering_start) },
@@ -40,6 +50,9 @@ fn Commands.start(
   timeout: Duration,
   env: List<exec.Variable>,
 ) {
+  claim exec.start.calls.size == 1
+  claim before exec.start(command) { command == exec.any_program(line[0], line[1..]) }
+
   // A program that exits by itself may leave a process behind, such as one that holds a relay.
   options = exec.Start { output: :inherit, error: :inherit, group: :tree_until_exit, env }
   started = exec.start(exec.any_program(line[0], line[1..]), options)

@@ -50,6 +50,8 @@ pub fn serve(places: Places) {
 }
 
 fn Daemon.run(edit self, edit staff: Control, signals: SignalQueue) {
+  claim before Daemon.follow_plan(_, at) { last Clock.now returned moment and moment == at }
+
   while not tasks.is_canceled() {
     now = Clock.now()
     @follow_plan(now)
@@ -80,6 +82,11 @@ fn time_to_next_minute(acted_on: Moment) -> Duration {
 }
 
 fn Daemon.follow_plan(edit self, now: Moment) {
+  // Both are asked each time, and go by the timetable and the entries that are in force.
+  claim Switches.follow_plan called and Announcer.follow_plan called
+  claim before Switches.follow_plan(_, _, used, at) { identical(used, old @mosque) and at == now }
+  claim before Announcer.follow_plan(_, _, used) { identical(used, old @mosque) }
+
   @switches.follow_plan(edit @commands, @mosque, now)
   @announcer.follow_plan(edit @commands, @mosque)
 }

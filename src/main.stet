@@ -11,9 +11,14 @@ import ./daemon
 import ./day_ahead
 import ./mosque { Mosque }
 import ./requests { Request }
+import ./switches
 
-// No announcement can get round the rules that are proved of this function.
+// No announcement or switch can get round the rules that are proved of these functions.
 claim never uses commands.Commands.announce except [announcer.Announcer.follow_plan]
+claim never uses commands.Commands.switch except [switches.Switches.follow_plan]
+claim never uses Exec.spawn except [commands.Commands.announce, commands.Commands.switch]
+claim never uses announcer.Announcer.follow_plan except [daemon.Daemon.follow_plan]
+claim never uses switches.Switches.follow_plan except [daemon.Daemon.follow_plan]
 
 // Runs a mosque's lights, ventilation and announcements around its prayer timetable.
 type Miqat =
