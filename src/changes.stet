@@ -22,8 +22,9 @@ pub fn delay(mosque: Mosque, request: Delay, now: Moment) -> Change {
     fail Problem("{name} can't be earlier than the timetable's {mosque.clock(approved)}")
   }
 
+  // The timetable's own time is recorded too, so that it stands if the timetable changes.
   var changed = mosque.entries
-  if start != gathering.start {
+  if gathering.moves.last()?.to != start {
     changed.add_move(gathering.id, Move { from: gathering.start, to: start, entered: now })
   }
 
@@ -34,12 +35,14 @@ pub fn add_funeral(mosque: Mosque, request: requests.Funeral, now: Moment) -> Ch
   (date, start) = upcoming(mosque, request.time, request.date, now)
 
   // Two people may enter the same funeral, or one may try again after getting no answer.
-  that_day = gatherings.on_date(mosque, date)
-  if that_day.first_where(each => each.kind == rules.funeral and each.start == start)
-      is some(same) {
+  // It may be listed under another date, since 00:10 is also 24:10 on the day before.
+  nearby = gatherings.near(mosque, start)
+  if nearby.first_where(each => each.kind == rules.funeral and each.start == start) is some(same) {
+    hour = request.time.hour + 24 * time.days_between(same.id.date, date)
+    listed_at = "{hour.zero_pad(2)}:{request.time.minute.zero_pad(2)}"
     return Change {
       entries: mosque.entries,
-      summary: "{same.id.name} on {date} is already at {request.time}",
+      summary: "{same.id.name} on {same.id.date} is already at {listed_at}",
     }
   }
 

@@ -79,6 +79,15 @@ test "going back to the timetable's time undoes a delay" {
   })
 }
 
+test "a time from staff stands when the timetable changes, even if it was the timetable's own" {
+  with_example(() => {
+    start_at("14:00")
+    expect run_command("delay isha 19:30").stdout.starts_with("isha on 2027-03-01 is now at 19:30")
+    write_file("times.csv", "date,isha\n2027-03-01,19:15\n")
+    expect run_command("reload").stdout.contains("19:30  ISHA")
+  })
+}
+
 test "whatever fails, a delay that was accepted is kept" {
   with_example(() => {
     start_at("14:00")
@@ -112,6 +121,18 @@ test "a funeral can be moved or canceled, and its name isn't used again" {
     expect run_command("cancel funeral-1").exit_code == 0 and not plan().contains("FUNERAL")
     expect run_command("funeral 14:00").stdout.contains("14:00  FUNERAL-2, protected")
     expect run_command("cancel isha") == refused("staff have added no isha on 2027-03-01")
+  })
+}
+
+test "a funeral that's entered on both sides of midnight is one prayer, and is called once" {
+  with_example(() => {
+    start_at("23:58")
+    expect run_command("funeral 24:10").exit_code == 0
+    wait(4m)
+    expect run_command("funeral 00:10").stdout
+      .starts_with("funeral-1 on 2027-03-01 is already at 24:10\n")
+    expect watch_until("2027-03-02T00:15").filter(line => line.contains("Please"))
+      == ["00:05 {phones}", "00:09 Please form rows for the funeral prayer."]
   })
 }
 
