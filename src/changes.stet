@@ -1,8 +1,9 @@
 // Decides whether a change that staff ask for makes sense, and what it does to their entries.
 import time { Date }
+import ./announcements { is_protected }
 import ./clock_time { ClockTime }
 import ./entries { Entries, Move }
-import ./gatherings { Gathering }
+import ./gatherings { Gathering, is_held }
 import ./months
 import ./mosque { Mosque }
 import ./periods { Period }
@@ -58,7 +59,40 @@ pub fn cancel_funeral(mosque: Mosque, request: Cancel, now: Moment) -> Change {
   Change { entries: changed, summary: "{request.funeral} on {date} is canceled" }
 }
 
+spec fn has_begun(gathering: Gathering, now: Moment) -> Bool {
+  gathering.start - 1m * gathering.timing.quiet_before <= now
+}
+
+// Each gathering whose protected period has begun is still held at its time, and loses no season,
+// for as long as any rule could be about it.
+spec fn spares_what_has_begun(before: Mosque, after: Entries, now: Moment) -> Bool {
+  every gathering: Gathering {
+    if is_held(before, gathering)
+        and has_begun(gathering, now)
+        and gatherings.is_in_reach(gathering, Period { from: now, to: now }) {
+      seasons = after.seasons_of(gathering.id)
+      is_held(Mosque { ..before, entries: after }, Gathering { ..gathering, seasons })
+        and every season in gathering.seasons { seasons.has(season) }
+    }
+  }
+}
+
+// A season outlives its confirmed dates only for a gathering that had begun in it.
+spec fn keeps_no_other_season(before: Mosque, after: Entries, now: Moment) -> Bool {
+  every kept in after.kept_seasons {
+    before.entries.kept_seasons.has(kept) or any gathering: Gathering {
+      is_held(before, gathering)
+        and has_begun(gathering, now)
+        and gathering.id == kept.0
+        and gathering.seasons.has(kept.1)
+    }
+  }
+}
+
 pub fn confirm_ramadan(mosque: Mosque, first_day: Date, now: Moment) -> Change {
+  claim spares_what_has_begun(mosque, result.entries, now)
+  claim keeps_no_other_season(mosque, result.entries, now)
+
   var changed = mosque.entries
   months.confirm_ramadan(edit changed.ramadans, first_day)
   keep_what_has_begun(edit changed, mosque, now)
@@ -66,6 +100,9 @@ pub fn confirm_ramadan(mosque: Mosque, first_day: Date, now: Moment) -> Change {
 }
 
 pub fn confirm_shawwal(mosque: Mosque, eid: Date, now: Moment) -> Change {
+  claim if succeeds { spares_what_has_begun(mosque, result.entries, now) }
+  claim if succeeds { keeps_no_other_season(mosque, result.entries, now) }
+
   var changed = mosque.entries
   months.confirm_shawwal(edit changed.ramadans, eid)
   keep_what_has_begun(edit changed, mosque, now)
@@ -74,7 +111,24 @@ pub fn confirm_shawwal(mosque: Mosque, eid: Date, now: Moment) -> Change {
 
 // News of the moon can come in the middle of taraweeh, which mustn't then lose its lights.
 fn keep_what_has_begun(edit changed: Entries, before: Mosque, now: Moment) {
-  for gathering in gatherings.around(before, Period { from: now, to: now }) {
+  proved require identical(changed.moves, before.entries.moves)
+    and identical(changed.funerals, before.entries.funerals)
+    and identical(changed.kept_seasons, before.entries.kept_seasons)
+  claim identical(changed.moves, old changed.moves)
+    and identical(changed.funerals, old changed.funerals)
+    and changed.ramadans == old changed.ramadans
+  claim changed.kept_seasons.has_all(old changed.kept_seasons)
+  claim spares_what_has_begun(before, changed, now)
+  claim keeps_no_other_season(before, changed, now)
+
+  nearby = gatherings.near(before, now)
+  for at, gathering in nearby {
+    invariant every done in nearby[..at] {
+      if has_begun(done, now) {
+        every season in done.seasons { changed.gives_season(done.id, season) }
+      }
+    }
+
     if gathering.protected().from > now { continue }
     for season in gathering.seasons {
       if not season.has(gathering.id.date, changed.ramadans) {
@@ -84,9 +138,27 @@ fn keep_what_has_begun(edit changed: Entries, before: Mosque, now: Moment) {
   }
 }
 
+pub spec fn spares_prayers(before: Mosque, after: Mosque, now: Moment) -> Bool {
+  every gathering: Gathering {
+    if is_held(before, gathering) and is_protected(gathering, now) { is_held(after, gathering) }
+  }
+}
+
 // Next month's timetable may be put in place of this one's while people are praying.
 pub fn check_new_timetable(mosque: Mosque, proposed: Timetable, now: Moment) {
-  for gathering in gatherings.around(mosque, Period { from: now, to: now }) {
+  claim fails == any gathering: Gathering {
+    id = gathering.id
+    is_held(mosque, gathering)
+      and is_protected(gathering, now)
+      and proposed.start(id.date, id.name) != mosque.timetable.start(id.date, id.name)
+  }
+
+  // Nobody's prayer is moved or dropped under them.
+  claim if succeeds {
+    spares_prayers(mosque, Mosque { ..mosque, timetable: proposed }, now)
+  }
+
+  for gathering in gatherings.near(mosque, now) {
     id = gathering.id
     is_changed = proposed.start(id.date, id.name) != mosque.timetable.start(id.date, id.name)
     if is_changed and gathering.protected().has(now) {

@@ -194,6 +194,24 @@ test "news of the moon during taraweeh leaves it lit and protected" {
   })
 }
 
+test "news of the moon spares taraweeh from the first minute of its quiet time" {
+  with_example(() => {
+    (clock, is_kept) = each(("20:12", false), ("20:13", true))
+    start_at("2027-03-08T{clock}")
+    expect run_command("ramadan 2027-02-08").exit_code == 0
+    expect run_command("shawwal 2027-03-09").stdout.contains("20:15  TARAWEEH") == is_kept
+  })
+}
+
+test "a prayer is under way for a reload from its quiet time before to its quiet time after" {
+  with_example(() => {
+    (clock, exit_code) = each(("12:57", 0), ("12:58", 1), ("13:12", 1), ("13:13", 0))
+    start_at(clock)
+    write_file("times.csv", "date,dhuhr\n2027-03-01,13:30\n")
+    expect run_command("reload").exit_code == exit_code
+  })
+}
+
 test "a new timetable is taken up, and repeats nothing that was announced" {
   with_example(() => {
     scenes.set_clock("12:56")

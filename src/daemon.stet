@@ -126,6 +126,16 @@ fn Daemon.carry_out(edit self, call: Call) -> Text {
 }
 
 fn Daemon.reload(edit self) {
+  claim if fails { identical(@mosque, old @mosque) }
+  claim if succeeds {
+    last mosque.read_timetable returned timetable
+      and identical(@mosque, Mosque { ..old @mosque, timetable })
+  }
+
+  claim if succeeds {
+    last Clock.now returned now and changes.spares_prayers(old @mosque, @mosque, now)
+  }
+
   timetable = mosque.read_timetable(@places.timetable, @mosque.rules, @mosque.zone)
   changes.check_new_timetable(@mosque, timetable, Clock.now())
   @mosque.timetable = timetable
