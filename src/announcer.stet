@@ -16,6 +16,15 @@ Record is Json { is_saved = true }
 pub type Announcer { file: Path, pub readonly made: Set<Occasion>, playing: Occasion? = none }
 
 pub fn Announcer.load(file: Path) -> Announcer {
+  // What was saved is read back whole, and nothing but a missing file counts as empty.
+  claim every io.read(_) returned bytes {
+    every written: Record {
+      if json.spells(bytes, written) { succeeds and result.made == written.made }
+    }
+  }
+
+  claim every io.read(_) failed problem { problem.reason is :missing or fails }
+
   saved = io.read(file) catch io.Error { reason: :missing, .. } {
     return Announcer { file, made: Set() }
   }

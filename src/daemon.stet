@@ -28,6 +28,11 @@ type Daemon {
   // When the plan was last printed, or none if it has changed since.
   printed_on: Date? = none,
 }
+  // No entries come into force without having been saved.
+  claim every method {
+    identical(@mosque.entries, old @mosque.entries)
+      or any Entries.save(saved) returned _ { identical(saved, @mosque.entries) }
+  }
 
 // Runs until SIGTERM or SIGINT. It leaves the equipment as it is, since people may be praying.
 pub fn serve(places: Places) {
@@ -51,6 +56,14 @@ pub fn serve(places: Places) {
 
 fn Daemon.run(edit self, edit staff: Control, signals: SignalQueue) {
   claim before Daemon.follow_plan(_, at) { last Clock.now returned moment and moment == at }
+
+  // Nobody is told that a request was accepted, except by the answer to their own call.
+  claim before Control.reply(_, connection, reply) {
+    reply is :refused(_)
+      or (last Daemon.answer(_, call) returned answer
+        and call.connection == connection
+        and answer == reply)
+  }
 
   while not tasks.is_canceled() {
     now = Clock.now()
@@ -101,6 +114,13 @@ fn Daemon.collect_finished(edit self) {
 }
 
 fn Daemon.answer(edit self, call: Call) -> Reply {
+  // A change is accepted only once the entries that are in force with it are on the disk.
+  claim if result is :ok(_) and call.request is not (:day(_) | :reload) {
+    last Entries.save(saved) returned _ and identical(saved, @mosque.entries)
+  }
+
+  claim if result is :refused(_) { identical(@mosque, old @mosque) }
+
   text = @carry_out(call) catch e { return :refused("{e}") }
   :ok(text)
 }
@@ -143,6 +163,10 @@ fn Daemon.reload(edit self) {
 }
 
 fn Daemon.apply(edit self, take change: Change, call: Call) -> Text {
+  claim if succeeds {
+    identical(@mosque, Mosque { ..old @mosque, entries: (old change).entries })
+  }
+
   change.entries.save(@places.entries()) catch e {
     // A save can fail after it has replaced the file, and a restart would then find the change.
     @mosque.entries.save(@places.entries()) catch again { Log.line("{again}") }

@@ -69,8 +69,23 @@ pub fn Entries.seasons_of(self, id: Id) -> List<Season> {
 }
 
 pub fn Entries.load(file: Path) -> Entries {
+  // What was saved is read back whole, and nothing but a missing file counts as empty.
+  claim every io.read(_) returned bytes {
+    every written: Entries {
+      if json.spells(bytes, written) { succeeds and result == written }
+    }
+  }
+
+  claim every io.read(_) failed problem { problem.reason is :missing or fails }
+
   saved = io.read(file) catch io.Error { reason: :missing, .. } { return Entries {} }
   json.decode<Entries>(saved) catch e { fail Problem("{e}").in_file(file) }
 }
 
-pub fn Entries.save(self, file: Path) { io.save(file, json.encode(self)) }
+pub fn Entries.save(self, file: Path) {
+  claim if succeeds {
+    any io.save(_, bytes, durable) returned _ { durable and json.spells(bytes, self) }
+  }
+
+  io.save(file, json.encode(self))
+}

@@ -9,6 +9,7 @@ import ./commands
 import ./control
 import ./daemon
 import ./day_ahead
+import ./entries
 import ./mosque { Mosque }
 import ./requests { Request }
 import ./switches
@@ -19,6 +20,20 @@ claim never uses commands.Commands.switch except [switches.Switches.follow_plan]
 claim never uses Exec.spawn except [commands.Commands.announce, commands.Commands.switch]
 claim never uses announcer.Announcer.follow_plan except [daemon.Daemon.follow_plan]
 claim never uses switches.Switches.follow_plan except [daemon.Daemon.follow_plan]
+
+// Nothing else can overwrite or remove what has been saved.
+claim never uses entries.Entries.save except [daemon.Daemon.apply]
+claim never uses announcer.save except [announcer.Announcer.follow_plan]
+
+claim never uses files except [
+  files.read,
+  Exec.spawn,
+  io.make_folders,
+  io.lock,
+  control.Control.listen,
+  entries.Entries.save,
+  announcer.save,
+]
 
 // Runs a mosque's lights, ventilation and announcements around its prayer timetable.
 type Miqat =
