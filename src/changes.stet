@@ -1,9 +1,9 @@
 // Decides whether a change that staff ask for makes sense, and what it does to their entries.
 import time { Date }
-import ./announcements { is_protected }
+import ./announcements { Cue, is_cue_for, is_protected }
 import ./clock_time { ClockTime }
 import ./entries { Entries, Move }
-import ./gatherings { Gathering, is_held }
+import ./gatherings { Gathering, Id, is_held }
 import ./months
 import ./mosque { Mosque }
 import ./periods { Period }
@@ -15,7 +15,29 @@ import ./timetable { Timetable }
 // The entries as they'll be once they're saved, and a sentence that says what changed.
 pub data Change { entries: Entries, summary: Text }
 
+spec fn changes_only_times(before: Entries, after: Entries) -> Bool {
+  after.keeps(before)
+    and identical(after.funerals, before.funerals)
+    and after.ramadans == before.ramadans
+    and identical(after.kept_seasons, before.kept_seasons)
+}
+
 pub fn delay(mosque: Mosque, request: Delay, now: Moment) -> Change {
+  // The gathering that was named gets the time that was given, and no other is moved.
+  claim if succeeds {
+    any id: Id {
+      id.name == request.gathering
+        and (request.date is none or request.date == id.date)
+        and request.time.on(id.date, mosque.zone) returns given
+        and result.entries.moves.get(id)?.last()?.to == given
+        and every other: Id {
+          other == id or result.entries.moves.get(other) == mosque.entries.moves.get(other)
+        }
+    }
+  }
+
+  claim if succeeds { changes_only_times(mosque.entries, result.entries) }
+
   (date, start) = upcoming(mosque, request.time, request.date, now)
   name = request.gathering
   gathering = find(mosque, date, name)
@@ -32,7 +54,57 @@ pub fn delay(mosque: Mosque, request: Delay, now: Moment) -> Change {
   Change { entries: changed, summary: "{name} on {date} is now at {request.time}" }
 }
 
+// A delay makes no announcement new. Each one after it is for a gathering that was already held,
+// and has the identity that it had then, so the record of what was made still has it.
+pub proof fn a_delay_makes_nothing_new(
+  mosque: Mosque,
+  request: Delay,
+  now: Moment,
+  moved: Gathering,
+  cue: Cue,
+) {
+  require is_cue_for(cue, mosque.rules.announcements, moved)
+
+  claim if delay(mosque, request, now) returns change
+      and is_held(Mosque { ..mosque, entries: change.entries }, moved) {
+    any earlier: Gathering {
+      is_held(mosque, earlier) and earlier.id == moved.id and every was: Cue {
+        if is_cue_for(was, mosque.rules.announcements, earlier)
+            and was.occasion.announcement == cue.occasion.announcement {
+          was.occasion == cue.occasion
+        }
+      }
+    }
+  }
+
+  if delay(mosque, request, now) returns change
+      and is_held(Mosque { ..mosque, entries: change.entries }, moved) {
+    gatherings.is_held_whatever_its_time(
+      Mosque { ..mosque, entries: change.entries },
+      mosque,
+      moved,
+    )
+  }
+}
+
 pub fn add_funeral(mosque: Mosque, request: requests.Funeral, now: Moment) -> Change {
+  claim if succeeds {
+    result.entries.keeps(mosque.entries) and result.entries.ramadans == mosque.entries.ramadans
+  }
+
+  // A second funeral at the same time is the same prayer, whichever date it's listed under.
+  claim if succeeds and upcoming(mosque, request.time, request.date, now) returns (day, given) {
+    if any held: Gathering {
+      is_held(mosque, held) and held.kind == rules.funeral and held.start == given
+    } {
+      identical(result.entries, mosque.entries)
+    } else {
+      result.entries.funerals.get(day)?.last() is some(added)
+        and added.start == given
+        and not added.is_canceled
+    }
+  }
+
   (date, start) = upcoming(mosque, request.time, request.date, now)
 
   // Two people may enter the same funeral, or one may try again after getting no answer.
@@ -53,6 +125,10 @@ pub fn add_funeral(mosque: Mosque, request: requests.Funeral, now: Moment) -> Ch
 }
 
 pub fn cancel_funeral(mosque: Mosque, request: Cancel, now: Moment) -> Change {
+  claim if succeeds {
+    result.entries.keeps(mosque.entries) and result.entries.ramadans == mosque.entries.ramadans
+  }
+
   date = request.date else mosque.date_at(now)
   var changed = mosque.entries
   changed.cancel_funeral(date, request.funeral)
@@ -92,6 +168,11 @@ spec fn keeps_no_other_season(before: Mosque, after: Entries, now: Moment) -> Bo
 pub fn confirm_ramadan(mosque: Mosque, first_day: Date, now: Moment) -> Change {
   claim spares_what_has_begun(mosque, result.entries, now)
   claim keeps_no_other_season(mosque, result.entries, now)
+  claim result.entries.keeps(mosque.entries)
+  claim any ramadan in result.entries.ramadans { ramadan.first_day == first_day }
+  claim every ramadan in result.entries.ramadans {
+    ramadan.first_day == first_day or mosque.entries.ramadans.has(ramadan)
+  }
 
   var changed = mosque.entries
   months.confirm_ramadan(edit changed.ramadans, first_day)
@@ -102,6 +183,13 @@ pub fn confirm_ramadan(mosque: Mosque, first_day: Date, now: Moment) -> Change {
 pub fn confirm_shawwal(mosque: Mosque, eid: Date, now: Moment) -> Change {
   claim if succeeds { spares_what_has_begun(mosque, result.entries, now) }
   claim if succeeds { keeps_no_other_season(mosque, result.entries, now) }
+  claim if succeeds { result.entries.keeps(mosque.entries) }
+  claim if succeeds { months.is_in_season(:eid, eid, result.entries.ramadans) }
+  claim if succeeds {
+    every ramadan in result.entries.ramadans {
+      any was in mosque.entries.ramadans { was.first_day == ramadan.first_day }
+    }
+  }
 
   var changed = mosque.entries
   months.confirm_shawwal(edit changed.ramadans, eid)

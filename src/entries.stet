@@ -33,8 +33,25 @@ Entries is Json { is_saved = true }
 
 pub fn Entries.new() -> Entries { Entries {} }
 
+// Nothing that staff entered is lost. Each gathering's times are only added to, and each funeral
+// keeps its place, its name and its first time, and stays canceled if it was.
+pub spec fn Entries.keeps(self, earlier: Entries) -> Bool {
+  @kept_seasons.has_all(earlier.kept_seasons)
+    and every id, was in earlier.moves {
+      @moves.get(id) is some(listed) and was.is_prefix_of(listed)
+    }
+    and every date, was in earlier.funerals {
+      @funerals.get(date) is some(listed) and was.size <= listed.size and every i, funeral in was {
+        listed[i] == funeral or listed[i] == Funeral { ..funeral, is_canceled: true }
+      }
+    }
+}
+
 pub fn Entries.add_move(edit self, id: Id, move: Move) {
   proved require is_near(id.date, move.from) and is_near(id.date, move.to)
+  claim @moves.get(id) == ((old @moves).get(id) else []) + [move]
+  claim every other: Id { other == id or @moves.get(other) == (old @moves).get(other) }
+  claim identical(self, Entries { ..old self, moves: @moves })
 
   @moves.get_or_insert(id, []).push(move)
 }
@@ -42,6 +59,13 @@ pub fn Entries.add_move(edit self, id: Id, move: Move) {
 // Returns the funeral's name.
 pub fn Entries.add_funeral(edit self, date: Date, start: Moment) -> Text {
   proved require is_near(date, start)
+  claim @funerals.get(date)
+    == ((old @funerals).get(date) else []) + [Funeral { name: result, start }]
+  claim every other: Date {
+    other == date or @funerals.get(other) == (old @funerals).get(other)
+  }
+
+  claim identical(self, Entries { ..old self, funerals: @funerals })
 
   edit listed = @funerals.get_or_insert(date, [])
   name = "{rules.funeral}-{listed.size + 1}"
@@ -50,6 +74,20 @@ pub fn Entries.add_funeral(edit self, date: Date, start: Moment) -> Text {
 }
 
 pub fn Entries.cancel_funeral(edit self, date: Date, name: Str) {
+  claim if succeeds {
+    @funerals.get(date) is some(now) and any each in now { each.name == name and each.is_canceled }
+  }
+
+  claim @keeps(old self)
+  claim identical(self, Entries { ..old self, funerals: @funerals })
+
+  // No other funeral is canceled with it.
+  claim every day, was in old @funerals {
+    every i, each in was {
+      (day == date and each.name == name) or @funerals.get(day)?.get(i) == each
+    }
+  }
+
   missing = Problem("staff have added no {name} on {date}")
   edit listed = @funerals.get(date) else fail missing
   edit funeral = listed.first_where(each => each.name == name) else fail missing

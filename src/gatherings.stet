@@ -83,6 +83,29 @@ spec fn starts_at_latest(gathering: Gathering, first_start: Moment) -> Bool {
   gathering.start == if gathering.moves.last() is some(move) { move.to } else { first_start }
 }
 
+// If two mosques differ only in the times that staff gave, they hold the same gatherings.
+pub proof fn is_held_whatever_its_time(one: Mosque, other: Mosque, gathering: Gathering) {
+  require is_held(one, gathering)
+  require identical(one.rules, other.rules) and identical(one.timetable, other.timetable)
+  require identical(one.entries.funerals, other.entries.funerals)
+  require one.entries.ramadans == other.entries.ramadans
+  require identical(one.entries.kept_seasons, other.entries.kept_seasons)
+
+  claim any same: Gathering { is_held(other, same) and same.id == gathering.id }
+
+  id = gathering.id
+  moves = other.entries.moves.get(id) else []
+  if is_timetabled(one, gathering) and one.timetable.start(id.date, id.name) is some(approved) {
+    prove is_held(other, Gathering { ..gathering, moves, start: moves.last()?.to else approved })
+  } else if one.entries.funerals.get(id.date) is some(listed) {
+    prove every funeral in listed {
+      if is_for(gathering, funeral) {
+        is_held(other, Gathering { ..gathering, moves, start: moves.last()?.to else funeral.start })
+      }
+    }
+  }
+}
+
 // Whether the longest rules that can be written could make the gathering matter during `span`.
 // Equipment can be held on for two days before any time that it has had, and an announcement can
 // wait until two days and a minute after its end.
