@@ -1,38 +1,149 @@
-// Plays evenings of arbitrary changes and power cuts against the real daemon, and watches the
-// building for harm. It works from the example's numbers, and calls none of the planning code.
+// Plays evenings of arbitrary changes and power cuts against the real daemon. After each change and
+// each minute, the commands that it has run have to be just those that the model expects.
+import time { Date }
+import zone
 import server/scenarios { main_host, run_command, wait, write_file }
+import ./evening_model { Kind, Model, Month, Prayer, Relay }
 import ./scenes { commands_run, start_at, watch_until, with_example }
 
 with scenarios
 
-type Prayer = maghrib | isha
-type Soon = Int where 1 <= it <= 25
-type Action = delay(Prayer, Soon) | funeral(Soon) | power_cut
+// `ahead` and `ahead_later` are London's minutes ahead of UTC, before and after 01:00 UTC.
+table Evening    | date: Str    | times: [Str; 3]             | ahead: Int | ahead_later: Int {
+  ordinary       | "2027-03-01" | ["18:00", "18:25", "19:20"] | 0          | 0
+  past_midnight  | "2027-06-21" | ["23:35", "24:00", "24:55"] | 60         | 60
+  clocks_forward | "2027-03-27" | ["24:30", "24:55", "26:50"] | 0          | 60
+  clocks_back    | "2027-10-30" | ["25:30", "25:55", "26:00"] | 60         | 0
+}
+
+const clocks_change = 25 * 60
+const whole_day = 24 * 60
+
+fn Evening.day(self, days_later: Int) -> Date {
+  Date.parse(@date)?.plus_days(days_later) else panic("that's a date")
+}
+
+fn Evening.utc(self, minute: Int) -> Text {
+  zone.format("%FT%R", @day(0).start_of_day() + 1m * minute)
+}
+
+// What the mosque's clocks show, in minutes after the evening's own midnight.
+fn Evening.shown(self, minute: Int) -> Int {
+  minute + if minute < clocks_change { @ahead } else { @ahead_later }
+}
+
+// A time that the clocks show twice means the first.
+fn Evening.meant(self, shown: Int) -> Int {
+  if shown - @ahead < clocks_change { shown - @ahead } else { shown - @ahead_later }
+}
+
+fn Evening.first_listed(self, kind: Kind) -> Int {
+  written = @times[Int(kind)]
+  (some(hour), some(minute)) =
+    (written[..2].to_int(), written[3..].to_int()) else panic("that's a time")
+  @meant(hour * 60 + minute)
+}
+
+fn Evening.clock(self, minute: Int, day: Int = 0) -> Text {
+  shown = @shown(minute) - day * whole_day
+  "{(shown / 60).zero_pad(2)}:{(shown % 60).zero_pad(2)}"
+}
+
+fn Evening.write_timetable(self, prayers: [Prayer]) {
+  cells = prayers[..3].map(prayer => prayer.listed.map(start => @clock(start)) else "")
+  write_file("times.csv", "date,maghrib,isha,taraweeh\n{@date},{cells.join(",")}\n")
+}
+
+type Soon = Int where 0 <= it <= 25
+type Listed = Kind where it != :funeral
+
+// A delay or a cancel is of the latest funeral.
+type Action =
+  | delay(Kind, Soon)
+  | funeral(Soon)
+  | funeral_on_next_date(Soon)
+  | cancel
+  | reload(Listed, later_by: Soon?)
+  | confirm(Month)
+  | power_cut
 
 // Each action is followed by that many minutes.
-type Steps = List<(Action, Soon)> where it.size <= 5
+type Steps = List<(Action, Soon)> where it.size <= 8
 
-// In minutes after midnight.
-data Held { start: Int, lasts: Int, quiet_after: Int = 3 }
+// `seen` counts the commands that have been checked.
+data Play { evening: Evening, model: Model, relays_on: Set<Relay> = Set(), seen: Int = 0 }
 
-const approved = Map<Text, Held>.of_pairs([
-  ("maghrib", Held { start: 18 * 60, lasts: 10 }),
-  ("isha", Held { start: 18 * 60 + 25, lasts: 15 }),
-])
+// Returns whether it was accepted.
+fn ask(line: Str, should_be_accepted: Bool = true) -> Bool {
+  expect run_command(line).exit_code == if should_be_accepted { 0 } else { 1 }
+  should_be_accepted
+}
 
-fn clock(minute: Int) -> Text { "{minute / 60}:{(minute % 60).zero_pad(2)}" }
+fn Play.delay(edit self, kind: Kind, soon: Int) {
+  (evening, now, month) = (@evening, @model.now, @model.month)
+  edit prayer = @model.prayers.last_where(each => each.kind == kind) else return
+  earliest = if kind == :funeral { now } else { max(now, prayer.listed else now) }
+  wanted = max(earliest + soon, evening.meant(prayer.day * whole_day))
+  start = evening.meant(evening.shown(wanted))
+  line = "delay {prayer.name} {evening.clock(wanted, prayer.day)} --date {evening.day(prayer.day)}"
+  if not ask(line, prayer.is_held(month) and start >= earliest) { return }
+  if prayer.delayed_to != start { prayer.earlier.push((prayer.start(), now)) }
+  prayer.delayed_to = start
+}
 
-fn act(action: Action, now: Int, edit held: Map<Text, Held>) {
+fn Play.add_funeral(edit self, soon: Int, prefers_next_date: Bool) {
+  wanted = @model.now + soon
+  day = if prefers_next_date { @evening.shown(wanted) / whole_day } else { 0 }
+  start = @evening.meant(@evening.shown(wanted))
+  line = "funeral {@evening.clock(wanted, day)} --date {@evening.day(day)}"
+  if not ask(line, start >= @model.now) { return }
+  if @model.held().any(each => each.kind == :funeral and each.start() == start) { return }
+  number = @model.prayers.count(each => each.kind == :funeral and each.day == day) + 1
+  @model.prayers.push(Prayer { kind: :funeral, name: "funeral-{number}", day, listed: start })
+}
+
+fn Play.cancel(edit self) {
+  edit prayer = @model.prayers.last_where(each => each.kind == :funeral) else return
+  _ = ask("cancel {prayer.name} --date {@evening.day(prayer.day)}")
+  prayer.listed = none
+}
+
+// With no `later_by`, the new timetable leaves the prayer out.
+fn Play.reload(edit self, kind: Kind, later_by: Soon?) {
+  was = @model.prayers[Int(kind)]
+  listed = later_by.map(by => @evening.meant(@evening.shown(@evening.first_listed(kind) + by)))
+  var proposed = @model.prayers
+  proposed[Int(kind)].listed = listed
+  is_under_way = was.is_held(@model.month) and was.is_protected(@model.now)
+  is_in_order = proposed[..2].filter_map(prayer => prayer.listed).is_sorted()
+  @evening.write_timetable(proposed)
+  if ask("reload", is_in_order and (listed == was.listed or not is_under_way)) {
+    @model.prayers = proposed
+  } else {
+    @evening.write_timetable(@model.prayers)  // A restart would read the one that was refused.
+  }
+}
+
+fn Play.confirm(edit self, month: Month) {
+  is_near_the_end = @model.month is :began_four_weeks_ago | :ends_tomorrow
+  is_changed = match month {
+    :not_yet => ask("ramadan {@evening.day(2)}")
+    :begins_tomorrow => ask("ramadan {@evening.day(1)}")
+    :began_four_weeks_ago => ask("ramadan {@evening.day(-28)}") and not is_near_the_end
+    :ends_tomorrow => ask("shawwal {@evening.day(1)}", is_near_the_end)
+  }
+
+  if is_changed { @model.confirm(month) }
+}
+
+fn Play.act(edit self, action: Action) {
   match action {
-    :delay(prayer, soon) => {
-      start = max(now, approved[prayer.name].start) + soon
-      expect run_command("delay {prayer.name} {clock(start)}").exit_code == 0
-      held[prayer.name].start = start
-    }
-    :funeral(soon) => {
-      expect run_command("funeral {clock(now + soon)}").exit_code == 0
-      held[clock(now + soon)] = Held { start: now + soon, lasts: 10, quiet_after: 5 }
-    }
+    :delay(kind, soon) => @delay(kind, soon)
+    :funeral(soon) => @add_funeral(soon, false)
+    :funeral_on_next_date(soon) => @add_funeral(soon, true)
+    :cancel => @cancel()
+    :reload(kind, later_by) => @reload(kind, later_by)
+    :confirm(month) => @confirm(month)
     :power_cut => {
       main_host().power_loss()
       main_host().start()
@@ -40,52 +151,99 @@ fn act(action: Action, now: Int, edit held: Map<Text, Held>) {
   }
 
   wait(500ms)
+  @check(has_just_started: action is :power_cut)
 }
 
-fn is_on(relay: Int) -> Bool {
-  commands_run().last_where(line => line.starts_with("relay {relay}")) == "relay {relay} on"
-}
-
-// Checks the building after `step`, which has to end in the minute `now`.
-fn watch(now: Int, edit held: Map<Text, Held>, step: fn(edit Map<Text, Held>)) {
-  before = commands_run().size
-  step(edit held)
-  routine_began =
-    commands_run()[before..].any(line => line.contains("Please") and not line.contains("rows"))
-  for _, prayer in held {
-    end = prayer.start + prayer.lasts
-    if prayer.start - 2 <= now < end + prayer.quiet_after { expect not routine_began }
-    if prayer.start - 30 <= now < end + 20 { expect is_on(1) }
-    if prayer.start - 10 <= now < end + 10 { expect is_on(2) }
-  }
-}
-
-// Each announcement so far, with the gathering that it was for.
-fn announced() -> List<Text> {
-  var found = List<Text>()
-  for i, line in commands_run() {
-    if Exec.start_settings[i].env.first() is some(gathering) {
-      found.push("{gathering.value}: {line}")
+// Checks every command that has been run since the last check.
+fn Play.check(edit self, has_just_started: Bool) {
+  var expected = @model.announce()
+  for relay in Relay.all {
+    was_on = @relays_on.has(relay)
+    is_on = @model.should_be_on(relay, was_on or has_just_started)
+    if is_on != was_on or has_just_started {
+      expected.push("relay {relay.number} {if is_on { "on" } else { "off" }}")
     }
+
+    if is_on { @relays_on.add(relay) } else { @relays_on.swap_remove(relay) }
   }
 
-  found
+  all = commands_run()
+  var run = List<Text>()
+  for i in @seen..all.size {
+    gathering = Exec.start_settings[i].env.first()
+    run.push(if gathering is some(named) { "{named.value}: {all[i]}" } else { all[i] })
+  }
+
+  at = @evening.utc(@model.now)
+  expect (at, run.sorted()) == (at, expected.sorted())
+  @seen = all.size
 }
 
-test "no prayer is interrupted or left in the dark, and nothing is said twice" (steps: Steps) {
-  set_time_limit(120s)
+fn Play.pass_minute(edit self) {
+  @model.now += 1
+  _ = watch_until(@evening.utc(@model.now))
+  @check(has_just_started: false)
+}
+
+// It begins four minutes before maghrib, and goes on until everything is off.
+fn play(evening: Evening, steps: [(Action, Soon)]) {
   with_example(() => {
-    write_file("times.csv", "date,maghrib,isha\n2027-03-01,18:00,18:25\n")
-    var now = 17 * 60 + 56, held = approved
-    start_at(clock(now))
+    prayers = Kind.all[..3].map(kind => Prayer {
+      kind,
+      name: kind.name,
+      listed: evening.first_listed(kind),
+    })
+
+    var played = Play { evening, model: Model { now: evening.first_listed(:maghrib) - 4, prayers } }
+    evening.write_timetable(prayers)
+    start_at(evening.utc(played.model.now))
+    played.check(has_just_started: true)
     for (action, minutes) in steps {
-      watch(now, edit held, (edit prayers) => act(action, now, edit prayers))
-      for _ in 0..minutes {
-        now += 1
-        watch(now, edit held, _ => { _ = watch_until(clock(now)) })
-      }
+      played.act(action)
+      for _ in 0..minutes { played.pass_minute() }
     }
 
-    expect announced().size == Set.of(announced()).size and announced().size > 0
+    while not played.relays_on.is_empty()
+        or played.model.held().any(each => each.start() > played.model.now) {
+      played.pass_minute()
+    }
   })
+}
+
+test "no prayer is interrupted or left in the dark, and nothing is said twice" (
+  evening: Evening,
+  steps: Steps,
+) {
+  set_time_limit(120s)
+  play(evening, steps)
+}
+
+test "an evening on which the news of the moon keeps changing" {
+  set_time_limit(120s)
+  play(each(Evening.all), [
+    (:confirm(:ends_tomorrow), 0),
+    (:confirm(:began_four_weeks_ago), 3),
+    (:reload(:maghrib, 5), 0),
+    (:confirm(:begins_tomorrow), 25),
+    (:power_cut, 25),
+    (:confirm(:began_four_weeks_ago), 25),
+    (:reload(:taraweeh, 0), 4),
+    (:confirm(:ends_tomorrow), 0),
+    (:power_cut, 0),
+  ])
+}
+
+test "an evening of funerals, delays and new timetables" {
+  set_time_limit(120s)
+  play(each(Evening.all), [
+    (:reload(:isha, 25), 20),
+    (:funeral(20), 10),
+    (:funeral_on_next_date(10), 6),
+    (:delay(:funeral, 15), 0),
+    (:power_cut, 5),
+    (:cancel, 10),
+    (:delay(:isha, 25), 0),
+    (:reload(:isha, none), 25),
+    (:funeral_on_next_date(25), 0),
+  ])
 }

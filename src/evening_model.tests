@@ -1,0 +1,150 @@
+// What should happen in one evening under the example's rules. It's written from the notes and the
+// example's numbers, and calls none of the daemon's code. A time is in minutes after midnight UTC.
+
+pub table Kind | lasts: Int | quiet_after: Int {
+  maghrib      | 10         | 3
+  isha         | 15         | 3
+  taraweeh     | 75         | 0
+  funeral      | 10         | 5
+}
+
+pub table Relay | number: Int | join_within: Int {
+  lights        | 1           | 45
+  ventilation   | 2           | 20
+}
+
+// When staff last said that Ramadan begins or ends.
+pub type Month = not_yet | begins_tomorrow | began_four_weeks_ago | ends_tomorrow
+
+pub data Prayer {
+  kind: Kind,
+  name: Text,
+  // How many days after the evening's own date it's listed.
+  day: Int = 0,
+  // Its time in the timetable or the funeral's entry, or none if it was removed or canceled.
+  listed: Int?,
+  delayed_to: Int? = none,
+  // Each time that it had before, and the minute in which that was changed.
+  earlier: List<(Int, Int)> = [],
+  keeps_season: Bool = false,
+  announced: Set<Text> = Set(),
+}
+
+pub fn Prayer.start(self) -> Int { @delayed_to else @listed else panic("it's held") }
+fn Prayer.end(self) -> Int { @start() + @kind.lasts }
+
+pub fn Prayer.is_protected(self, now: Int) -> Bool {
+  @start() - 2 <= now < @end() + @kind.quiet_after
+}
+
+fn Prayer.is_in_ramadan(self, month: Month) -> Bool {
+  @keeps_season or match @kind {
+    :maghrib => month is :began_four_weeks_ago | :ends_tomorrow
+    :taraweeh => month is :begins_tomorrow | :began_four_weeks_ago
+    :isha | :funeral => false
+  }
+}
+
+pub fn Prayer.is_held(self, month: Month) -> Bool {
+  @listed is not none and (@kind != :taraweeh or @is_in_ramadan(month))
+}
+
+// The minutes before its start and after its end for which it needs the relay.
+fn Prayer.needs(self, relay: Relay, month: Month) -> List<(Int, Int)> {
+  match relay {
+    :lights => [(30, 20)]
+    :ventilation if @kind == :maghrib and @is_in_ramadan(month) => [(10, 10), (30, 65)]
+    :ventilation => [(10, 10)]
+  }
+}
+
+// It may begin from `due` until just before `limit`.
+data Call { words: Text, due: Int, limit: Int, is_routine: Bool = true }
+
+fn Prayer.calls(self, month: Month) -> List<Call> {
+  (start, end) = (@start(), @end())
+  var calls: List<Call> = [
+    Call { words: "Please silence your phones.", due: start - 5, limit: start },
+  ]
+  match @kind {
+    :maghrib => if @is_in_ramadan(month) {
+      calls.push(Call { words: "Iftar is served in the hall.", due: end + 3, limit: end + 9 })
+    }
+    :isha => calls.push(Call { words: "Please leave quietly.", due: end + 5, limit: end + 21 })
+    :taraweeh => {}
+    :funeral => {
+      words = "Please form rows for the funeral prayer."
+      calls.push(Call { words, due: start - 1, limit: start, is_routine: false })
+    }
+  }
+
+  calls
+}
+
+pub data Model { now: Int, prayers: List<Prayer>, month: Month = :not_yet }
+
+pub fn Model.held(self) -> List<Prayer> { @prayers.filter(prayer => prayer.is_held(@month)) }
+
+pub fn Model.confirm(edit self, month: Month) {
+  for edit prayer in @prayers {
+    if prayer.is_held(@month)
+        and prayer.start() - 2 <= @now
+        and prayer.is_in_ramadan(@month)
+        and not prayer.is_in_ramadan(month) {
+      prayer.keeps_season = true
+    }
+  }
+
+  @month = month
+}
+
+fn Model.needed(self, relay: Relay) -> List<(Int, Int)> {
+  var periods = List<(Int, Int)>()
+  for prayer in @held() {
+    for (before, after) in prayer.needs(relay, @month) {
+      var from = prayer.start() - before
+      for (was, changed) in prayer.earlier {
+        if was - before <= changed < was + prayer.kind.lasts + after {
+          from = min(from, was - before)
+        }
+      }
+
+      periods.push((from, prayer.end() + after))
+    }
+  }
+
+  periods
+}
+
+pub fn Model.should_be_on(self, relay: Relay, was_on: Bool) -> Bool {
+  periods = @needed(relay)
+  if periods.any(((from, to)) => from <= @now < to) { return true }
+
+  // It's in a gap, which counts from now if it's still on.
+  next = periods.map(period => period.0).filter(from => from > @now).min() else return false
+  ended = if was_on {
+    some(@now)
+  } else {
+    periods.map(period => period.1).filter(to => to <= @now).max()
+  }
+
+  ended is some(since) and next - since <= relay.join_within
+}
+
+// Notes the announcements that should begin now, and returns them with their gatherings' names.
+pub fn Model.announce(edit self) -> List<Text> {
+  is_quiet = @held().any(prayer => prayer.is_protected(@now))
+  var begun = List<Text>()
+  for edit prayer in @prayers {
+    if not prayer.is_held(@month) { continue }
+    for call in prayer.calls(@month) {
+      if prayer.announced.has(call.words) or (call.is_routine and is_quiet) { continue }
+      if call.due <= @now < call.limit {
+        prayer.announced.add(call.words)
+        begun.push("{prayer.name}: {call.words}")
+      }
+    }
+  }
+
+  begun
+}
