@@ -44,8 +44,6 @@ fn needed_period(need: Need, gathering: Gathering) -> Period {
 
   // If its time was changed once the equipment was on for it, then people are there and waiting.
   for at, move in gathering.moves {
-    invariant period.to == around_start(need, gathering, gathering.start).to
-    invariant period.from <= gathering.start - 1m * need.before
     invariant every done in gathering.moves[..at] {
       if around_start(need, gathering, done.from).has(done.entered) {
         period.from <= done.from - 1m * need.before

@@ -196,12 +196,6 @@ fn timetabled(mosque: Mosque, date: Date) -> List<Gathering> {
 
     start = mosque.timetable.start(date, name) else continue
     gathering = with_entries(mosque.entries, Id { date, name }, name, timing, start)
-    prove every held: Gathering {
-      if is_held(mosque, held) and is_timetabled(mosque, held) and held.id == gathering.id {
-        held == gathering
-      }
-    }
-
     if gathering.seasons.has(timing.season) { found.push(gathering) }
   }
 

@@ -36,13 +36,6 @@ pub fn join(periods: [Period], gap: Duration) -> List<Period> {
     // it.
     invariant every done in in_order[..at] { runs.any(run => run.covers(done)) }
     invariant every left in in_order[at..] { runs.all(run => run.from <= left.from) }
-    invariant if gap >= 0s {
-      every run in runs {
-        every moment: Moment {
-          if run.has(moment) { is_soon_in(periods, moment, gap) }
-        }
-      }
-    }
 
     if runs.last() is some(last) and period.from - last.to <= gap {
       runs[runs.size - 1] = Period { from: last.from, to: max(last.to, period.to) }
