@@ -87,9 +87,21 @@ pub proof fn a_delay_makes_nothing_new(
   }
 }
 
+spec fn changes_only_funerals(before: Entries, after: Entries) -> Bool {
+  after.keeps(before)
+    and identical(after.moves, before.moves)
+    and after.ramadans == before.ramadans
+    and identical(after.kept_seasons, before.kept_seasons)
+}
+
 pub fn add_funeral(mosque: Mosque, request: requests.Funeral, now: Moment) -> Change {
+  claim if succeeds { changes_only_funerals(mosque.entries, result.entries) }
+
+  // No funeral that's already listed is touched.
   claim if succeeds {
-    result.entries.keeps(mosque.entries) and result.entries.ramadans == mosque.entries.ramadans
+    every listed_on, was in mosque.entries.funerals {
+      was.is_prefix_of(result.entries.funerals.get(listed_on) else [])
+    }
   }
 
   // A second funeral at the same time is the same prayer, whichever date it's listed under.
@@ -125,14 +137,35 @@ pub fn add_funeral(mosque: Mosque, request: requests.Funeral, now: Moment) -> Ch
 }
 
 pub fn cancel_funeral(mosque: Mosque, request: Cancel, now: Moment) -> Change {
+  claim if succeeds { changes_only_funerals(mosque.entries, result.entries) }
+
+  // The funeral that was named is canceled, and no other.
   claim if succeeds {
-    result.entries.keeps(mosque.entries) and result.entries.ramadans == mosque.entries.ramadans
+    named_date = request.date else mosque.date_at(now)
+    result.entries.funerals.get(named_date) is some(listed)
+      and any each in listed { each.name == request.funeral and each.is_canceled }
+      and every day, was in mosque.entries.funerals {
+        every i, each in was {
+          (day == named_date and each.name == request.funeral)
+            or result.entries.funerals.get(day)?.get(i) == each
+        }
+      }
   }
 
   date = request.date else mosque.date_at(now)
   var changed = mosque.entries
   changed.cancel_funeral(date, request.funeral)
   Change { entries: changed, summary: "{request.funeral} on {date} is canceled" }
+}
+
+// Delays and funerals are left alone, and so is every Ramadan that begins far from `date`.
+spec fn changes_only_months(before: Entries, after: Entries, date: Date) -> Bool {
+  after.keeps(before)
+    and identical(after.moves, before.moves)
+    and identical(after.funerals, before.funerals)
+    and every ramadan in before.ramadans {
+      if time.days_between(ramadan.first_day, date).abs() >= 300 { after.ramadans.has(ramadan) }
+    }
 }
 
 spec fn has_begun(gathering: Gathering, now: Moment) -> Bool {
@@ -168,7 +201,7 @@ spec fn keeps_no_other_season(before: Mosque, after: Entries, now: Moment) -> Bo
 pub fn confirm_ramadan(mosque: Mosque, first_day: Date, now: Moment) -> Change {
   claim spares_what_has_begun(mosque, result.entries, now)
   claim keeps_no_other_season(mosque, result.entries, now)
-  claim result.entries.keeps(mosque.entries)
+  claim changes_only_months(mosque.entries, result.entries, first_day)
   claim any ramadan in result.entries.ramadans { ramadan.first_day == first_day }
   claim every ramadan in result.entries.ramadans {
     ramadan.first_day == first_day or mosque.entries.ramadans.has(ramadan)
@@ -183,7 +216,7 @@ pub fn confirm_ramadan(mosque: Mosque, first_day: Date, now: Moment) -> Change {
 pub fn confirm_shawwal(mosque: Mosque, eid: Date, now: Moment) -> Change {
   claim if succeeds { spares_what_has_begun(mosque, result.entries, now) }
   claim if succeeds { keeps_no_other_season(mosque, result.entries, now) }
-  claim if succeeds { result.entries.keeps(mosque.entries) }
+  claim if succeeds { changes_only_months(mosque.entries, result.entries, eid) }
   claim if succeeds { months.is_in_season(:eid, eid, result.entries.ramadans) }
   claim if succeeds {
     every ramadan in result.entries.ramadans {

@@ -15,7 +15,12 @@ pub type Timetable { pub readonly days: Map<Date, Map<Text, Moment>> }
     every _, start in starts { is_near(date, start) }
   }
 
-pub fn Timetable.start(self, date: Date, name: Str) -> Moment? { (try @days.get(date)).get(name) }
+pub fn Timetable.start(self, date: Date, name: Str) -> Moment? {
+  // No time is borrowed from another date or another gathering.
+  claim result == if @days.get(date) is some(starts) { starts.get(name) } else { none }
+
+  (try @days.get(date)).get(name)
+}
 
 pub fn Timetable.parse(text: Str, rules: Rules, local: Zone) -> Timetable {
   var reader = csv.named_reader(text, ',') catch e { fail Problem("{e}") }
