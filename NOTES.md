@@ -8,6 +8,9 @@
 - **Should an announcement be cut off when a protected period begins?** It isn't, since the spec
   only says where one may begin. A long one needs enough time before the prayer.
 - **Which announcements aren't routine?** Only those that the rules mark `"routine": false`.
+- **Should a restart refuse a timetable that a reload would?** It doesn't, since the daemon keeps no
+  copy of the old one. So if a refused timetable is left in place, a restart takes it up, even in
+  the middle of a prayer that it moves or removes.
 
 ## Rules that must always hold
 1. Every prayer time is one that the mosque entered, in its timetable or through its staff.
@@ -40,4 +43,5 @@
 - A timetable is refused if a day's five prayers are out of order, or the clocks skip one of its
   times. A time that the clocks show twice means the first.
 - Nothing runs for a date that the timetable lacks, apart from funerals.
-- The daemon won't start if a file in its state folder is damaged.
+- The daemon won't start if a file in its state folder is damaged. That includes a time that's days
+  from its date, and a Ramadan that isn't 28 to 30 days long.
