@@ -56,6 +56,17 @@ pub fn cues(announcements: Map<Text, Announcement>, all: [Gathering]) -> List<Cu
     any gathering in all { is_cue_for(cue, announcements, gathering) }
   }
 
+  // None is left out.
+  claim every gathering in all {
+    every name, rule in announcements {
+      if gathering.matches(rule.kinds, rule.season) {
+        any cue in result {
+          cue.occasion.announcement == name and is_cue_for(cue, announcements, gathering)
+        }
+      }
+    }
+  }
+
   var found = List<Cue>()
   for gathering in all {
     for name, rule in announcements {
