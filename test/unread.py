@@ -1,0 +1,78 @@
+#!/usr/bin/env python3
+"""Checks that the building still runs when nobody is reading the daemon's output or its log."""
+import datetime
+import json
+import os
+import pathlib
+import subprocess
+import tempfile
+import time
+
+PROGRAM = os.environ["PROGRAM"]
+os.environ["MIQAT_SOCKET"] = "socket"
+
+
+def read():
+    return subprocess.DEVNULL
+
+
+def stalled():
+    """A pipe that's full, as after `| less`."""
+    _, writer = os.pipe()
+    os.set_blocking(writer, False)
+    try:
+        while True:
+            os.write(writer, b"x" * 4096)
+    except BlockingIOError:
+        os.set_blocking(writer, True)
+    return writer
+
+
+def closed():
+    """A pipe whose reader has gone, as after `| head`."""
+    reader, writer = os.pipe()
+    os.close(reader)
+    return writer
+
+
+def relay(position):
+    """Like most scripts, it says what it's doing before it does it."""
+    script = f"set -e; echo switching; echo switching >&2; echo {position} >> events"
+    return ["sh", "-c", script]
+
+
+def check(output, log):
+    folder = pathlib.Path(tempfile.mkdtemp(dir="."))
+    lights = {"on": relay("on"), "off": relay("off"), "needs": [{"before": 30}]}
+    rules = {
+        "time_zone": "UTC",
+        "gatherings": {"funeral": {"lasts": 10}},
+        "equipment": {"lights": lights},
+    }
+    (folder / "rules.json").write_text(json.dumps(rules))
+    (folder / "times.csv").write_text("date\n")
+    events = folder / "events"
+    events.touch()
+
+    def wait_for_events(*expected):
+        deadline = time.monotonic() + 20
+        while tuple(seen := events.read_text().split()) != expected:
+            assert time.monotonic() < deadline, f"output {output.__name__}, log {log.__name__}: {seen}"
+            time.sleep(0.05)
+
+    words = [PROGRAM, "serve", "rules.json", "times.csv", "--state", "state"]
+    daemon = subprocess.Popen(words, cwd=folder, stdout=output(), stderr=log())
+    try:
+        wait_for_events("off")
+        soon = datetime.datetime.now(datetime.timezone.utc) + datetime.timedelta(minutes=20)
+        request = [PROGRAM, "funeral", f"{soon:%H:%M}", "--date", f"{soon:%F}"]
+        subprocess.run(request, cwd=folder, stdout=subprocess.DEVNULL, check=True)
+        wait_for_events("off", "on")
+        daemon.terminate()
+        assert daemon.wait(20) == 0
+    finally:
+        daemon.kill()
+
+
+check(read, stalled)
+check(closed, read)
