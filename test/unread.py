@@ -1,11 +1,15 @@
 #!/usr/bin/env python3
 """Checks that the building still runs when nobody is reading the daemon's output or its log."""
+import concurrent.futures
 import datetime
+import itertools
 import json
 import os
 import pathlib
+import pty
 import subprocess
 import tempfile
+import termios
 import time
 
 PROGRAM = os.environ["PROGRAM"]
@@ -33,6 +37,17 @@ def closed():
     reader, writer = os.pipe()
     os.close(reader)
     return writer
+
+
+def paused():
+    """A terminal after Ctrl-S."""
+    _, terminal = pty.openpty()
+    termios.tcflow(terminal, termios.TCOOFF)
+    return terminal
+
+
+def disk_full():
+    return os.open("/dev/full", os.O_WRONLY)
 
 
 def relay(position):
@@ -74,5 +89,8 @@ def check(output, log):
         daemon.kill()
 
 
-check(read, stalled)
-check(closed, read)
+pairs = list(itertools.product([read, stalled, closed, paused, disk_full], repeat=2))
+with concurrent.futures.ThreadPoolExecutor(len(pairs)) as pool:
+    checks = [pool.submit(check, output, log) for output, log in pairs]
+failures = [repr(each.exception()) for each in checks if each.exception()]
+assert not failures, "\n".join(failures)
