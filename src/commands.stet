@@ -1,8 +1,11 @@
 // Runs the caretaker's programs, side by side, so that one that hangs holds up no other.
 import children { Children }
 import exec
+import net
+import system
 import zone { Zone }
 import ./announcements { Cue }
+import ./problems { Problem }
 import ./rules { CommandLine, Equipment }
 
 // How long a program has to clean up, between SIGTERM and SIGKILL.
@@ -13,10 +16,31 @@ pub type Device = equipment(name: Text) | loudspeaker
 
 pub data Finished { device: Device, failure: LogLine? }
 
-pub type Commands { running: Children<Device>, zone: Zone }
+// Carries what the programs print to the log. If they shared the daemon's own output, they would
+// hang or be killed whenever nobody was reading it. One pipe serves them all, so a process that one
+// leaves behind can still print.
+pub type Output { reader: net.Conn, writer: net.Conn }
 
-pub fn Commands.new(local: Zone) -> Commands {
-  Commands { running: Children<Device>.new(0), zone: local }
+pub fn Output.open() -> Output {
+  match Exec.pipe() {
+    :ok(reader, writer) => Output { reader, writer }
+    :failed(reason) => fail Problem("couldn't make a pipe for the commands: {reason}")
+  }
+}
+
+// Runs until the task is canceled, since the pipe's other end stays open.
+pub fn Output.copy_to_log(self) {
+  while (@reader.next() catch _ { return }) is some(printed) {
+    for line in printed.utf8_lossy().lines() {
+      Log.line("a command printed: {system.unquoted_line(line)}")
+    }
+  }
+}
+
+pub type Commands { running: Children<Device>, zone: Zone, output: net.ConnId }
+
+pub fn Commands.new(local: Zone, output: Output) -> Commands {
+  Commands { running: Children<Device>.new(0), zone: local, output: output.writer.id() }
 }
 
 pub fn Commands.switch(edit self, name: Str, equipment: Equipment, to_on: Bool) {
@@ -53,8 +77,16 @@ fn Commands.start(
   claim exec.start.calls.size == 1
   claim before exec.start(command) { command == exec.any_program(line[0], line[1..]) }
 
-  // A program that exits by itself may leave a process behind, such as one that holds a relay.
-  options = exec.Start { output: :inherit, error: :inherit, group: :tree_until_exit, env }
+  options = exec.Start {
+    output: :conn(@output),
+    error: :same_as_output,
+    // A program that exits by itself may leave a process behind, such as one that holds a relay.
+    group: :tree_until_exit,
+    // A server's child couldn't otherwise use sudo, which a relay may need.
+    privileges: exec.any_privileges(),
+    env,
+  }
+
   started = exec.start(exec.any_program(line[0], line[1..]), options)
   if not @running.add(device, started, timeout, exec.StopOptions { grace }) {
     panic("a device is given a command only when it's idle")

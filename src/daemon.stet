@@ -1,5 +1,6 @@
 // The event loop, which owns all of the daemon's state.
 import io
+import serving
 import sockets { SignalQueue }
 import system
 import tasks
@@ -42,16 +43,21 @@ pub fn serve(places: Places) {
     fail Problem("another daemon is using {places.state.display()}")
   }
 
+  output = commands.Output.open()
   var daemon = Daemon {
     places,
-    commands: Commands.new(approved.zone),
+    commands: Commands.new(approved.zone, output),
     mosque: Mosque { ..approved, entries: Entries.load(places.entries()) },
     switches: Switches.new(),
     announcer: Announcer.load("{places.state}/announced.json"),
   }
 
+  // From here on, log lines that nobody reads are dropped, and don't hold up the building.
+  _serving = serving.begin()
   var staff = Control.listen(places.socket)
-  sockets.receive_signals([:term, :int, :hup], signals => daemon.run(edit staff, signals))
+  sockets.receive_signals([:term, :int, :hup], signals => {
+    tasks.cancel_when(() => daemon.run(edit staff, signals), () => output.copy_to_log())
+  })
 }
 
 fn Daemon.run(edit self, edit staff: Control, signals: SignalQueue) {

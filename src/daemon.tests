@@ -45,6 +45,15 @@ test "a command that fails or hangs is tried again, and holds up no other" with 
   })
 }
 
+test "what a command prints is logged" with scenarios {
+  with_example(() => {
+    Exec.register("echo", Script { steps: [each(:stdout("no relay\n"), :stderr("no relay"))] })
+    since = checkpoint()
+    start_at("13:05")
+    expect since.was_logged("a command printed: no relay")
+  })
+}
+
 test "the day ahead warns of equipment that isn't responding" with scenarios {
   with_example(() => {
     Exec.register_once("echo", Script { code: 1 }, ["1", "on"])

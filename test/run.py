@@ -14,6 +14,8 @@ os.environ["MIQAT_SOCKET"] = "socket"
 began = datetime.datetime.now(datetime.timezone.utc)
 today = str(began.date())
 events = pathlib.Path("events")
+os.environ["EVENTS"] = str(events)
+privileges = next(line for line in open("/proc/self/status") if "NoNewPrivs" in line).strip()
 
 
 def in_minutes(minutes):
@@ -22,7 +24,8 @@ def in_minutes(minutes):
 
 
 def noting(text):
-    return ["sh", "-c", f'echo "{text}" >> events']
+    """A command that needs the daemon's variables, and as much right to use sudo."""
+    return ["sh", "-c", f'grep -q "{privileges}" /proc/self/status && echo "{text}" >> "$EVENTS"']
 
 
 def ask(*words):
