@@ -212,6 +212,18 @@ test "a prayer is under way for a reload from its quiet time before to its quiet
   })
 }
 
+test "next month's timetable doesn't put the lights out on people who are leaving" {
+  with_example(() => {
+    start_at("19:50")
+    write_file("times.csv", "date,isha\n2027-04-01,21:00\n")
+    _ = run_command("reload")
+    wait(1s)
+    expect times_run("relay 1 off") == 0
+    expect watch_until("20:05") == ["19:55 relay 2 off", "20:05 relay 1 off"]
+    expect run_command("reload").exit_code == 0
+  })
+}
+
 test "a new timetable is taken up, and repeats nothing that was announced" {
   with_example(() => {
     scenes.set_clock("12:56")
