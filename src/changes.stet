@@ -259,9 +259,22 @@ fn keep_what_has_begun(edit changed: Entries, before: Mosque, now: Moment) {
   }
 }
 
+// People are praying, or have prayed and still need some piece of equipment.
+spec fn is_under_way(mosque: Mosque, gathering: Gathering, now: Moment) -> Bool {
+  is_protected(gathering, now)
+    or (has_begun(gathering, now) and any _, piece in mosque.rules.equipment {
+      any need in piece.needs {
+        gathering.matches(need.kinds, need.season)
+          and now < gathering.start + 1m * (gathering.timing.lasts + need.after)
+      }
+    })
+}
+
 pub spec fn spares_prayers(before: Mosque, after: Mosque, now: Moment) -> Bool {
   every gathering: Gathering {
-    if is_held(before, gathering) and is_protected(gathering, now) { is_held(after, gathering) }
+    if is_held(before, gathering) and is_under_way(before, gathering, now) {
+      is_held(after, gathering)
+    }
   }
 }
 
@@ -270,7 +283,7 @@ pub fn check_new_timetable(mosque: Mosque, proposed: Timetable, now: Moment) {
   claim fails == any gathering: Gathering {
     id = gathering.id
     is_held(mosque, gathering)
-      and is_protected(gathering, now)
+      and is_under_way(mosque, gathering, now)
       and proposed.start(id.date, id.name) != mosque.timetable.start(id.date, id.name)
   }
 

@@ -114,7 +114,7 @@ fn Play.reload(edit self, kind: Kind, later_by: Soon?) {
   listed = later_by.map(by => @evening.meant(@evening.shown(@evening.first_listed(kind) + by)))
   var proposed = @model.prayers
   proposed[Int(kind)].listed = listed
-  is_under_way = was.is_held(@model.month) and was.is_protected(@model.now)
+  is_under_way = was.is_held(@model.month) and was.is_under_way(@model.now, @model.month)
   is_in_order = proposed[..2].filter_map(prayer => prayer.listed).is_sorted()
   @evening.write_timetable(proposed)
   if ask("reload", is_in_order and (listed == was.listed or not is_under_way)) {

@@ -33,9 +33,7 @@ pub data Prayer {
 pub fn Prayer.start(self) -> Int { @delayed_to else @listed else panic("it's held") }
 fn Prayer.end(self) -> Int { @start() + @kind.lasts }
 
-pub fn Prayer.is_protected(self, now: Int) -> Bool {
-  @start() - 2 <= now < @end() + @kind.quiet_after
-}
+fn Prayer.is_protected(self, now: Int) -> Bool { @start() - 2 <= now < @end() + @kind.quiet_after }
 
 fn Prayer.is_in_ramadan(self, month: Month) -> Bool {
   @keeps_season or match @kind {
@@ -56,6 +54,11 @@ fn Prayer.needs(self, relay: Relay, month: Month) -> List<(Int, Int)> {
     :ventilation if @kind == :maghrib and @is_in_ramadan(month) => [(10, 10), (30, 65)]
     :ventilation => [(10, 10)]
   }
+}
+
+pub fn Prayer.is_under_way(self, now: Int, month: Month) -> Bool {
+  tails = Relay.all.flat_map(relay => @needs(relay, month)).map(need => need.1)
+  @is_protected(now) or tails.any(after => @start() <= now < @end() + after)
 }
 
 // It may begin from `due` until just before `limit`.
