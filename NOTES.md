@@ -39,7 +39,8 @@
   announcements, so a change of time should be a delay.
 - A start of Ramadan within 300 days of another corrects it, and Shawwal has to be confirmed again.
 - Confirming a month doesn't remove a gathering whose protected period has begun.
-- A reload is refused if the new timetable moves or removes a prayer that's under way.
+- A reload is refused if the new timetable moves or removes a prayer that's under way. That's from
+  the start of its protected period until that's over and it needs no equipment.
 - A timetable is refused if a day's five prayers are out of order, or the clocks skip one of its
   times. A time that the clocks show twice means the first.
 - Nothing runs for a date that the timetable lacks, apart from funerals.

@@ -3,6 +3,7 @@ import time { Date }
 import ./announcements { Cue, is_cue_for, is_protected }
 import ./clock_time { ClockTime }
 import ./entries { Entries, Move }
+import ./equipment
 import ./gatherings { Gathering, Id, is_held }
 import ./months
 import ./mosque { Mosque }
@@ -262,12 +263,7 @@ fn keep_what_has_begun(edit changed: Entries, before: Mosque, now: Moment) {
 // People are praying, or have prayed and still need some piece of equipment.
 spec fn is_under_way(mosque: Mosque, gathering: Gathering, now: Moment) -> Bool {
   is_protected(gathering, now)
-    or (has_begun(gathering, now) and any _, piece in mosque.rules.equipment {
-      any need in piece.needs {
-        gathering.matches(need.kinds, need.season)
-          and now < gathering.start + 1m * (gathering.timing.lasts + need.after)
-      }
-    })
+    or (has_begun(gathering, now) and equipment.has_a_need_left(mosque, gathering, now))
 }
 
 pub spec fn spares_prayers(before: Mosque, after: Mosque, now: Moment) -> Bool {
@@ -295,8 +291,13 @@ pub fn check_new_timetable(mosque: Mosque, proposed: Timetable, now: Moment) {
   for gathering in gatherings.near(mosque, now) {
     id = gathering.id
     is_changed = proposed.start(id.date, id.name) != mosque.timetable.start(id.date, id.name)
-    if is_changed and gathering.protected().has(now) {
+    if not is_changed or now < gathering.protected().from { continue }
+    if now < gathering.protected().to {
       fail Problem("{id.name} is under way, and the new timetable moves or removes it")
+    }
+
+    if equipment.still_needed_by(mosque, gathering, now) is some(name) {
+      fail Problem("{id.name} still needs {name}, and the new timetable moves or removes it")
     }
   }
 }

@@ -206,6 +206,8 @@ test "news of the moon spares taraweeh from the first minute of its quiet time" 
 test "a prayer is under way for a reload from its quiet time before to its quiet time after" {
   with_example(() => {
     (clock, exit_code) = each(("12:57", 0), ("12:58", 1), ("13:12", 1), ("13:13", 0))
+    no_tails = scenes.example_rules.replace(`"after": 20`, `"after": 0`)
+    write_file("rules.json", no_tails.replace(`"after": 10`, `"after": 0`))
     start_at(clock)
     write_file("times.csv", "date,dhuhr\n2027-03-01,13:30\n")
     expect run_command("reload").exit_code == exit_code
@@ -216,7 +218,8 @@ test "next month's timetable doesn't put the lights out on people who are leavin
   with_example(() => {
     start_at("19:50")
     write_file("times.csv", "date,isha\n2027-04-01,21:00\n")
-    _ = run_command("reload")
+    expect run_command("reload")
+      == refused("isha still needs lights, and the new timetable moves or removes it")
     wait(1s)
     expect times_run("relay 1 off") == 0
     expect watch_until("20:05") == ["19:55 relay 2 off", "20:05 relay 1 off"]

@@ -173,3 +173,26 @@ pub fn planned_state(mosque: Mosque, equipment: Equipment, now: Moment, was_on: 
 
   is_on
 }
+
+pub spec fn has_a_need_left(mosque: Mosque, gathering: Gathering, now: Moment) -> Bool {
+  any _, equipment in mosque.rules.equipment {
+    any need in equipment.needs {
+      gathering.matches(need.kinds, need.season)
+        and now < gathering.start + 1m * (gathering.timing.lasts + need.after)
+    }
+  }
+}
+
+// Names a piece of equipment that the gathering hasn't finished with.
+pub fn still_needed_by(mosque: Mosque, gathering: Gathering, now: Moment) -> Text? {
+  claim (result is not none) == has_a_need_left(mosque, gathering, now)
+
+  for name, equipment in mosque.rules.equipment {
+    for need in equipment.needs {
+      is_over = needed_period(need, gathering).to <= now
+      if gathering.matches(need.kinds, need.season) and not is_over { return name }
+    }
+  }
+
+  none
+}
