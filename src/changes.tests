@@ -227,6 +227,15 @@ test "next month's timetable doesn't put the lights out on people who are leavin
   })
 }
 
+test "a timetable that catches up with a delay is taken up during that prayer" {
+  with_example(() => {
+    start_at("19:59")
+    expect run_command("delay isha 20:00").exit_code == 0
+    write_file("times.csv", "date,isha\n2027-03-01,20:00\n")
+    expect run_command("reload").stdout.contains("20:00  ISHA")
+  })
+}
+
 test "a new timetable is taken up, and repeats nothing that was announced" {
   with_example(() => {
     scenes.set_clock("12:56")
