@@ -276,17 +276,8 @@ pub spec fn spares_prayers(before: Mosque, after: Mosque, now: Moment) -> Bool {
 
 // Next month's timetable may be put in place of this one's while people are praying.
 pub fn check_new_timetable(mosque: Mosque, proposed: Timetable, now: Moment) {
-  claim fails == any gathering: Gathering {
-    id = gathering.id
-    is_held(mosque, gathering)
-      and is_under_way(mosque, gathering, now)
-      and proposed.start(id.date, id.name) != mosque.timetable.start(id.date, id.name)
-  }
-
-  // Nobody's prayer is moved or dropped under them.
-  claim if succeeds {
-    spares_prayers(mosque, Mosque { ..mosque, timetable: proposed }, now)
-  }
+  // Nobody's prayer is moved or dropped under them, and nothing else is refused.
+  claim succeeds == spares_prayers(mosque, Mosque { ..mosque, timetable: proposed }, now)
 
   for gathering in gatherings.near(mosque, now) {
     id = gathering.id

@@ -115,9 +115,10 @@ fn Play.reload(edit self, kind: Kind, later_by: Soon?) {
   var proposed = @model.prayers
   proposed[Int(kind)].listed = listed
   is_under_way = was.is_held(@model.month) and was.is_under_way(@model.now, @model.month)
+  keeps_its_time = listed == was.listed or (listed is not none and was.delayed_to is not none)
   is_in_order = proposed[..2].filter_map(prayer => prayer.listed).is_sorted()
   @evening.write_timetable(proposed)
-  if ask("reload", is_in_order and (listed == was.listed or not is_under_way)) {
+  if ask("reload", is_in_order and (keeps_its_time or not is_under_way)) {
     @model.prayers = proposed
   } else {
     @evening.write_timetable(@model.prayers)  // A restart would read the one that was refused.
