@@ -279,9 +279,10 @@ pub fn check_new_timetable(mosque: Mosque, proposed: Timetable, now: Moment) {
   // Nobody's prayer is moved or dropped under them, and nothing else is refused.
   claim succeeds == spares_prayers(mosque, Mosque { ..mosque, timetable: proposed }, now)
 
+  after = Mosque { ..mosque, timetable: proposed }
   for gathering in gatherings.near(mosque, now) {
     id = gathering.id
-    is_changed = proposed.start(id.date, id.name) != mosque.timetable.start(id.date, id.name)
+    is_changed = not gatherings.on_date(after, id.date).has(gathering)
     if not is_changed or now < gathering.protected().from { continue }
     if now < gathering.protected().to {
       fail Problem("{id.name} is under way, and the new timetable moves or removes it")
