@@ -136,6 +136,18 @@ test "a funeral that's entered on both sides of midnight is one prayer, and is c
   })
 }
 
+test "moving a funeral to another's time doesn't repeat that prayer's announcements" {
+  with_example(() => {
+    start_at("13:54")
+    expect run_command("funeral 14:00").exit_code == 0
+    expect run_command("funeral 15:00").exit_code == 0
+    expect watch_until("13:56") == ["13:55 {phones}"]
+    _ = run_command("delay funeral-2 14:00")
+    expect watch_until("14:05") == ["13:59 Please form rows for the funeral prayer."]
+    expect times_run(phones) == 1
+  })
+}
+
 test "a saved time that's days from its date stops the daemon from starting" {
   with_example(() => {
     start_at("09:00")
