@@ -39,6 +39,18 @@ pub fn delay(mosque: Mosque, request: Delay, now: Moment) -> Change {
 
   claim if succeeds { changes_only_times(mosque.entries, result.entries) }
 
+  // One funeral prayer isn't listed as two, which would each be announced.
+  claim if succeeds
+      and upcoming(mosque, request.time, request.date, now) returns (day, given)
+      and find(mosque, day, request.gathering) returns moved
+      and moved.kind == rules.funeral {
+    every held: Gathering {
+      if is_held(mosque, held) and held.kind == rules.funeral and held.start == given {
+        held.id == moved.id
+      }
+    }
+  }
+
   (date, start) = upcoming(mosque, request.time, request.date, now)
   name = request.gathering
   gathering = find(mosque, date, name)

@@ -81,12 +81,14 @@ fn ask(line: Str, should_be_accepted: Bool = true) -> Bool {
 
 fn Play.delay(edit self, kind: Kind, soon: Int) {
   (evening, now, month) = (@evening, @model.now, @model.month)
+  funerals = @model.held().filter(each => each.kind == :funeral)
   edit prayer = @model.prayers.last_where(each => each.kind == kind) else return
   earliest = if kind == :funeral { now } else { max(now, prayer.listed else now) }
   wanted = max(earliest + soon, evening.meant(prayer.day * whole_day))
   start = evening.meant(evening.shown(wanted))
   line = "delay {prayer.name} {evening.clock(wanted, prayer.day)} --date {evening.day(prayer.day)}"
-  if not ask(line, prayer.is_held(month) and start >= earliest) { return }
+  is_taken = kind == :funeral and funerals.any(each => each != prayer and each.start() == start)
+  if not ask(line, prayer.is_held(month) and start >= earliest and not is_taken) { return }
   if prayer.delayed_to != start { prayer.earlier.push((prayer.start(), now)) }
   prayer.delayed_to = start
 }
@@ -246,5 +248,14 @@ test "an evening of funerals, delays and new timetables" {
     (:delay(:isha, 25), 0),
     (:reload(:isha, none), 25),
     (:funeral_on_next_date(25), 0),
+  ])
+}
+
+test "an evening on which one funeral is moved to the time of another" {
+  set_time_limit(120s)
+  play(each(Evening.all), [
+    (:funeral(20), 0),
+    (:funeral_on_next_date(25), 16),
+    (:delay(:funeral, 4), 0),
   ])
 }
