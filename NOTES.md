@@ -35,8 +35,8 @@
 - A time from staff stands even if the timetable later changes, and even if it was the timetable's
   own time when they gave it.
 - A second funeral at the same time is the same prayer, even if one was entered as 24:10 and the
-  other as 00:10 on the next date. One that's canceled and added again is a new prayer, with its own
-  announcements, so a change of time should be a delay.
+  other as 00:10 on the next date. Moving one to the time of another is refused. One that's canceled
+  and added again is a new prayer, with its own announcements, so a change of time should be a delay.
 - A start of Ramadan within 300 days of another corrects it, and Shawwal has to be confirmed again.
 - Confirming a month doesn't remove a gathering whose protected period has begun.
 - A reload is refused if the new timetable moves or removes a prayer that's under way. That's from

@@ -58,6 +58,11 @@ pub fn delay(mosque: Mosque, request: Delay, now: Moment) -> Change {
     fail Problem("{name} can't be earlier than the timetable's {mosque.clock(approved)}")
   }
 
+  if gathering.kind == rules.funeral
+      and funerals_at(mosque, start).first_where(each => each.id != gathering.id) is some(other) {
+    fail Problem("{other.id.name} is at that time, so cancel {name} to hold them together")
+  }
+
   // The timetable's own time is recorded too, so that it stands if the timetable changes.
   var changed = mosque.entries
   if gathering.moves.last()?.to != start {
@@ -133,9 +138,7 @@ pub fn add_funeral(mosque: Mosque, request: requests.Funeral, now: Moment) -> Ch
   (date, start) = upcoming(mosque, request.time, request.date, now)
 
   // Two people may enter the same funeral, or one may try again after getting no answer.
-  // It may be listed under another date, since 00:10 is also 24:10 on the day before.
-  nearby = gatherings.near(mosque, start)
-  if nearby.first_where(each => each.kind == rules.funeral and each.start == start) is some(same) {
+  if funerals_at(mosque, start).first() is some(same) {
     hour = request.time.hour + 24 * time.days_between(same.id.date, date)
     listed_at = "{hour.zero_pad(2)}:{request.time.minute.zero_pad(2)}"
     return Change {
@@ -331,4 +334,14 @@ fn find(mosque: Mosque, date: Date, name: Str) -> Gathering {
     names = if all.is_empty() { "nothing" } else { all.map(each => each.id.name).join(", ") }
     fail Problem("there's no {name} on {date}, which has {names}")
   }
+}
+
+// They may be listed under any date, since 00:10 is also 24:10 on the day before.
+fn funerals_at(mosque: Mosque, start: Moment) -> List<Gathering> {
+  claim every each: Gathering {
+    result.has(each)
+      == (is_held(mosque, each) and each.kind == rules.funeral and each.start == start)
+  }
+
+  gatherings.near(mosque, start).filter(each => each.kind == rules.funeral and each.start == start)
 }
