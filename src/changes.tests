@@ -136,6 +136,18 @@ test "a funeral that's entered on both sides of midnight is one prayer, and is c
   })
 }
 
+test "just after midnight, the name of last evening's funeral doesn't change today's" {
+  with_example(() => {
+    start_at("23:58")
+    expect run_command("funeral 24:10").exit_code == 0
+    expect run_command("funeral 14:00 --date 2027-03-02").exit_code == 0
+    wait(4m)
+    expect plan().contains("00:10  FUNERAL-1")
+    _ = run_command(each("cancel funeral-1", "delay funeral-1 00:20"))
+    expect plan().contains("14:00  FUNERAL-1")
+  })
+}
+
 test "moving a funeral to another's time doesn't repeat that prayer's announcements" {
   with_example(() => {
     start_at("13:54")
