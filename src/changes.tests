@@ -1,5 +1,6 @@
 import tasks
 import server/scenarios { main_host, start_command, run_command, set_disk_fault, wait, write_file }
+import ./samples
 import ./scenes { commands_run, phones, refused, start_at, times_run, watch_until, with_example }
 
 with scenarios
@@ -292,4 +293,58 @@ test "a timetable that's wrong, or drops a prayer that's under way, leaves the o
       == refused("dhuhr is under way, and the new timetable moves or removes it")
     expect plan() == before
   })
+}
+
+// Each is a count of minutes after the midnight that begins 2 March, in UTC.
+type NearMidnight = Int where -60 <= it <= 60
+type OnFirstDate = Int where -720 <= it <= 120
+type OnSecondDate = Int where 0 <= it <= 840
+
+// A new time is written for the first date, as in 24:20, or for the second, as in 00:20.
+type Asked = cancel | delay(is_written_for_first: Bool)
+
+test "a request with no date never passes over the nearest funeral of that name" (
+  minute: NearMidnight,
+  first: OnFirstDate,
+  second: OnSecondDate,
+  asked: Asked,
+) {
+  midnight = samples.at("00:00") + 24h
+  now = midnight + 1m * minute
+  dates = [samples.today, time.date(midnight)]
+  starts = [midnight + 1m * first, midnight + 1m * second]
+  example = rules.Rules.parse(scenes.example_rules)
+  timetable = Timetable.parse("date\n", example, example.zone())
+  var mosque = Mosque { rules: example, zone: example.zone(), timetable }
+  for i, date in dates { _ = mosque.entries.add_funeral(date, starts[i]) }
+
+  // If it isn't refused, this is the one that the README says is meant.
+  usual = match asked {
+    :cancel => if minute < 0 { 0 } else { 1 }
+    :delay(is_written_for_first) => if minute < 0 or is_written_for_first { 0 } else { 1 }
+  }
+
+  // A funeral is protected until 15 minutes after its start.
+  away = [(first - minute).abs(), (second - minute).abs()]
+  other = 1 - usual
+  is_passed_over = away[other] < away[usual] and now < starts[other] + 15m
+  expected: List<Date> = if is_passed_over { [] } else { [dates[usual]] }
+  expect dates_changed(mosque, asked, usual, none, now) == expected
+  for i, date in dates { expect dates_changed(mosque, asked, i, date, now) == [date] }
+}
+
+// Asks about funeral-1, and lists the dates on which it then differs. A delay is until 14:30 on the
+// second date, which is 38:30 on the first.
+fn dates_changed(mosque: Mosque, asked: Asked, day: Int, date: Date?, now: Moment) -> List<Date> {
+  clock = ClockTime { hour: if day == 0 { 38 } else { 14 }, minute: 30 }
+  change = match asked {
+    :cancel => cancel_funeral(mosque, Cancel { funeral: "funeral-1", date }, now)
+    :delay(_) => delay(mosque, Delay { gathering: "funeral-1", time: clock, date }, now)
+  } catch _ {
+    return []
+  }
+
+  after = Mosque { ..mosque, entries: change.entries }
+  mosque.entries.funerals.keys()
+    .filter(each => gatherings.on_date(after, each) != gatherings.on_date(mosque, each))
 }
