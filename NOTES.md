@@ -32,6 +32,9 @@
   isn't made.
 - A new time can't be in the past, or before the timetable's. A prayer whose time has come can still
   be delayed, and its protected period moves with it.
+- With no date, a request is about today, but just after midnight a time such as 24:10 is last
+  evening's. A delay or a cancel is then refused if the day ahead has a nearer gathering of that name
+  under another date.
 - A time from staff stands even if the timetable later changes, and even if it was the timetable's
   own time when they gave it.
 - A second funeral at the same time is the same prayer, even if one was entered as 24:10 and the

@@ -53,6 +53,7 @@ pub fn delay(mosque: Mosque, request: Delay, now: Moment) -> Change {
 
   (date, start) = upcoming(mosque, request.time, request.date, now)
   name = request.gathering
+  if request.date is none { check_is_nearest(mosque, Id { date, name }, now) }
   gathering = find(mosque, date, name)
   if mosque.timetable.start(date, name) is some(approved) and start < approved {
     fail Problem("{name} can't be earlier than the timetable's {mosque.clock(approved)}")
@@ -169,6 +170,10 @@ pub fn cancel_funeral(mosque: Mosque, request: Cancel, now: Moment) -> Change {
   }
 
   date = request.date else mosque.date_at(now)
+  if request.date is none {
+    check_is_nearest(mosque, Id { date, name: request.funeral }, now)
+  }
+
   var changed = mosque.entries
   changed.cancel_funeral(date, request.funeral)
   Change { entries: changed, summary: "{request.funeral} on {date} is canceled" }
@@ -326,6 +331,21 @@ fn upcoming(mosque: Mosque, clock: ClockTime, given: Date?, now: Moment) -> (Dat
   }
 
   (date, moment)
+}
+
+// Each date has its own isha and its own funeral-1, and the day ahead can show two of them. Staff
+// who give no date may mean the nearer one, so they're asked before the other is changed.
+fn check_is_nearest(mosque: Mosque, assumed: Id, now: Moment) {
+  ahead = Period { from: now, to: now + 24h }
+  candidates = gatherings.around(mosque, ahead).filter(each => {
+    each.id == assumed or (each.id.name == assumed.name and each.protected().overlaps(ahead))
+  })
+
+  nearest = candidates.min_by(each => ((each.start - now).abs(), each.id != assumed)) else return
+  if nearest.id != assumed {
+    which = "the {assumed.name} at {mosque.clock(nearest.start)}"
+    fail Problem("{which} is listed under {nearest.id.date}, so give the date that you mean")
+  }
 }
 
 fn find(mosque: Mosque, date: Date, name: Str) -> Gathering {

@@ -51,6 +51,15 @@ test "an isha after midnight is still that evening's" {
   })
 }
 
+test "a time that has just passed doesn't delay the next night's isha" {
+  with_example(() => {
+    write_file("times.csv", "date,isha\n2027-03-01,24:10\n2027-03-02,24:10\n")
+    start_at("2027-03-02T00:21")
+    expect run_command("delay isha 24:20")
+      == refused("the isha at 00:10 is listed under 2027-03-01, so give the date that you mean")
+  })
+}
+
 test "a delay that makes no sense, or can't be saved, changes nothing" {
   with_example(() => {
     start_at("14:00")
@@ -144,7 +153,9 @@ test "just after midnight, the name of last evening's funeral doesn't change tod
     expect run_command("funeral 14:00 --date 2027-03-02").exit_code == 0
     wait(4m)
     expect plan().contains("00:10  FUNERAL-1")
-    _ = run_command(each("cancel funeral-1", "delay funeral-1 00:20"))
+    expect run_command(each("cancel funeral-1", "delay funeral-1 00:20")) == refused(
+      "the funeral-1 at 00:10 is listed under 2027-03-01, so give the date that you mean"
+    )
     expect plan().contains("14:00  FUNERAL-1")
   })
 }
