@@ -39,6 +39,15 @@ pub fn delay(mosque: Mosque, request: Delay, now: Moment) -> Change {
 
   claim if succeeds { changes_only_times(mosque.entries, result.entries) }
 
+  // Equipment that's on for it is held on by the record of the time that it had, and until when.
+  claim if succeeds
+      and upcoming(mosque, request.time, request.date, now) returns (day, given)
+      and find(mosque, day, request.gathering) returns moved
+      and moved.start != given {
+    result.entries.moves.get(moved.id)?.last()
+      == Move { from: moved.start, to: given, entered: now }
+  }
+
   // One funeral prayer isn't listed as two, which would each be announced.
   claim if succeeds
       and upcoming(mosque, request.time, request.date, now) returns (day, given)
@@ -113,8 +122,20 @@ spec fn changes_only_funerals(before: Entries, after: Entries) -> Bool {
     and identical(after.kept_seasons, before.kept_seasons)
 }
 
+spec fn funerals_listed(entered: Entries, date: Date) -> Int {
+  if entered.funerals.get(date) is some(listed) { listed.size } else { 0 }
+}
+
 pub fn add_funeral(mosque: Mosque, request: requests.Funeral, now: Moment) -> Change {
   claim if succeeds { changes_only_funerals(mosque.entries, result.entries) }
+
+  // No other is made up beside it.
+  claim if succeeds and upcoming(mosque, request.time, request.date, now) returns (day, _) {
+    every each: Date {
+      funerals_listed(result.entries, each) - funerals_listed(mosque.entries, each)
+        <= if each == day { 1 } else { 0 }
+    }
+  }
 
   // No funeral that's already listed is touched.
   claim if succeeds {
@@ -155,6 +176,13 @@ pub fn add_funeral(mosque: Mosque, request: requests.Funeral, now: Moment) -> Ch
 
 pub fn cancel_funeral(mosque: Mosque, request: Cancel, now: Moment) -> Change {
   claim if succeeds { changes_only_funerals(mosque.entries, result.entries) }
+
+  // None is made up.
+  claim if succeeds {
+    every day: Date {
+      funerals_listed(result.entries, day) == funerals_listed(mosque.entries, day)
+    }
+  }
 
   // The funeral that was named is canceled, and no other.
   claim if succeeds {
