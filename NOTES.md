@@ -1,6 +1,22 @@
 # Notes
 
 ## Open questions
+- **Should a restart refuse a timetable that a reload would?** It doesn't, since the file is taken to
+  be the approved one. So if a refused timetable is left in place, a restart takes it up, and can
+  switch the lights off in the middle of a prayer that it moves or removes. If the file can't be
+  read, the daemon doesn't start. It could instead save a copy of the timetable in force and fall
+  back on that, but it would then be running on times that the caretaker had replaced.
+- **Should a reload spare a prayer that people are gathering for?** Until its protected period
+  begins, a new timetable may move or remove it, and equipment that was on for it goes off at once.
+  A delay keeps that on. Refusing the reload would leave no way to call off a congregation late.
+- **Should every column of the timetable be checked for a 12-hour clock?** Only the five daily
+  prayers are, so a jumuah written as 01:15 runs at night. The rules could give each gathering the
+  hours in which it may fall.
+- **Should staff be able to withdraw a start of Ramadan?** They can only correct it, by a date within
+  300 days. One that's further out, such as 2027-12-01 for 2027-01-12, stays confirmed too.
+- **Is a funeral that's canceled and added again the same prayer?** It's a new one and is announced
+  again, so a change of time should be a delay. Treating it as the same would leave a different
+  funeral at that time unannounced.
 - **What ends Ramadan?** The spec only has staff confirm its start. They can also confirm Shawwal,
   28 to 30 days later. If they don't, Ramadan's rules stop after the 30th day, and there's no Eid.
 - **Should a delay push back what follows,** such as taraweeh after isha? It doesn't, since nobody
@@ -8,9 +24,6 @@
 - **Should an announcement be cut off when a protected period begins?** It isn't, since the spec
   only says where one may begin. A long one needs enough time before the prayer.
 - **Which announcements aren't routine?** Only those that the rules mark `"routine": false`.
-- **Should a restart refuse a timetable that a reload would?** It doesn't, since the daemon keeps no
-  copy of the old one. So if a refused timetable is left in place, a restart takes it up, even in
-  the middle of a prayer that it moves or removes.
 
 ## Rules that must always hold
 1. Every prayer time is one that the mosque entered, in its timetable or through its staff.
@@ -25,6 +38,7 @@
 - Equipment that's already on for a gathering when it's delayed stays on, however long the delay.
 - Starting the daemon sends every piece of equipment a command. Stopping it switches nothing.
 - A switch that fails is tried again every 15 seconds, and the day ahead warns of it.
+- A process that a command leaves behind can print only while that daemon is running.
 - Announcements play one at a time, in the order that they fall due.
 - One that's due before a gathering is skipped once the gathering starts.
 - A routine one isn't started in the last two seconds before a protected period.
@@ -33,13 +47,12 @@
 - A new time can't be in the past, or before the timetable's. A prayer whose time has come can still
   be delayed, and its protected period moves with it.
 - With no date, a request is about today, but just after midnight a time such as 24:10 is last
-  evening's. A delay or a cancel is then refused if the day ahead has a nearer gathering of that name
-  under another date.
+  evening's. A delay or a cancel with no date is refused if the day ahead has a nearer gathering of
+  that name under another date.
 - A time from staff stands even if the timetable later changes, and even if it was the timetable's
   own time when they gave it.
 - A second funeral at the same time is the same prayer, even if one was entered as 24:10 and the
-  other as 00:10 on the next date. Moving one to the time of another is refused. One that's canceled
-  and added again is a new prayer, with its own announcements, so a change of time should be a delay.
+  other as 00:10 on the next date. Moving one to the time of another is refused.
 - A start of Ramadan within 300 days of another corrects it, and Shawwal has to be confirmed again.
 - Confirming a month doesn't remove a gathering whose protected period has begun.
 - A reload is refused if the new timetable moves or removes a prayer that's under way. That's from
