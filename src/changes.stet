@@ -70,7 +70,8 @@ pub fn delay(mosque: Mosque, request: Delay, now: Moment) -> Change {
 
   if gathering.kind == rules.funeral
       and funerals_at(mosque, start).first_where(each => each.id != gathering.id) is some(other) {
-    fail Problem("{other.id.name} is at that time, so cancel {name} to hold them together")
+    taken = "{other.id.name} on {other.id.date} is at that time"
+    fail Problem("{taken}, so cancel {name} on {date} to hold them together")
   }
 
   // The timetable's own time is recorded too, so that it stands if the timetable changes.

@@ -166,8 +166,10 @@ test "moving a funeral to another's time doesn't repeat that prayer's announceme
     expect run_command("funeral 14:00").exit_code == 0
     expect run_command("funeral 15:00").exit_code == 0
     expect watch_until("13:56") == ["13:55 {phones}"]
-    expect run_command("delay funeral-2 14:00")
-      == refused("funeral-1 is at that time, so cancel funeral-2 to hold them together")
+    expect run_command("delay funeral-2 14:00") == refused(
+      "funeral-1 on 2027-03-01 is at that time, "
+        + "so cancel funeral-2 on 2027-03-01 to hold them together"
+    )
     expect watch_until("14:05") == ["13:59 Please form rows for the funeral prayer."]
     expect times_run(phones) == 1
   })
