@@ -3,6 +3,7 @@ import children { Children }
 import exec
 import net
 import system
+import tasks
 import zone { Zone }
 import ./announcements { Cue }
 import ./problems { Problem }
@@ -28,9 +29,14 @@ pub fn Output.open() -> Output {
   }
 }
 
-// Runs until the task is canceled, since the pipe's other end stays open.
+// Runs until the task is canceled.
 pub fn Output.copy_to_log(self) {
-  while (@reader.next() catch _ { return }) is some(printed) {
+  loop {
+    printed = (@reader.next() catch _ { none }) else {
+      if tasks.is_canceled() { return }
+      panic("the daemon keeps both ends of the pipe open")
+    }
+
     for line in printed.utf8_lossy().lines() {
       Log.line("a command printed: {system.unquoted_line(line)}")
     }
