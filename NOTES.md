@@ -1,8 +1,8 @@
 # Notes
 
 ## Open questions
-- **Should a restart refuse a timetable that a reload would?** It doesn't, since the file is taken to
-  be the approved one. So if a refused timetable is left in place, a restart takes it up, and can
+- **Should a restart refuse a timetable that a reload would?** It doesn't, since the file is taken
+  to be the approved one. So if a refused timetable is left in place, a restart takes it up, and can
   switch the lights off in the middle of a prayer that it moves or removes. If the file can't be
   read, the daemon doesn't start. It could instead save a copy of the timetable in force and fall
   back on that, but it would then be running on times that the caretaker had replaced.
@@ -12,8 +12,8 @@
 - **Should every column of the timetable be checked for a 12-hour clock?** Only the five daily
   prayers are, so a jumuah written as 01:15 runs at night. The rules could give each gathering the
   hours in which it may fall.
-- **Should staff be able to withdraw a start of Ramadan?** They can only correct it, by a date within
-  300 days. One that's further out, such as 2027-12-01 for 2027-01-12, stays confirmed too.
+- **Should staff be able to withdraw a start of Ramadan?** They can only correct it, by a date
+  within 300 days. One that's further out, such as 2027-12-01 for 2027-01-12, stays confirmed too.
 - **Is a funeral that's canceled and added again the same prayer?** It's a new one and is announced
   again, so a change of time should be a delay. Treating it as the same would leave a different
   funeral at that time unannounced.
@@ -38,7 +38,7 @@
 - Equipment that's already on for a gathering when it's delayed stays on, however long the delay.
 - Starting the daemon sends every piece of equipment a command. Stopping it switches nothing.
 - A switch that fails is tried again every 15 seconds, and the day ahead warns of it.
-- A process that a command leaves behind can print only while that daemon is running.
+- A process that a command leaves behind gets SIGPIPE if it prints after the daemon has stopped.
 - Announcements play one at a time, in the order that they fall due.
 - One that's due before a gathering is skipped once the gathering starts.
 - A routine one isn't started in the last two seconds before a protected period.

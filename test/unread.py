@@ -57,6 +57,7 @@ def relay(position):
 
 
 def check(output, log):
+    pairing = f"output {output.__name__}, log {log.__name__}"
     folder = pathlib.Path(tempfile.mkdtemp(dir="."))
     lights = {"on": relay("on"), "off": relay("off"), "needs": [{"before": 30}]}
     rules = {
@@ -72,7 +73,7 @@ def check(output, log):
     def wait_for_events(*expected):
         deadline = time.monotonic() + 20
         while tuple(seen := events.read_text().split()) != expected:
-            assert time.monotonic() < deadline, f"output {output.__name__}, log {log.__name__}: {seen}"
+            assert time.monotonic() < deadline, f"{pairing}: {seen}"
             time.sleep(0.05)
 
     words = [PROGRAM, "serve", "rules.json", "times.csv", "--state", "state"]
@@ -84,7 +85,7 @@ def check(output, log):
         subprocess.run(request, cwd=folder, stdout=subprocess.DEVNULL, check=True)
         wait_for_events("off", "on")
         daemon.terminate()
-        assert daemon.wait(20) == 0
+        assert daemon.wait(20) == 0, pairing
     finally:
         daemon.kill()
 
