@@ -23,6 +23,11 @@ def in_minutes(minutes):
     return "%02d:%02d" % divmod(began.hour * 60 + began.minute + minutes, 60)
 
 
+def shown_in_minutes(minutes):
+    """The same time as a clock shows it, which is how an announcement is told it."""
+    return f"{began + datetime.timedelta(minutes=minutes):%H:%M}"
+
+
 def noting(text):
     """A command that needs the daemon's variables, and as much right to use sudo."""
     return ["sh", "-c", f'grep -q "{privileges}" /proc/self/status && echo "{text}" >> "$EVENTS"']
@@ -83,14 +88,14 @@ try:
     silent.connect("socket")
 
     accepted("funeral", in_minutes(20), "--date", today)
-    so_far = ["off", "on", f"funeral-1 at {in_minutes(20)}"]
+    so_far = ["off", "on", f"funeral-1 at {shown_in_minutes(20)}"]
     wait_for_events(*so_far)
     accepted("cancel", "funeral-1", "--date", today)
     wait_for_events(*so_far, "off")
 
     pathlib.Path("times.csv").write_text(f"date,isha\n{today},{in_minutes(15)}\n")
     daemon.send_signal(signal.SIGHUP)
-    so_far += ["off", "on", f"isha at {in_minutes(15)}"]
+    so_far += ["off", "on", f"isha at {shown_in_minutes(15)}"]
     wait_for_events(*so_far)
 
     # After a delay and a crash, the lights are set again, and the announcement isn't repeated.
