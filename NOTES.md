@@ -12,18 +12,6 @@
 - **Should every column of the timetable be checked for a 12-hour clock?** Only the five daily
   prayers are, so a jumuah written as 01:15 runs at night. The rules could give each gathering the
   hours in which it may fall.
-- **Should staff be able to withdraw a start of Ramadan?** They can only correct it, by a date
-  within 300 days. One that's further out, such as 2027-12-01 for 2027-01-12, stays confirmed too.
-- **Is a funeral that's canceled and added again the same prayer?** It's a new one and is announced
-  again, so a change of time should be a delay. Treating it as the same would leave a different
-  funeral at that time unannounced.
-- **What ends Ramadan?** The spec only has staff confirm its start. They can also confirm Shawwal,
-  28 to 30 days later. If they don't, Ramadan's rules stop after the 30th day, and there's no Eid.
-- **Should a delay push back what follows,** such as taraweeh after isha? It doesn't, since nobody
-  would have entered that time. Staff delay each one.
-- **Should an announcement be cut off when a protected period begins?** It isn't, since the spec
-  only says where one may begin. A long one needs enough time before the prayer.
-- **Which announcements aren't routine?** Only those that the rules mark `"routine": false`.
 
 ## Rules that must always hold
 1. Every prayer time is one that the mosque entered, in its timetable or through its staff.
@@ -42,10 +30,13 @@
 - Announcements play one at a time, in the order that they fall due.
 - One that's due before a gathering is skipped once the gathering starts.
 - A routine one isn't started in the last two seconds before a protected period.
+- One that has begun isn't cut off when a protected period begins.
+- Every one is routine, unless the rules mark it `"routine": false`.
 - One whose command fails, or that a crash cuts off, counts as made. One that can't be recorded
   isn't made.
 - A new time can't be in the past, or before the timetable's. A prayer whose time has come can still
   be delayed, and its protected period moves with it.
+- A delay moves only the gathering that it names, so taraweeh doesn't follow a delayed isha.
 - With no date, a request is about today, but just after midnight a time such as 24:10 is last
   evening's. A delay or a cancel with no date is refused if the day ahead has a nearer gathering of
   that name under another date.
@@ -53,7 +44,11 @@
   own time when they gave it.
 - A second funeral at the same time is the same prayer, even if one was entered as 24:10 and the
   other as 00:10 on the next date. Moving one to the time of another is refused.
-- A start of Ramadan within 300 days of another corrects it, and Shawwal has to be confirmed again.
+- A funeral that's canceled and added again is a new one, and is announced again.
+- A start of Ramadan can be corrected, but not withdrawn. One within 300 days of another corrects
+  it, and Shawwal has to be confirmed again.
+- Ramadan ends when staff confirm Shawwal, 28 to 30 days after its start. If they don't, it ends
+  after the 30th day, and there's no Eid.
 - Confirming a month doesn't remove a gathering whose protected period has begun.
 - A reload is refused if the new timetable moves or removes a prayer that's under way. That's from
   the start of its protected period until that's over and it needs no equipment.
