@@ -42,6 +42,18 @@ pub fn start_at(clock: Str) {
   wait(1s)
 }
 
+pub fn start_again_at(clock: Str) {
+  set_clock(clock)
+  main_host().start()
+  wait(1s)
+}
+
+pub fn edit_timetable(from: Str, to: Str) {
+  text = scenarios.read_file("times.csv") else panic("the scene has one")
+  expect text.count(from) == 1
+  scenarios.write_file("times.csv", text.replace(from, to))
+}
+
 // The arguments of each of the example's commands that has been run.
 pub fn commands_run() -> List<Text> { Exec.calls.map(words => words[1..].join(" ")) }
 
