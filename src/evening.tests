@@ -49,29 +49,35 @@ fn Evening.clock(self, minute: Int, day: Int = 0) -> Text {
   "{(shown / 60).zero_pad(2)}:{(shown % 60).zero_pad(2)}"
 }
 
-fn Evening.write_timetable(self, prayers: [Prayer]) {
-  cells = prayers[..3].map(prayer => prayer.listed.map(start => @clock(start)) else "")
-  write_file("times.csv", "date,maghrib,isha,taraweeh\n{@date},{cells.join(",")}\n")
-}
-
 type Soon = Int where 0 <= it <= 25
 type Listed = Kind where it != :funeral
 
-// A delay or a cancel is of the latest funeral.
+// A delay or a cancel is of the latest funeral. `rewrite` and `mistype` change the timetable's file
+// without asking for a reload.
 type Action =
   | delay(Kind, Soon)
   | funeral(Soon)
   | funeral_on_next_date(Soon)
   | cancel
   | reload(Listed, later_by: Soon?)
+  | rewrite(Listed, later_by: Soon?)
+  | mistype
   | confirm(Month)
   | power_cut
 
 // Each action is followed by that many minutes.
 type Steps = List<(Action, Soon)> where it.size <= 8
 
-// `seen` counts the commands that have been checked.
-data Play { evening: Evening, model: Model, relays_on: Set<Relay> = Set(), seen: Int = 0 }
+data Play {
+  evening: Evening,
+  model: Model,
+  // The times in the timetable's file, or none if it's mistyped.
+  file: List<Int?>? = none,
+  is_on_previous_timetable: Bool = false,
+  relays_on: Set<Relay> = Set(),
+  // How many commands have been checked.
+  seen: Int = 0,
+}
 
 // Returns whether it was accepted.
 fn ask(line: Str, should_be_accepted: Bool = true) -> Bool {
@@ -110,21 +116,28 @@ fn Play.cancel(edit self) {
   prayer.listed = none
 }
 
+fn Play.write_timetable(edit self, starts: List<Int?>) {
+  cells = starts.map(listed => listed.map(start => @evening.clock(start)) else "")
+  write_file("times.csv", "date,maghrib,isha,taraweeh\n{@evening.date},{cells.join(",")}\n")
+  @file = starts
+}
+
 // With no `later_by`, the new timetable leaves the prayer out.
-fn Play.reload(edit self, kind: Kind, later_by: Soon?) {
-  was = @model.prayers[Int(kind)]
-  listed = later_by.map(by => @evening.meant(@evening.shown(@evening.first_listed(kind) + by)))
-  var proposed = @model.prayers
-  proposed[Int(kind)].listed = listed
-  is_under_way = was.is_held(@model.month) and was.is_under_way(@model.now, @model.month)
-  keeps_its_time = listed == was.listed or (listed is not none and was.delayed_to is not none)
-  is_in_order = proposed[..2].filter_map(prayer => prayer.listed).is_sorted()
-  @evening.write_timetable(proposed)
-  if ask("reload", is_in_order and (keeps_its_time or not is_under_way)) {
-    @model.prayers = proposed
-  } else {
-    @evening.write_timetable(@model.prayers)  // A restart would read the one that was refused.
-  }
+fn Play.rewrite(edit self, kind: Kind, later_by: Soon?) {
+  var starts = @model.prayers[..3].map(prayer => prayer.listed)
+  starts[Int(kind)] =
+    later_by.map(by => @evening.meant(@evening.shown(@evening.first_listed(kind) + by)))
+  @write_timetable(starts)
+}
+
+// A reload and a start go by this one rule. Returns whether the file is accepted.
+fn Play.take_up_file(edit self) -> Bool {
+  starts = @file else return false
+  @model.take_up(starts)
+}
+
+fn Play.reload(edit self) {
+  if ask("reload", @take_up_file()) { @is_on_previous_timetable = false }
 }
 
 fn Play.confirm(edit self, month: Month) {
@@ -145,16 +158,27 @@ fn Play.act(edit self, action: Action) {
     :funeral(soon) => @add_funeral(soon, false)
     :funeral_on_next_date(soon) => @add_funeral(soon, true)
     :cancel => @cancel()
-    :reload(kind, later_by) => @reload(kind, later_by)
+    :reload(kind, later_by) => {
+      @rewrite(kind, later_by)
+      @reload()
+    }
+    :rewrite(kind, later_by) => @rewrite(kind, later_by)
+    :mistype => {
+      write_file("times.csv", "date,isha\n{@evening.date},7.30\n")
+      @file = none
+    }
     :confirm(month) => @confirm(month)
     :power_cut => {
       main_host().power_loss()
       main_host().start()
+      @is_on_previous_timetable = not @take_up_file()
     }
   }
 
   wait(500ms)
   @check(has_just_started: action is :power_cut)
+  expect run_command("day").stdout.starts_with("Warning: running on the previous timetable: ")
+    == @is_on_previous_timetable
 }
 
 // Checks every command that has been run since the last check.
@@ -198,7 +222,7 @@ fn play(evening: Evening, steps: [(Action, Soon)]) {
     })
 
     var played = Play { evening, model: Model { now: evening.first_listed(:maghrib) - 4, prayers } }
-    evening.write_timetable(prayers)
+    played.write_timetable(prayers.map(prayer => prayer.listed))
     start_at(evening.utc(played.model.now))
     played.check(has_just_started: true)
     for (action, minutes) in steps {
@@ -257,5 +281,19 @@ test "an evening on which one funeral is moved to the time of another" {
     (:funeral(20), 0),
     (:funeral_on_next_date(25), 16),
     (:delay(:funeral, 4), 0),
+  ])
+}
+
+test "an evening of power cuts while the timetable is being edited" {
+  set_time_limit(120s)
+  play(each(Evening.all), [
+    (:rewrite(:isha, 10), 3),
+    (:power_cut, 0),
+    (:reload(:maghrib, none), 1),
+    (:power_cut, 5),
+    (:mistype, 0),
+    (:power_cut, 25),
+    (:rewrite(:maghrib, none), 0),
+    (:power_cut, 0),
   ])
 }

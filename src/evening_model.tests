@@ -56,7 +56,7 @@ fn Prayer.needs(self, relay: Relay, month: Month) -> List<(Int, Int)> {
   }
 }
 
-pub fn Prayer.is_under_way(self, now: Int, month: Month) -> Bool {
+fn Prayer.is_under_way(self, now: Int, month: Month) -> Bool {
   tails = Relay.all.flat_map(relay => @needs(relay, month)).map(need => need.1)
   @is_protected(now) or tails.any(after => @start() <= now < @end() + after)
 }
@@ -99,6 +99,21 @@ pub fn Model.confirm(edit self, month: Month) {
   }
 
   @month = month
+}
+
+// `starts` are a new timetable's maghrib, isha and taraweeh. Returns whether it's accepted.
+pub fn Model.take_up(edit self, starts: [Int?]) -> Bool {
+  if not starts[..2].filter_map(listed => listed).is_sorted() { return false }
+  for i, listed in starts {
+    was = @prayers[i]
+    keeps_its_time = listed == was.listed or (listed is not none and was.delayed_to is not none)
+    if was.is_held(@month) and was.is_under_way(@now, @month) and not keeps_its_time {
+      return false
+    }
+  }
+
+  for i, listed in starts { @prayers[i].listed = listed }
+  true
 }
 
 fn Model.needed(self, relay: Relay) -> List<(Int, Int)> {
