@@ -1,11 +1,6 @@
 # Notes
 
 ## Open questions
-- **Should a restart refuse a timetable that a reload would?** It doesn't, since the file is taken
-  to be the approved one. So if a refused timetable is left in place, a restart takes it up, and can
-  switch the lights off in the middle of a prayer that it moves or removes. If the file can't be
-  read, the daemon doesn't start. It could instead save a copy of the timetable in force and fall
-  back on that, but it would then be running on times that the caretaker had replaced.
 - **Should a reload spare a prayer that people are gathering for?** Until its protected period
   begins, a new timetable may move or remove it, and equipment that was on for it goes off at once.
   A delay keeps that on. Refusing the reload would leave no way to call off a congregation late.
@@ -21,6 +16,9 @@
 5. Equipment isn't switched off for a short gap between two gatherings.
 6. No announcement is made twice for one gathering, whatever happens to its time or to the daemon.
 7. A change that staff were told was accepted is never lost.
+8. With the rules unchanged, a restart never puts in force a timetable that a reload would refuse
+   at that moment.
+9. Once staff are told that a reload was accepted, no restart goes back to an older timetable.
 
 ## Other rules
 - Equipment that's already on for a gathering when it's delayed stays on, however long the delay.
@@ -52,6 +50,10 @@
 - Confirming a month doesn't remove a gathering whose protected period has begun.
 - A reload is refused if the new timetable moves or removes a prayer that's under way. That's from
   the start of its protected period until that's over and it needs no equipment.
+- The warning about the previous timetable keeps the reason that was found at the start. A refused
+  reload neither adds that warning nor changes it.
+- If a start can't save the timetable, a changed file is refused, as in a reload. With an unchanged
+  file or no previous timetable, the daemon runs with no warning, and tries to save it each minute.
 - A timetable is refused if a day's five prayers are out of order, or the clocks skip one of its
   times. A time that the clocks show twice means the first.
 - Nothing runs for a date that the timetable lacks, apart from funerals.

@@ -15,10 +15,12 @@ import ./mosque { Mosque }
 import ./problems { Problem }
 import ./requests { Reply }
 import ./switches { Switches }
+import ./timetable { Timetable }
 
 pub data Places { rules: Path, timetable: Path, state: Path, socket: Path }
 
 fn Places.entries(self) -> Path { "{@state}/entries.json" }
+fn Places.saved_timetable(self) -> Path { "{@state}/timetable.json" }
 
 type Daemon {
   places: Places,
@@ -28,26 +30,54 @@ type Daemon {
   announcer: Announcer,
   // When the plan was last printed, or none if it has changed since.
   printed_on: Date? = none,
+  // Why the timetable's file was refused at the start, until a reload accepts it.
+  refused_at_start: Text? = none,
+  // Whether the state folder is known to have the timetable that's in force.
+  is_timetable_saved: Bool = false,
 }
   // No entries come into force without having been saved.
   claim every method {
     identical(@mosque.entries, old @mosque.entries)
       or any Entries.save(saved) returned _ { identical(saved, @mosque.entries) }
   }
+  // No timetable replaces another without having been checked and saved.
+  claim every method {
+    identical(@mosque.timetable, old @mosque.timetable)
+      or any changes.check_new_timetable(_, checked) returned _ {
+        identical(checked, @mosque.timetable)
+      }
+  }
+  claim every method {
+    identical(@mosque.timetable, old @mosque.timetable)
+      or any Timetable.save(saved) returned _ { identical(saved, @mosque.timetable) }
+  }
 
 // Runs until SIGTERM or SIGINT. It leaves the equipment as it is, since people may be praying.
 pub fn serve(places: Places) {
-  approved = Mosque.load(places.rules, places.timetable)
+  // It begins on the timetable that was last in force, so the file has to pass as in a reload.
+  claim before Daemon.run(started) {
+    last Timetable.load_saved returned loaded
+      and if loaded is some(previous) { identical(started.mosque.timetable, previous) }
+  }
+
+  (approved, local) = mosque.read_rules(places.rules)
   io.make_folders(places.state)
   _lock = io.lock("{places.state}/lock", 0s) catch io.Error { reason: :busy, .. } {
     fail Problem("another daemon is using {places.state.display()}")
   }
 
+  in_force = Timetable.load_saved(places.saved_timetable(), approved, local)
+    else mosque.read_timetable(places.timetable, approved, local)
   output = commands.Output.open()
   var daemon = Daemon {
     places,
-    commands: Commands.new(approved.zone, output),
-    mosque: Mosque { ..approved, entries: Entries.load(places.entries()) },
+    commands: Commands.new(local, output),
+    mosque: Mosque {
+      rules: approved,
+      zone: local,
+      timetable: in_force,
+      entries: Entries.load(places.entries()),
+    },
     switches: Switches.new(),
     announcer: Announcer.load("{places.state}/announced.json"),
   }
@@ -71,9 +101,11 @@ fn Daemon.run(edit self, edit staff: Control, signals: SignalQueue) {
         and answer == reply)
   }
 
+  @reload_at_start()
   while not tasks.is_canceled() {
     now = Clock.now()
     @follow_plan(now)
+    @keep_timetable_saved()
     if @printed_on != @mosque.date_at(now) { @print_day_ahead(now) }
 
     pause = min(time_to_next_minute(now), @switches.time_to_retry())
@@ -125,6 +157,10 @@ fn Daemon.answer(edit self, call: Call) -> Reply {
     last Entries.save(saved) returned _ and identical(saved, @mosque.entries)
   }
 
+  claim if result is :ok(_) and call.request is :reload {
+    last Timetable.save(saved) returned _ and identical(saved, @mosque.timetable)
+  }
+
   claim if result is :refused(_) { identical(@mosque, old @mosque) }
 
   text = @carry_out(call) catch e { return :refused("{e}") }
@@ -154,18 +190,52 @@ fn Daemon.carry_out(edit self, call: Call) -> Text {
 fn Daemon.reload(edit self) {
   claim if fails { identical(@mosque, old @mosque) }
   claim if succeeds {
-    last mosque.read_timetable returned timetable
-      and identical(@mosque, Mosque { ..old @mosque, timetable })
+    last mosque.read_timetable returned found
+      and identical(@mosque, Mosque { ..old @mosque, timetable: found })
   }
 
   claim if succeeds {
     last Clock.now returned now and changes.spares_prayers(old @mosque, @mosque, now)
   }
 
-  timetable = mosque.read_timetable(@places.timetable, @mosque.rules, @mosque.zone)
-  changes.check_new_timetable(@mosque, timetable, Clock.now())
-  @mosque.timetable = timetable
+  proposed = mosque.read_timetable(@places.timetable, @mosque.rules, @mosque.zone)
+  changes.check_new_timetable(@mosque, proposed, Clock.now())
+  proposed.save(@places.saved_timetable()) catch e {
+    @is_timetable_saved = false  // A save can fail after it has replaced the file.
+    @keep_timetable_saved()
+    fail Problem("the new timetable couldn't be saved, so it isn't in force: {e}")
+  }
+
+  @mosque.timetable = proposed
+  @is_timetable_saved = true
+  @refused_at_start = none
   @printed_on = none
+}
+
+fn Daemon.reload_at_start(edit self) {
+  {
+    // A file that hasn't changed is already in force, so a full disk is no reason to warn.
+    if io.read_text(@places.timetable) != @mosque.timetable.text { @reload() }
+  } catch e {
+    Log.line("running on the previous timetable: {e}")
+    @refused_at_start = "{e}"
+  }
+
+  @keep_timetable_saved()
+}
+
+// The building still has to run if the disk is full, so the loop tries this until it works.
+fn Daemon.keep_timetable_saved(edit self) {
+  claim before Timetable.save(saved) { identical(saved, old @mosque.timetable) }
+  claim identical(@mosque, old @mosque)
+
+  if @is_timetable_saved { return }
+  @mosque.timetable.save(@places.saved_timetable()) catch e {
+    Log.line("couldn't save the timetable that's in force: {e}")
+    return
+  }
+
+  @is_timetable_saved = true
 }
 
 fn Daemon.apply(edit self, take change: Change, call: Call) -> Text {
@@ -193,8 +263,16 @@ fn Daemon.report(self, summary: Str, call: Call) -> Text {
 
 fn Daemon.day_ahead(self, now: Moment) -> Text {
   progress = Progress { now, made: @announcer.made, running: @switches.running() }
-  warnings = @switches.failing.map(name => "Warning: the command for {name} is failing.\n")
-  warnings.join("") + day_ahead.next_24_hours(@mosque, progress)
+  var warnings = ""
+  if @refused_at_start is some(reason) {
+    warnings.add("Warning: running on the previous timetable: {reason}\n")
+  }
+
+  for name in @switches.failing {
+    warnings.add("Warning: the command for {name} is failing.\n")
+  }
+
+  warnings + day_ahead.next_24_hours(@mosque, progress)
 }
 
 fn Daemon.print_day_ahead(edit self, now: Moment) {

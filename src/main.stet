@@ -13,6 +13,7 @@ import ./entries
 import ./mosque { Mosque }
 import ./requests { Request }
 import ./switches
+import ./timetable { Timetable }
 
 // No announcement or switch can get round the rules that are proved of these functions.
 claim never uses commands.Commands.announce except [announcer.Announcer.follow_plan]
@@ -24,6 +25,7 @@ claim never uses switches.Switches.follow_plan except [daemon.Daemon.follow_plan
 // Nothing else can overwrite or remove what has been saved.
 claim never uses entries.Entries.save except [daemon.Daemon.apply]
 claim never uses announcer.save except [announcer.Announcer.follow_plan]
+claim never uses Timetable.save except [daemon.Daemon.reload, daemon.Daemon.keep_timetable_saved]
 
 claim never uses files except [
   files.read,
@@ -33,6 +35,7 @@ claim never uses files except [
   control.Control.listen,
   entries.Entries.save,
   announcer.save,
+  Timetable.save,
 ]
 
 // Runs a mosque's lights, ventilation and announcements around its prayer timetable.

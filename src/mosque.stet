@@ -21,17 +21,20 @@ pub fn Mosque.whole_day(self, date: Date) -> Period {
 }
 
 pub fn Mosque.load(rules_file: Path, timetable_file: Path) -> Mosque {
-  approved = Rules.parse(io.read(rules_file)) catch Problem(problem) {
-    fail problem.in_file(rules_file)
-  }
-
-  // The system's zones are kept up to date, unlike the copy that's built in.
-  local = zone.parse_tzif(system.time_zone_named(approved.time_zone)) else approved.zone()
+  (approved, local) = read_rules(rules_file)
   Mosque {
     timetable: read_timetable(timetable_file, approved, local),
     rules: approved,
     zone: local,
   }
+}
+
+pub fn read_rules(file: Path) -> (Rules, Zone) {
+  approved = Rules.parse(io.read(file)) catch Problem(problem) { fail problem.in_file(file) }
+
+  // The system's zones are kept up to date, unlike the copy that's built in.
+  local = zone.parse_tzif(system.time_zone_named(approved.time_zone)) else approved.zone()
+  (approved, local)
 }
 
 pub fn read_timetable(file: Path, approved: Rules, local: Zone) -> Timetable {

@@ -1,8 +1,10 @@
 // Which timetable the daemon runs on when it's started again.
+import exec { Script }
 import io
-import server/scenarios { checkpoint, main_host, run_command }
+import server/scenarios { checkpoint, main_host, run_command, set_disk_fault, wait, write_file }
 import ./scenes {
-  commands_run, edit_timetable, refused, start_again_at, start_at, watch_until, with_example,
+  commands_run, edit_timetable, refused, serve_line, start_again_at, start_at, watch_until,
+  with_example,
 }
 
 with scenarios
@@ -65,5 +67,130 @@ test "a timetable that's changed while the daemon is stopped is taken up" {
     edit_timetable("17:52,19:30", "17:52,19:45")
     start_again_at("2027-03-03T12:01")
     expect plan().starts_with("Wednesday") and plan().contains("19:45  ISHA")
+  })
+}
+
+test "the warning comes first in each plan of the day ahead, until a later start accepts the file" {
+  with_example(() => {
+    start_at("23:50")
+    main_host().kill()
+    edit_timetable("2027-03-02", "\"2027-03-02\nx\"")
+    Exec.register_once("echo", Script { code: 1 }, ["1", "off"])
+    start_again_at("23:58")
+    lines = plan().lines().map(line => "{line}")
+    expect lines[0].starts_with(warning) and lines[1].contains("lights is failing")
+    expect run_command("funeral 24:30").stdout.contains("\n\n{warning}")
+    expect run_command("day --date 2027-03-02").stdout.starts_with("Tuesday")
+    expect run_command("reload").exit_code == 1
+    since = checkpoint()
+    wait(3m)
+    expect since.output().starts_with(warning)  // It's printed again at midnight.
+
+    main_host().kill()
+    write_file("times.csv", scenes.example_timetable)
+    start_again_at("2027-03-02T00:05")
+    expect plan().starts_with("Tuesday")
+  })
+}
+
+test "with no previous timetable that fits the rules, a start goes by the file alone" {
+  with_example(() => {
+    start_at("19:35")
+    main_host().kill()
+    if each(true, false) {
+      remove_file("state/timetable.json")
+    } else {
+      write_file("rules.json", scenes.example_rules.replace(`"taraweeh"`, `"qiyam"`))
+    }
+
+    write_file("times.csv", "isha\n")
+    expect run_command(serve_line) == refused("times.csv: there's no column named date")
+    write_file("times.csv", "date,isha\n2027-03-01,21:00\n")
+    start_again_at("19:36")
+    expect plan().starts_with("Monday") and plan().contains("21:00  ISHA")
+  })
+}
+
+test "the previous timetable's times follow a corrected time zone" {
+  with_example(() => {
+    start_at("09:00")
+    main_host().kill()
+    write_file("rules.json", scenes.example_rules.replace("London", "Paris"))
+    remove_file("times.csv")
+    start_again_at("09:01")
+    expect plan().contains("13:00  DHUHR")
+  })
+}
+
+test "a damaged copy of the timetable stops the daemon from starting" {
+  with_example(() => {
+    write_file("state/timetable.json", `{"text":"date,fajr`)
+    expect run_command(serve_line).stderr.starts_with("miqat: state/timetable.json: ")
+  })
+}
+
+test "on a full disk, neither a reload nor a start takes up a new timetable" {
+  with_example(() => {
+    reason = "the new timetable couldn't be saved"
+    start_at("14:00")
+    set_disk_fault(:full)
+    main_host().kill()
+    start_again_at("14:01")
+    expect plan().starts_with("Monday")
+
+    edit_timetable("17:48,19:30", "17:48,19:45")
+    expect run_command("reload").stderr.starts_with("miqat: {reason}")
+    expect plan().contains("19:30  ISHA")
+    main_host().power_loss()
+    start_again_at("14:02")
+    expect plan().starts_with(warning + reason) and plan().contains("19:30  ISHA")
+  })
+}
+
+test "a first start on a full disk runs, and saves its timetable once there's room" {
+  with_example(() => {
+    write_file("state/lock", "")
+    set_disk_fault(:full)
+    start_at("19:35")
+    expect commands_run() == ["relay 1 on", "relay 2 on"]
+    set_disk_fault(:ok)
+    wait(1m)
+    remove_file("times.csv")
+    main_host().power_loss()
+    start_again_at("19:37")
+    expect plan().starts_with(warning) and plan().contains("ISHA began at 19:30")
+  })
+}
+
+test "whatever fails, a restart never goes back from a reload that was accepted" {
+  with_example(() => {
+    start_at("14:00")
+    edit_timetable("17:48,19:30", "17:48,19:45")
+    answer = simulate(() => run_command("reload"))
+    remove_file("times.csv")
+    main_host().power_loss()
+    main_host().start()
+    after = plan()
+    if answer.exit_code == 0 {
+      expect after.contains("19:45  ISHA")
+    } else {
+      expect after.contains("19:45  ISHA") or after.contains("19:30  ISHA")
+    }
+  })
+}
+
+test "whichever write fails, a restart falls back on the timetable that was in force" {
+  with_example(() => {
+    start_at("14:00")
+    edit_timetable("17:48,19:30", "17:48,19:45")
+    passing = each(0..8)
+    main_host().edit_disk(disk => disk.failing_changes = [passing])
+    isha = if run_command("reload").exit_code == 0 { "19:45  ISHA" } else { "19:30  ISHA" }
+    main_host().edit_disk(disk => disk.failing_changes = [])
+    expect plan().contains(isha)
+    remove_file("times.csv")
+    main_host().kill()
+    main_host().start()
+    expect plan().contains(isha)
   })
 }

@@ -1,6 +1,8 @@
 // The mosque's approved timetable: a CSV file with a row for each date, and a column for each
 // gathering. Nothing is worked out from the sun, and no time is carried over from another day.
 import csv
+import io
+import json { Json }
 import time { Date }
 import zone { Zone }
 import ./clock_time { ClockTime, is_near }
@@ -9,8 +11,12 @@ import ./rules { Rules }
 
 const daily_prayers: List<Text> = ["fajr", "dhuhr", "asr", "maghrib", "isha"]
 
-// When each gathering starts, by its date and then its name.
-pub type Timetable { pub readonly days: Map<Date, Map<Text, Moment>> }
+pub type Timetable {
+  // The file, as it was when it was read.
+  pub readonly text: Text,
+  // When each gathering starts, by its date and then its name.
+  pub readonly days: Map<Date, Map<Text, Moment>>,
+}
   claim every date, starts in @days {
     every _, start in starts { is_near(date, start) }
   }
@@ -23,6 +29,8 @@ pub fn Timetable.start(self, date: Date, name: Str) -> Moment? {
 }
 
 pub fn Timetable.parse(text: Str, rules: Rules, local: Zone) -> Timetable {
+  claim if succeeds { result.text == text }
+
   var reader = csv.named_reader(text, ',') catch e { fail Problem("{e}") }
   if not reader.names.has("date") { fail Problem("there's no column named date") }
   for name in reader.names {
@@ -42,7 +50,7 @@ pub fn Timetable.parse(text: Str, rules: Rules, local: Zone) -> Timetable {
     days[date] = starts
   }
 
-  Timetable { days }
+  Timetable { text, days }
 }
 
 fn parse_row(reader: csv.Reader, local: Zone) -> (Date, Map<Text, Moment>) {
@@ -72,4 +80,38 @@ fn check_order(starts: Map<Text, Moment>) {
       fail Problem("{listed[i]} is before {listed[i - 1]} (1 pm is 13:00, and midnight is 24:00)")
     }
   }
+}
+
+// The daemon's copy of the timetable in force. It has the times as they were written, since the
+// next start may have other rules or another time zone.
+data Saved { text: Text }
+
+Saved is Json { is_saved = true }
+
+pub fn Timetable.save(self, file: Path) {
+  claim if succeeds {
+    any io.save(_, bytes, durable) returned _ {
+      durable and json.spells(bytes, Saved { text: @text })
+    }
+  }
+
+  io.save(file, json.encode(Saved { text: @text }))
+}
+
+// Returns none if no timetable was saved, or if it no longer fits the rules.
+pub fn Timetable.load_saved(file: Path, rules: Rules, local: Zone) -> Timetable? {
+  // What was saved is read back whole, and a file that can't be read doesn't count as missing.
+  claim every io.read(_) returned bytes {
+    every written: Saved {
+      if json.spells(bytes, written) and Timetable.parse(written.text, rules, local) returns same {
+        succeeds and result is some(loaded) and identical(loaded, same)
+      }
+    }
+  }
+
+  claim every io.read(_) failed problem { problem.reason is :missing or fails }
+
+  encoded = io.read(file) catch io.Error { reason: :missing, .. } { return none }
+  saved = json.decode<Saved>(encoded) catch e { fail Problem("{e}").in_file(file) }
+  Timetable.parse(saved.text, rules, local) catch _ { return none }
 }
