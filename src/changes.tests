@@ -1,7 +1,9 @@
 import tasks
 import server/scenarios { main_host, start_command, run_command, set_disk_fault, wait, write_file }
 import ./samples
-import ./scenes { commands_run, phones, refused, start_at, times_run, watch_until, with_example }
+import ./scenes {
+  commands_run, edit_timetable, phones, refused, start_at, times_run, watch_until, with_example,
+}
 
 with scenarios
 
@@ -263,6 +265,35 @@ test "next month's timetable doesn't put the lights out on people who are leavin
     expect times_run("relay 1 off") == 0
     expect watch_until("20:05") == ["19:55 relay 2 off", "20:05 relay 1 off"]
     expect run_command("reload").exit_code == 0
+  })
+}
+
+test "a timetable that's loaded early doesn't put the lights out on people who are gathering" {
+  with_example(() => {
+    reason = "the new timetable has no row for 2027-03-03, whose isha starts within 24 hours"
+    start_at("2027-03-03T19:20")
+    rows = scenes.example_timetable.utf8_lossy()
+    write_file("times.csv", rows.lines().filter(row => row >= "2027-03-04").join("\n"))
+    expect run_command("reload") == refused(reason)
+    if each(false, true) {
+      main_host().power_loss()
+      main_host().start()
+      expect plan().starts_with("Warning: running on the previous timetable: {reason}\n")
+    }
+
+    expect watch_until("2027-03-03T20:10").filter(line => line.ends_with("off"))
+      == ["19:55 relay 2 off", "20:05 relay 1 off"]
+    expect run_command("reload").exit_code == 0
+  })
+}
+
+test "emptying a prayer's cell calls it off, though people may be gathering" {
+  with_example(() => {
+    start_at("2027-03-03T19:20")
+    edit_timetable("17:52,19:30", "17:52,")
+    expect run_command("reload").exit_code == 0
+    wait(1s)
+    expect commands_run() == ["relay 1 on", "relay 2 on", "relay 1 off", "relay 2 off"]
   })
 }
 
