@@ -315,7 +315,8 @@ spec fn is_under_way(mosque: Mosque, gathering: Gathering, now: Moment) -> Bool 
     or (has_begun(gathering, now) and equipment.has_a_need_left(mosque, gathering, now))
 }
 
-pub spec fn spares_prayers(before: Mosque, after: Mosque, now: Moment) -> Bool {
+// Nobody's prayer is moved or dropped under them.
+spec fn spares_prayers(before: Mosque, after: Mosque, now: Moment) -> Bool {
   every gathering: Gathering {
     if is_held(before, gathering) and is_under_way(before, gathering, now) {
       is_held(after, gathering)
@@ -323,10 +324,25 @@ pub spec fn spares_prayers(before: Mosque, after: Mosque, now: Moment) -> Bool {
   }
 }
 
+// Each gathering from the timetable that starts within 24 hours still has a row for its date.
+spec fn has_rows_for_the_day_ahead(before: Mosque, after: Mosque, now: Moment) -> Bool {
+  every gathering: Gathering {
+    if is_held(before, gathering)
+        and before.timetable.start(gathering.id.date, gathering.id.name) is not none
+        and now <= gathering.start <= now + 24h {
+      after.timetable.days.has(gathering.id.date)
+    }
+  }
+}
+
+pub spec fn may_replace(before: Mosque, after: Mosque, now: Moment) -> Bool {
+  spares_prayers(before, after, now) and has_rows_for_the_day_ahead(before, after, now)
+}
+
 // Next month's timetable may be put in place of this one's while people are praying.
 pub fn check_new_timetable(mosque: Mosque, proposed: Timetable, now: Moment) {
-  // Nobody's prayer is moved or dropped under them, and nothing else is refused.
-  claim succeeds == spares_prayers(mosque, Mosque { ..mosque, timetable: proposed }, now)
+  // It has to keep those rules, and nothing else is refused.
+  claim succeeds == may_replace(mosque, Mosque { ..mosque, timetable: proposed }, now)
 
   after = Mosque { ..mosque, timetable: proposed }
   for gathering in gatherings.near(mosque, now) {

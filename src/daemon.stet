@@ -195,7 +195,7 @@ fn Daemon.reload(edit self) {
   }
 
   claim if succeeds {
-    last Clock.now returned now and changes.spares_prayers(old @mosque, @mosque, now)
+    last Clock.now returned now and changes.may_replace(old @mosque, @mosque, now)
   }
 
   proposed = mosque.read_timetable(@places.timetable, @mosque.rules, @mosque.zone)
