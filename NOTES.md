@@ -1,9 +1,6 @@
 # Notes
 
 ## Open questions
-- **Should a reload spare a prayer that people are gathering for?** Until its protected period
-  begins, a new timetable may move or remove it, and equipment that was on for it goes off at once.
-  A delay keeps that on. Refusing the reload would leave no way to call off a congregation late.
 - **Should every column of the timetable be checked for a 12-hour clock?** Only the five daily
   prayers are, so a jumuah written as 01:15 runs at night. The rules could give each gathering the
   hours in which it may fall.
@@ -50,6 +47,9 @@
 - Confirming a month doesn't remove a gathering whose protected period has begun.
 - A reload is refused if the new timetable moves or removes a prayer that's under way. That's from
   the start of its protected period until that's over and it needs no equipment.
+- Before that, changing or emptying its cell takes effect at once, even if people are gathering.
+- A reload is refused if it has no row for the date of a timetabled gathering that's held and starts
+  within 24 hours, counting any delay. A funeral that staff added needs no row.
 - The warning about the previous timetable keeps the reason that was found at the start. A refused
   reload neither adds that warning nor changes it.
 - If a start can't save the timetable, a changed file is refused, as in a reload. With an unchanged

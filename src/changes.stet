@@ -345,6 +345,13 @@ pub fn check_new_timetable(mosque: Mosque, proposed: Timetable, now: Moment) {
   claim succeeds == may_replace(mosque, Mosque { ..mosque, timetable: proposed }, now)
 
   after = Mosque { ..mosque, timetable: proposed }
+  check_prayers_under_way(mosque, after, now)
+  check_rows(mosque, after, now)
+}
+
+fn check_prayers_under_way(mosque: Mosque, after: Mosque, now: Moment) {
+  claim succeeds == spares_prayers(mosque, after, now)
+
   for gathering in gatherings.near(mosque, now) {
     id = gathering.id
     is_changed = not gatherings.on_date(after, id.date).has(gathering)
@@ -355,6 +362,22 @@ pub fn check_new_timetable(mosque: Mosque, proposed: Timetable, now: Moment) {
 
     if equipment.still_needed_by(mosque, gathering, now) is some(name) {
       fail Problem("{id.name} still needs {name}, and the new timetable moves or removes it")
+    }
+  }
+}
+
+// An emptied cell is deliberate, but a missing row is probably a timetable that was loaded early.
+fn check_rows(mosque: Mosque, after: Mosque, now: Moment) {
+  claim succeeds == has_rows_for_the_day_ahead(mosque, after, now)
+
+  for gathering in gatherings.near(mosque, now) {
+    id = gathering.id
+    is_from_timetable = mosque.timetable.start(id.date, id.name) is not none
+    if is_from_timetable
+        and now <= gathering.start <= now + 24h
+        and not after.timetable.days.has(id.date) {
+      missing = "the new timetable has no row for {id.date}"
+      fail Problem("{missing}, whose {id.name} starts within 24 hours")
     }
   }
 }

@@ -95,7 +95,7 @@ test "a time from staff stands when the timetable changes, even if it was the ti
   with_example(() => {
     start_at("14:00")
     expect run_command("delay isha 19:30").stdout.starts_with("isha on 2027-03-01 is now at 19:30")
-    write_file("times.csv", "date,isha\n2027-03-01,19:15\n")
+    write_file("times.csv", "date,isha\n2027-03-01,19:15\n2027-03-02,\n")
     expect run_command("reload").stdout.contains("19:30  ISHA")
   })
 }
@@ -250,7 +250,7 @@ test "a prayer is under way for a reload from its quiet time before to its quiet
     no_tails = scenes.example_rules.replace(`"after": 20`, `"after": 0`)
     write_file("rules.json", no_tails.replace(`"after": 10`, `"after": 0`))
     start_at(clock)
-    write_file("times.csv", "date,dhuhr\n2027-03-01,13:30\n")
+    write_file("times.csv", "date,dhuhr\n2027-03-01,13:30\n2027-03-02,\n")
     expect run_command("reload").exit_code == exit_code
   })
 }
@@ -258,7 +258,7 @@ test "a prayer is under way for a reload from its quiet time before to its quiet
 test "next month's timetable doesn't put the lights out on people who are leaving" {
   with_example(() => {
     start_at("19:50")
-    write_file("times.csv", "date,isha\n2027-04-01,21:00\n")
+    write_file("times.csv", "date,isha\n2027-03-02,\n2027-04-01,21:00\n")
     expect run_command("reload")
       == refused("isha still needs lights, and the new timetable moves or removes it")
     wait(1s)
@@ -287,6 +287,19 @@ test "a timetable that's loaded early doesn't put the lights out on people who a
   })
 }
 
+test "a row is needed from 24 hours before its gathering's start, as staff last gave it" {
+  with_example(() => {
+    (clock, exit_code) = each(("02T00:29", 0), ("02T00:30", 1), ("03T00:10", 1), ("03T01:05", 0))
+    write_file("times.csv", "date,isha\n2027-03-02,19:30\n")
+    start_at("2027-03-01T09:00")
+    expect run_command("delay isha 24:30 --date 2027-03-02").exit_code == 0
+    expect run_command("funeral 14:00 --date 2027-03-02").exit_code == 0  // This needs no row.
+    scenes.set_clock("2027-03-{clock}")
+    write_file("times.csv", "date,isha\n2027-03-03,19:30\n")
+    expect run_command("reload").exit_code == exit_code
+  })
+}
+
 test "emptying a prayer's cell calls it off, though people may be gathering" {
   with_example(() => {
     start_at("2027-03-03T19:20")
@@ -301,7 +314,7 @@ test "a timetable that catches up with a delay is taken up during that prayer" {
   with_example(() => {
     start_at("19:59")
     expect run_command("delay isha 20:00").exit_code == 0
-    write_file("times.csv", "date,isha\n2027-03-01,20:00\n")
+    write_file("times.csv", "date,isha\n2027-03-01,20:00\n2027-03-02,\n")
     expect run_command("reload").stdout.contains("20:00  ISHA")
   })
 }
@@ -312,7 +325,7 @@ test "a new timetable is taken up, and repeats nothing that was announced" {
     daemon = start_command(scenes.serve_line)
     wait(1s)
     expect run_command("delay asr 16:40").exit_code == 0
-    write_file("times.csv", "date,dhuhr,asr\n2027-03-01,13:05,16:20\n")
+    write_file("times.csv", "date,dhuhr,asr\n2027-03-01,13:05,16:20\n2027-03-02,,\n")
     if each(true, false) {
       daemon.signal(:hup)
     } else {
