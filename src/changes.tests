@@ -82,6 +82,57 @@ test "a delay that makes no sense, or can't be saved, changes nothing" {
   })
 }
 
+test "a delay on a 12-hour clock doesn't leave the real fajr dark" {
+  with_example(() => {
+    start_at("2027-03-03T05:00")
+    expect run_command("delay fajr 17:40")
+      == refused("fajr can't be after dhuhr, which is at 13:00")
+    expect plan().contains("05:40  FAJR, protected")
+    expect watch_until("2027-03-03T05:10") == ["05:10 relay 1 on"]
+  })
+}
+
+test "a delay may join another prayer but not pass it, by the times in force" {
+  with_example(() => {
+    start_at("2027-03-03T05:00")
+    expect run_command("delay maghrib 19:30").exit_code == 0
+    expect run_command("delay maghrib 19:31")
+      == refused("maghrib can't be after isha, which is at 19:30")
+    expect run_command("delay isha 20:00").exit_code == 0
+    expect run_command("delay maghrib 19:31").exit_code == 0
+    expect run_command("delay isha 19:30")
+      == refused("isha can't be before maghrib, which is at 19:31")
+  })
+}
+
+test "a jumuah that's out of order is refused, but it may come before dhuhr" {
+  with_example(() => {
+    start_at("2027-03-03T09:00")
+    command = each("preview rules.json times.csv", "reload")
+    hint = "(1 pm is 13:00, and midnight is 24:00)"
+    edit_timetable(",12:45", ",01:15")
+    expect run_command(command) == refused("times.csv: line 6: jumuah is before fajr {hint}")
+    edit_timetable(",01:15", ",16:20")
+    expect run_command(command) == refused("times.csv: line 6: asr is before jumuah {hint}")
+    edit_timetable(",16:20", "13:00,12:45")
+    expect run_command(command).exit_code == 0
+  })
+}
+
+test "a delay that was saved out of order stands" {
+  with_example(() => {
+    start_at("05:00")
+    expect run_command("delay fajr 06:40").exit_code == 0
+    main_host().send_sigterm()
+    saved = scenarios.read_file("state/entries.json") else panic("it was accepted")
+    write_file("state/entries.json", saved.replace("T06:40", "T17:40"))
+    main_host().start()
+    expect run_command("reload").stdout.contains("17:40  FAJR")
+    expect run_command("delay isha 20:00").stdout.contains("17:40  FAJR")
+    expect run_command("delay fajr 05:45").stdout.contains("05:45  FAJR")
+  })
+}
+
 test "going back to the timetable's time undoes a delay" {
   with_example(() => {
     start_at("14:00")
