@@ -8,6 +8,7 @@ import ./gatherings { Gathering, Id, is_held }
 import ./months
 import ./mosque { Mosque }
 import ./periods { Period }
+import ./prayer_order
 import ./problems { Problem }
 import ./requests { Cancel, Delay }
 import ./rules
@@ -21,6 +22,12 @@ spec fn changes_only_times(before: Entries, after: Entries) -> Bool {
     and identical(after.funerals, before.funerals)
     and after.ramadans == before.ramadans
     and identical(after.kept_seasons, before.kept_seasons)
+}
+
+spec fn are_out_of_order(earlier: Gathering, later: Gathering) -> Bool {
+  earlier.id.date == later.id.date
+    and prayer_order.comes_before(earlier.id.name, later.id.name)
+    and earlier.start > later.start
 }
 
 pub fn delay(mosque: Mosque, request: Delay, now: Moment) -> Change {
@@ -56,6 +63,20 @@ pub fn delay(mosque: Mosque, request: Delay, now: Moment) -> Change {
     every held: Gathering {
       if is_held(mosque, held) and held.kind == rules.funeral and held.start == given {
         held.id == moved.id
+      }
+    }
+  }
+
+  // It's left in order with every other prayer of its date.
+  claim if succeeds and upcoming(mosque, request.time, request.date, now) returns (day, _) {
+    after = Mosque { ..mosque, entries: result.entries }
+    every moved: Gathering {
+      every held: Gathering {
+        if is_held(after, moved)
+            and is_held(after, held)
+            and moved.id == Id { date: day, name: request.gathering } {
+          not are_out_of_order(moved, held) and not are_out_of_order(held, moved)
+        }
       }
     }
   }

@@ -87,14 +87,22 @@ fn ask(line: Str, should_be_accepted: Bool = true) -> Bool {
 
 fn Play.delay(edit self, kind: Kind, soon: Int) {
   (evening, now, month) = (@evening, @model.now, @model.month)
-  funerals = @model.held().filter(each => each.kind == :funeral)
+  held = @model.held()
+  funerals = held.filter(each => each.kind == :funeral)
   edit prayer = @model.prayers.last_where(each => each.kind == kind) else return
   earliest = if kind == :funeral { now } else { max(now, prayer.listed else now) }
   wanted = max(earliest + soon, evening.meant(prayer.day * whole_day))
   start = evening.meant(evening.shown(wanted))
   line = "delay {prayer.name} {evening.clock(wanted, prayer.day)} --date {evening.day(prayer.day)}"
   is_taken = kind == :funeral and funerals.any(each => each != prayer and each.start() == start)
-  if not ask(line, prayer.is_held(month) and start >= earliest and not is_taken) { return }
+  is_in_order = held.all(other => match (kind, other.kind) {
+    (:maghrib, :isha) => start <= other.start()
+    (:isha, :maghrib) => start >= other.start()
+    else => true
+  })
+
+  is_allowed = prayer.is_held(month) and start >= earliest and is_in_order and not is_taken
+  if not ask(line, is_allowed) { return }
   if prayer.delayed_to != start { prayer.earlier.push((prayer.start(), now)) }
   prayer.delayed_to = start
 }
@@ -295,5 +303,16 @@ test "an evening of power cuts while the timetable is being edited" {
     (:power_cut, 25),
     (:rewrite(:maghrib, none), 0),
     (:power_cut, 0),
+  ])
+}
+
+test "an evening on which maghrib is delayed as far as isha" {
+  set_time_limit(120s)
+  play(each(Evening.all), [
+    (:delay(:maghrib, 25), 5),
+    (:delay(:maghrib, 25), 0),
+    (:delay(:isha, 4), 0),
+    (:delay(:maghrib, 25), 0),
+    (:delay(:isha, 0), 0),
   ])
 }

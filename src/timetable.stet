@@ -6,6 +6,7 @@ import json { Json }
 import time { Date }
 import zone { Zone }
 import ./clock_time { ClockTime, is_near }
+import ./prayer_order { comes_before }
 import ./problems { Problem }
 import ./rules { Rules }
 
@@ -20,6 +21,15 @@ pub type Timetable {
   claim every date, starts in @days {
     every _, start in starts { is_near(date, start) }
   }
+  claim every _, starts in @days { is_in_order(starts) }
+
+spec fn is_in_order(starts: Map<Text, Moment>) -> Bool {
+  every earlier, first in starts {
+    every later, second in starts {
+      if comes_before(earlier, later) { first <= second }
+    }
+  }
+}
 
 pub fn Timetable.start(self, date: Date, name: Str) -> Moment? {
   // No time is borrowed from another date or another gathering.
@@ -58,6 +68,8 @@ fn parse_row(reader: csv.Reader, local: Zone) -> (Date, Map<Text, Moment>) {
     every _, start in result.1 { is_near(result.0, start) }
   }
 
+  claim if succeeds { is_in_order(result.1) }
+
   written = (reader.get("date") else panic("the header was checked")).trim()
   date = Date.parse(written) else fail Problem("\"{written}\" isn't a date, such as 2027-03-01")
   var starts = Map<Text, Moment>()
@@ -74,6 +86,8 @@ fn parse_row(reader: csv.Reader, local: Zone) -> (Date, Map<Text, Moment>) {
 
 // This catches a 12-hour clock, and an isha after midnight that would be taken as a day too early.
 fn check_order(starts: Map<Text, Moment>) {
+  claim succeeds == is_in_order(starts)
+
   listed = daily_prayers.filter(name => starts.has(name))
   for i in 1..listed.size {
     if starts[listed[i]] < starts[listed[i - 1]] {
