@@ -1,9 +1,9 @@
 # Notes
 
 ## Open questions
-- **Should every column of the timetable be checked for a 12-hour clock?** Only the five daily
-  prayers are, so a jumuah written as 01:15 runs at night. The rules could give each gathering the
-  hours in which it may fall.
+- **Should a reload be refused if it leaves a delayed prayer out of order?** It isn't, since saved
+  delays stand, and only the file's own rows are checked. So after `delay maghrib 19:30`, a timetable
+  that moves isha to 19:15 is accepted. Refusing it would make staff change the delay first.
 
 ## Rules that must always hold
 1. Every prayer time is one that the mosque entered, in its timetable or through its staff.
@@ -16,6 +16,7 @@
 8. With the rules unchanged, a restart never puts in force a timetable that a reload would refuse
    at that moment.
 9. Once staff are told that a reload was accepted, no restart goes back to an older timetable.
+10. No accepted delay puts a day's prayers out of order.
 
 ## Other rules
 - Equipment that's already on for a gathering when it's delayed stays on, however long the delay.
@@ -54,8 +55,8 @@
   reload neither adds that warning nor changes it.
 - If a start can't save the timetable, a changed file is refused, as in a reload. With an unchanged
   file or no previous timetable, the daemon runs with no warning, and tries to save it each minute.
-- A timetable is refused if a day's five prayers are out of order, or the clocks skip one of its
-  times. A time that the clocks show twice means the first.
+- A timetable is refused if the clocks skip one of its times. A time that the clocks show twice
+  means the first.
 - Nothing runs for a date that the timetable lacks, apart from funerals.
 - The daemon won't start if a file in its state folder is damaged. That includes a time that's days
   from its date, and a Ramadan that isn't 28 to 30 days long.

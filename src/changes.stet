@@ -8,7 +8,7 @@ import ./gatherings { Gathering, Id, is_held }
 import ./months
 import ./mosque { Mosque }
 import ./periods { Period }
-import ./prayer_order
+import ./prayer_order { comes_before, must_precede }
 import ./problems { Problem }
 import ./requests { Cancel, Delay }
 import ./rules
@@ -26,7 +26,7 @@ spec fn changes_only_times(before: Entries, after: Entries) -> Bool {
 
 spec fn are_out_of_order(earlier: Gathering, later: Gathering) -> Bool {
   earlier.id.date == later.id.date
-    and prayer_order.comes_before(earlier.id.name, later.id.name)
+    and comes_before(earlier.id.name, later.id.name)
     and earlier.start > later.start
 }
 
@@ -89,6 +89,7 @@ pub fn delay(mosque: Mosque, request: Delay, now: Moment) -> Change {
     fail Problem("{name} can't be earlier than the timetable's {mosque.clock(approved)}")
   }
 
+  check_order(mosque, gathering.id, start)
   if gathering.kind == rules.funeral
       and funerals_at(mosque, start).first_where(each => each.id != gathering.id) is some(other) {
     taken = "{other.id.name} on {other.id.date} is at that time"
@@ -102,6 +103,26 @@ pub fn delay(mosque: Mosque, request: Delay, now: Moment) -> Change {
   }
 
   Change { entries: changed, summary: "{name} on {date} is now at {request.time}" }
+}
+
+fn check_order(mosque: Mosque, id: Id, start: Moment) {
+  claim fails == any held: Gathering {
+    is_held(mosque, held)
+      and held.id.date == id.date
+      and ((comes_before(id.name, held.id.name) and start > held.start)
+        or (comes_before(held.id.name, id.name) and held.start > start))
+  }
+
+  for other in gatherings.on_date(mosque, id.date) {
+    named = "{other.id.name}, which is at {mosque.clock(other.start)}"
+    if must_precede(id.name, other.id.name) and start > other.start {
+      fail Problem("{id.name} can't be after {named}")
+    }
+
+    if must_precede(other.id.name, id.name) and start < other.start {
+      fail Problem("{id.name} can't be before {named}")
+    }
+  }
 }
 
 // A delay makes no announcement new. Each one after it is for a gathering that was already held,

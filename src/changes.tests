@@ -88,7 +88,8 @@ test "a delay on a 12-hour clock doesn't leave the real fajr dark" {
     expect run_command("delay fajr 17:40")
       == refused("fajr can't be after dhuhr, which is at 13:00")
     expect plan().contains("05:40  FAJR, protected")
-    expect watch_until("2027-03-03T05:10") == ["05:10 relay 1 on"]
+    expect commands_run() == ["relay 1 on", "relay 2 off"]
+    expect watch_until("2027-03-03T05:40") == ["05:30 relay 2 on", "05:35 {phones}"]
   })
 }
 

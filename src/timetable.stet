@@ -6,11 +6,9 @@ import json { Json }
 import time { Date }
 import zone { Zone }
 import ./clock_time { ClockTime, is_near }
-import ./prayer_order { comes_before }
+import ./prayer_order { comes_before, must_precede, prayers }
 import ./problems { Problem }
 import ./rules { Rules }
-
-const daily_prayers: List<Text> = ["fajr", "dhuhr", "asr", "maghrib", "isha"]
 
 pub type Timetable {
   // The file, as it was when it was read.
@@ -88,10 +86,12 @@ fn parse_row(reader: csv.Reader, local: Zone) -> (Date, Map<Text, Moment>) {
 fn check_order(starts: Map<Text, Moment>) {
   claim succeeds == is_in_order(starts)
 
-  listed = daily_prayers.filter(name => starts.has(name))
-  for i in 1..listed.size {
-    if starts[listed[i]] < starts[listed[i - 1]] {
-      fail Problem("{listed[i]} is before {listed[i - 1]} (1 pm is 13:00, and midnight is 24:00)")
+  for later in prayers {
+    start = starts.get(later) else continue
+    for earlier in reverse prayers {
+      if starts.get(earlier) is some(other) and start < other and must_precede(earlier, later) {
+        fail Problem("{later} is before {earlier} (1 pm is 13:00, and midnight is 24:00)")
+      }
     }
   }
 }
