@@ -229,6 +229,23 @@ test "moving a funeral to another's time doesn't repeat that prayer's announceme
   })
 }
 
+test "a funeral that's entered by staff and then in the timetable is announced once" {
+  with_example(() => {
+    start_at("2027-03-03T09:00")
+    expect run_command("funeral 14:00").exit_code == 0
+    write_file("times.csv", scenes.example_timetable.replace("\n", ",\n"))
+    edit_timetable("taraweeh,", "taraweeh,funeral")
+    edit_timetable("17:52,19:30,20:00,", "17:52,19:30,20:00,14:00")
+    expect run_command("reload") == refused(
+      "the new timetable's funeral on 2027-03-03 is at the time of another, "
+        + "so cancel funeral-1 on 2027-03-03 to hold them together"
+    )
+    expect run_command("cancel funeral-1").exit_code == 0
+    expect run_command("reload").exit_code == 0
+    expect plan().count("funeral-call") == 1 and plan().contains("13:59  announce funeral-call")
+  })
+}
+
 test "a saved time that's days from its date stops the daemon from starting" {
   with_example(() => {
     start_at("09:00")
