@@ -377,8 +377,26 @@ spec fn has_rows_for_the_day_ahead(before: Mosque, after: Mosque, now: Moment) -
   }
 }
 
+// If two funerals are at one time, on any dates, then they both were already.
+spec fn doubles_no_funeral(before: Mosque, after: Mosque) -> Bool {
+  every one: Gathering {
+    every other: Gathering {
+      if is_held(after, one)
+          and is_held(after, other)
+          and one.kind == rules.funeral
+          and other.kind == rules.funeral
+          and one.id != other.id
+          and one.start == other.start {
+        is_held(before, one) and is_held(before, other)
+      }
+    }
+  }
+}
+
 pub spec fn may_replace(before: Mosque, after: Mosque, now: Moment) -> Bool {
-  spares_prayers(before, after, now) and has_rows_for_the_day_ahead(before, after, now)
+  spares_prayers(before, after, now)
+    and has_rows_for_the_day_ahead(before, after, now)
+    and doubles_no_funeral(before, after)
 }
 
 // Next month's timetable may be put in place of this one's while people are praying.
