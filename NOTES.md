@@ -39,7 +39,8 @@
 - A time from staff stands even if the timetable later changes, and even if it was the timetable's
   own time when they gave it.
 - A second funeral at the same time is the same prayer, even if one was entered as 24:10 and the
-  other as 00:10 on the next date. Moving one to the time of another is refused.
+  other as 00:10 on the next date. Moving one to the time of another is refused. So is a reload that
+  would newly put two at one time, on any date, even a past one.
 - A funeral that's canceled and added again is a new one, and is announced again.
 - A start of Ramadan can be corrected, but not withdrawn. One within 300 days of another corrects
   it, and Shawwal has to be confirmed again.

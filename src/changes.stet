@@ -377,20 +377,21 @@ spec fn has_rows_for_the_day_ahead(before: Mosque, after: Mosque, now: Moment) -
   }
 }
 
-// If two funerals are at one time, on any dates, then they both were already.
-spec fn doubles_no_funeral(before: Mosque, after: Mosque) -> Bool {
-  every one: Gathering {
-    every other: Gathering {
-      if is_held(after, one)
-          and is_held(after, other)
-          and one.kind == rules.funeral
-          and other.kind == rules.funeral
-          and one.id != other.id
-          and one.start == other.start {
-        is_held(before, one) and is_held(before, other)
-      }
+// It's a funeral that's new or has moved, and another is at its time, listed under any date.
+spec fn is_newly_doubled(before: Mosque, after: Mosque, gathering: Gathering) -> Bool {
+  gathering.kind == rules.funeral
+    and is_held(after, gathering)
+    and not is_held(before, gathering)
+    and any other: Gathering {
+      is_held(after, other)
+        and other.kind == rules.funeral
+        and other.start == gathering.start
+        and other.id != gathering.id
     }
-  }
+}
+
+spec fn doubles_no_funeral(before: Mosque, after: Mosque) -> Bool {
+  every gathering: Gathering { not is_newly_doubled(before, after, gathering) }
 }
 
 pub spec fn may_replace(before: Mosque, after: Mosque, now: Moment) -> Bool {
@@ -407,6 +408,7 @@ pub fn check_new_timetable(mosque: Mosque, proposed: Timetable, now: Moment) {
   after = Mosque { ..mosque, timetable: proposed }
   check_prayers_under_way(mosque, after, now)
   check_rows(mosque, after, now)
+  check_funerals(mosque, after)
 }
 
 fn check_prayers_under_way(mosque: Mosque, after: Mosque, now: Moment) {
@@ -439,6 +441,43 @@ fn check_rows(mosque: Mosque, after: Mosque, now: Moment) {
       missing = "the new timetable has no row for {id.date}"
       fail Problem("{missing}, whose {id.name} starts within 24 hours")
     }
+  }
+}
+
+fn check_funerals(mosque: Mosque, after: Mosque) {
+  proved require identical(after, Mosque { ..mosque, timetable: after.timetable })
+  claim succeeds == doubles_no_funeral(mosque, after)
+
+  // Only the timetable's own column can have a new one.
+  prove every held: Gathering {
+    if is_held(after, held) and held.kind == rules.funeral and not is_held(mosque, held) {
+      after.timetable.start(held.id.date, rules.funeral) is not none
+    }
+  }
+
+  for date, starts in after.timetable.days {
+    invariant every held: Gathering {
+      if is_newly_doubled(mosque, after, held) { _rest.has(held.id.date) }
+    }
+
+    if starts.has(rules.funeral) { check_funerals_on(mosque, after, date) }
+  }
+}
+
+fn check_funerals_on(mosque: Mosque, after: Mosque, date: Date) {
+  claim succeeds == every held: Gathering {
+    if held.id.date == date { not is_newly_doubled(mosque, after, held) }
+  }
+
+  earlier = gatherings.on_date(mosque, date)
+  for added in gatherings.on_date(after, date) {
+    if added.kind != rules.funeral or earlier.has(added) { continue }
+    other = funerals_at(after, added.start).first_where(each => each.id != added.id) else continue
+
+    // Staff can only cancel one that they added.
+    cure = if other.id.name == rules.funeral { "empty the cell" } else { "cancel {other.id.name}" }
+    taken = "the new timetable's funeral on {date} is at the time of another"
+    fail Problem("{taken}, so {cure} on {other.id.date} to hold them together")
   }
 }
 

@@ -246,6 +246,32 @@ test "a funeral that's entered by staff and then in the timetable is announced o
   })
 }
 
+test "a reload finds two funerals at one time across midnight, after a delay and weeks ahead" {
+  with_example(() => {
+    write_file("times.csv", "date\n")
+    start_at("09:00")
+    expect run_command("funeral 23:00 --date 2027-04-01").exit_code == 0
+    expect run_command("delay funeral-1 24:10 --date 2027-04-01").exit_code == 0
+    write_file("times.csv", "date,funeral\n2027-04-02,00:10\n")
+    expect run_command("reload").stderr.contains("so cancel funeral-1 on 2027-04-01")
+    write_file("times.csv", "date,funeral\n2027-04-01,24:20\n2027-04-02,00:20\n")
+    expect run_command("reload").stderr.contains("so empty the cell on 2027-04-02")
+    write_file("times.csv", "date,funeral\n2027-04-01,23:00\n")
+    expect run_command("reload").exit_code == 0
+  })
+}
+
+test "two funerals that were already at one time don't stop a reload" {
+  with_example(() => {
+    write_file("times.csv", "date,funeral\n2027-03-01,14:00\n")
+    added = `{"funerals":{"2027-03-01":[{"name":"funeral-1","start":"2027-03-01T14:00:00Z"}]}}`
+    write_file("state/entries.json", added)
+    start_at("09:00")
+    edit_timetable("14:00\n", "14:00\n2027-03-02,14:00\n")
+    expect run_command("reload").stdout.count("14:00  FUNERAL") == 2
+  })
+}
+
 test "a saved time that's days from its date stops the daemon from starting" {
   with_example(() => {
     start_at("09:00")
