@@ -4,7 +4,7 @@ import ./scenes { start_at, with_example }
 with scenarios
 
 // Sends the pieces a second apart, and returns the reply.
-fn send_raw(pieces: [Text]) -> Text {
+fn send_raw(pieces: [Text], then_finishes: Bool = false) -> Text {
   main_host().run_function(() => {
     connection = net.connect_at("socket")
     for piece in pieces {
@@ -12,6 +12,7 @@ fn send_raw(pieces: [Text]) -> Text {
       _ = tasks.sleep(1s)
     }
 
+    if then_finishes { Net.shutdown(connection) }
     (connection.next() else []).utf8_lossy()
   })
 }
@@ -37,6 +38,19 @@ test "a request may come in pieces, and a bad one is refused" {
     expect send_raw([`{"request"`, `:"day"}`, "\n"]).starts_with(`{"ok":"Monday`)
     expect send_raw(["day\n"]).starts_with(`{"refused":`)
     expect send_raw(["x".repeat(5000)]).trim() == `{"refused":"the request is too long"}`
+  })
+}
+
+test "a request with no final newline is answered once the caller has finished" {
+  with_example(() => {
+    start_at("2027-03-03T09:00")
+    expect send_raw([`{"request":"funeral","time":"14:00"}`], then_finishes: true)
+      .starts_with(`{"ok":"funeral-1 on 2027-03-03 is at 14:00`)
+    before = run_command("day").stdout
+    expect before.contains("14:00  FUNERAL-1")
+    expect send_raw([`{"request":"fun`], then_finishes: true).starts_with(`{"refused":`)
+    expect send_raw([], then_finishes: true) == ""
+    expect run_command("day").stdout == before
   })
 }
 
