@@ -54,6 +54,31 @@ test "a request with no final newline is answered once the caller has finished" 
   })
 }
 
+// A padded request is within a byte of the longest that's allowed.
+type Spare = Int where -1 <= it <= 1
+type Line = whole | cut_short(u8) | padded(Spare) | other(Text)
+
+test "whatever a caller sends, finishing gets the reply that a newline does" (
+  line: Line,
+  pause: u8,
+) {
+  request = `{"request":"day","date":"2027-03-05"}`
+  sent: Text = match line {
+    :whole => request
+    :cut_short(size) => request.first_bytes(Int(size) % request.size)
+    :padded(spare) => request.pad_end(4096 + spare)
+    :other(text) => text
+  }
+
+  first: Text = sent.first_bytes(Int(pause))
+  with_example(() => {
+    start_at("09:00")
+    expected = if sent.is_empty() { "" } else { send_raw(["{sent}\n"]) }
+    expect expected.is_empty() == sent.is_empty()
+    expect send_raw([first, sent[first.size..]], then_finishes: true) == expected
+  })
+}
+
 test "the first and last dates don't stop the daemon" {
   with_example(() => {
     start_at("09:00")
