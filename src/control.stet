@@ -51,7 +51,7 @@ pub fn Control.next_call(edit self) -> Call? {
     match try @connections.next() {
       :accepted(connection, _) => @accept(connection)
       :data(key, bytes) => if @receive(key, bytes) is some(call) { return call }
-      :read_closed(key) => @connections.close(key)
+      :read_closed(key) => if @receive_end(key) is some(call) { return call }
       :closed(key, _) => _ = @callers.swap_remove(key)
       :writable(_) => {}
     }
@@ -84,6 +84,16 @@ fn Control.receive(edit self, connection: Int, bytes: [u8]) -> Call? {
   }
 
   Call { connection, user: caller.user, request }
+}
+
+// The caller has finished sending, which ends its line.
+fn Control.receive_end(edit self, connection: Int) -> Call? {
+  if @callers.get(connection) is some(caller) and not caller.received.is_empty() {
+    return @receive(connection, "\n")
+  }
+
+  @connections.close(connection)
+  none
 }
 
 pub fn Control.reply(edit self, connection: Int, reply: Reply) {

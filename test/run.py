@@ -87,6 +87,13 @@ try:
     silent = socket.socket(socket.AF_UNIX)
     silent.connect("socket")
 
+    # One who finishes without a newline is answered.
+    brief = socket.socket(socket.AF_UNIX)
+    brief.connect("socket")
+    brief.sendall(b'{"request":"day"}')
+    brief.shutdown(socket.SHUT_WR)
+    assert list(json.load(brief.makefile())) == ["ok"]
+
     accepted("funeral", in_minutes(20), "--date", today)
     so_far = ["off", "on", f"funeral-1 at {shown_in_minutes(20)}"]
     wait_for_events(*so_far)
