@@ -42,5 +42,21 @@ try:
     print(f"announced and answered after {time.monotonic() - began:.1f} s")
     now_made = json.loads(record.read_text())["made"]
     assert len(now_made) > len(made) and now_made[: len(made)] == made
+
+    # A new funeral on every date is the most that a reload can have to check.
+    began = time.monotonic()
+    rows = rows.replace("\n", ",14:00\n")
+    pathlib.Path("times.csv").write_text(f"date,{','.join(prayers)},funeral\n{rows}")
+    assert "FUNERAL" in subprocess.check_output([PROGRAM, "reload"], text=True)
+    print(f"reloaded after {time.monotonic() - began:.1f} s")
+
+    daemon.kill()
+    daemon.wait()
+    os.remove("times.csv")
+    began = time.monotonic()
+    daemon = subprocess.Popen(words, stdout=subprocess.PIPE, text=True)
+    assert daemon.stdout.readline().startswith("Warning: running on the previous timetable")
+    assert "FUNERAL" in subprocess.check_output([PROGRAM, "day"], text=True)
+    print(f"started on the previous timetable after {time.monotonic() - began:.1f} s")
 finally:
     daemon.kill()
