@@ -2,8 +2,11 @@
 
 ## Open questions
 - **Should a reload be refused if it leaves a delayed prayer out of order?** It isn't, since saved
-  delays stand, and only the file's own rows are checked. So after `delay maghrib 19:30`, a timetable
-  that moves isha to 19:15 is accepted. Refusing it would make staff change the delay first.
+  delays stand, and only the file's own rows are checked. So after `delay maghrib 19:30`, a
+  timetable that moves isha to 19:15 is accepted. Refusing it would make staff change the delay first.
+- **Should a damaged copy of the previous timetable stop the daemon from starting?** It does, like
+  any damaged file in the state folder, since there's nothing to judge the file against (rule 8).
+  Removing timetable.json from that folder lets it start on the file alone.
 
 ## Rules that must always hold
 1. Every prayer time is one that the mosque entered, in its timetable or through its staff.
