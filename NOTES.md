@@ -1,15 +1,13 @@
 # Notes
 
 ## Open questions
-- **Should a reload be refused if it leaves a delayed prayer out of order?** It isn't, since saved
-  delays stand, and only the file's own rows are checked. So after `delay maghrib 19:30`, a
-  timetable that moves isha to 19:15 is accepted. Refusing it would make staff change the delay first.
-- **Should a damaged copy of the previous timetable stop the daemon from starting?** It does, like
-  any damaged file in the state folder, since there's nothing to judge the file against (rule 8).
-  Removing timetable.json from that folder lets it start on the file alone.
+- **Should `funeral --after dhuhr` take over a funeral that was already added at that clock time?**
+  It's refused, and names that one to cancel. Only the other order is said to be the same funeral,
+  and "already at 13:15" would let staff think that it follows dhuhr when it doesn't.
 
 ## Rules that must always hold
-1. Every prayer time is one that the mosque entered, in its timetable or through its staff.
+1. Every prayer time is one that the mosque entered, in its timetable or through its staff, or comes
+   from one by the mosque's own lengths and gaps alone.
 2. Ramadan begins only on a date that staff confirmed.
 3. A routine announcement never begins within a protected prayer period.
 4. Equipment stays on while any gathering needs it.
@@ -20,6 +18,9 @@
    at that moment.
 9. Once staff are told that a reload was accepted, no restart goes back to an older timetable.
 10. No accepted delay puts a day's prayers out of order.
+11. A gathering never starts before the prayer that it follows has ended.
+12. Once a gathering's protected period has begun, no delay, funeral or cancel moves it without
+    naming it.
 
 ## Other rules
 - Equipment that's already on for a gathering when it's delayed stays on, however long the delay.
@@ -35,15 +36,32 @@
   isn't made.
 - A new time can't be in the past, or before the timetable's. A prayer whose time has come can still
   be delayed, and its protected period moves with it.
-- A delay moves only the gathering that it names, so taraweeh doesn't follow a delayed isha.
+- A follower starts at the later of its own time and the end of that date's prayer plus its gap.
+  It still needs its cell and its season. With no such prayer that date, it has its own time.
+- A funeral that's added after a prayer has no time of its own until staff delay it. If the prayer
+  leaves the timetable, it's held at its own time, or else at the time in the first reply. The same
+  goes if new rules give the prayer a season.
+- That funeral goes first, so whatever else follows the prayer counts its gap from the funeral's
+  end. Nothing waits for one that was added with a clock time, or whose prayer isn't held.
+- Delaying a follower gives it its own time, and it goes on following. A time earlier than following
+  allows is refused, naming what it waits for.
+- A gathering that a delay, funeral or cancel moves without naming it counts as delayed, but gets no
+  time of its own. The request is refused if that gathering's protected period has begun, or if its
+  new time has passed. A time hasn't passed until its minute is over.
+- A reload moves followers too, and is judged by the times that result. That isn't a delay, so no
+  equipment is held on for them.
+- The plan says `after isha` only if following makes a gathering later than its own time, or it has
+  none. It names the prayer even when a funeral comes between.
+- A reply gives a time as it would be entered for that date, so ten past midnight is 24:10.
 - With no date, a request is about today, but just after midnight a time such as 24:10 is last
   evening's. A delay or a cancel with no date is refused if the day ahead has a nearer gathering of
-  that name under another date.
+  that name under another date. So is a funeral after a prayer, by the prayer's name.
 - A time from staff stands even if the timetable later changes, and even if it was the timetable's
   own time when they gave it.
-- A second funeral at the same time is the same prayer, even if one was entered as 24:10 and the
-  other as 00:10 on the next date. Moving one to the time of another is refused. So is a reload that
-  would newly put two at one time, on any date, even a past one.
+- A funeral that's added with the clock time of another is the same prayer, even if one was entered
+  as 24:10 and the other as 00:10 on the next date. So is a second one after the same prayer. Any
+  other request or reload that would newly put two at one time is refused, on any date, even a past
+  one, and names one to cancel, or else the cell to empty.
 - A funeral that's canceled and added again is a new one, and is announced again.
 - A start of Ramadan can be corrected, but not withdrawn. One within 300 days of another corrects
   it, and Shawwal has to be confirmed again.
@@ -55,6 +73,7 @@
 - Before that, changing or emptying its cell takes effect at once, even if people are gathering.
 - A reload is refused if it has no row for the date of a timetabled gathering that's held and starts
   within 24 hours, counting any delay. A funeral that staff added needs no row.
+- A reload may leave a delayed prayer out of order, since only the file's own rows are checked.
 - The warning about the previous timetable keeps the reason that was found at the start. A refused
   reload neither adds that warning nor changes it.
 - If a start can't save the timetable, a changed file is refused, as in a reload. With an unchanged
@@ -62,5 +81,5 @@
 - A timetable is refused if the clocks skip one of its times. A time that the clocks show twice
   means the first.
 - Nothing runs for a date that the timetable lacks, apart from funerals.
-- The daemon won't start if a file in its state folder is damaged. That includes a time that's days
-  from its date, and a Ramadan that isn't 28 to 30 days long.
+- The daemon won't start if a file in its state folder is damaged. That includes its copy of the
+  timetable, a time that's days from its date, and a Ramadan that isn't 28 to 30 days long.
