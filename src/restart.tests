@@ -129,6 +129,19 @@ test "a damaged copy of the timetable stops the daemon from starting" {
   })
 }
 
+test "removing a damaged copy lets the daemon start, with what staff had entered" {
+  with_example(() => {
+    start_at("14:00")
+    expect run_command("delay isha 20:00").exit_code == 0
+    main_host().kill()
+    write_file("state/timetable.json", `{"text":"date,fajr`)
+    expect run_command(serve_line).exit_code == 1
+    remove_file("state/timetable.json")
+    start_again_at("14:05")
+    expect plan().starts_with("Monday") and plan().contains("20:00  ISHA")
+  })
+}
+
 test "on a full disk, neither a reload nor a start takes up a new timetable" {
   with_example(() => {
     reason = "the new timetable couldn't be saved"
