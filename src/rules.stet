@@ -3,6 +3,7 @@ import json { Json }
 import tzdata
 import zone { Zone }
 import ./months { Season }
+import ./prayer_order { prayers }
 import ./problems { Problem }
 
 // A rule reaches at most a day from its gathering, which limits the dates that a plan has to read.
@@ -29,6 +30,9 @@ pub data Kind {
   quiet_before: Minutes = 0,
   quiet_after: Minutes = 0,
   season: Season = :all_year,
+  // The prayer that it waits for, and for how long after that has ended.
+  follows: Text? = none,
+  gap: Minutes? = none,
 }
 
 pub data Equipment {
@@ -72,6 +76,21 @@ pub fn Rules.zone(self) -> Zone {
   tzdata.load(@time_zone) else fail Problem("there's no time zone named {@time_zone}")
 }
 
+// A prayer that's followed has no season, so confirming a month can't move its followers.
+pub fn Rules.can_be_followed(self, name: Str) -> Bool {
+  prayers.has(name)
+    and @gatherings.get(name) is some(kind)
+    and kind.season is :all_year
+    and kind.follows is none
+}
+
+pub fn Rules.check_can_be_followed(self, name: Str) {
+  if @can_be_followed(name) { return }
+  allowed = prayers.filter(prayer => @can_be_followed(prayer))
+  names = if allowed.is_empty() { "no prayer" } else { "only {allowed.join(", ")}" }
+  fail Problem("{name} can't be followed ({names} can)")
+}
+
 // Refuses any name that it doesn't know, since a misspelled rule would silently do nothing.
 pub fn Rules.parse(text: [u8]) -> Rules {
   rules = json.decode_strict<Rules>(text) catch e { fail Problem("{e}") }
@@ -79,10 +98,12 @@ pub fn Rules.parse(text: [u8]) -> Rules {
 
   // The day of a funeral is the wrong time to find this out.
   if not rules.gatherings.has(funeral) { fail Problem("the gatherings have to include {funeral}") }
-  for name, _ in rules.gatherings {
+  for name, kind in rules.gatherings {
     if name.starts_with("{funeral}-") {
       fail Problem("{name} is kept for a funeral that staff add")
     }
+
+    rules.check_following(name, kind)
   }
 
   for name, equipment in rules.equipment {
@@ -91,6 +112,15 @@ pub fn Rules.parse(text: [u8]) -> Rules {
 
   for name, announcement in rules.announcements { rules.check_kinds(name, announcement.kinds) }
   rules
+}
+
+fn Rules.check_following(self, name: Str, kind: Kind) {
+  if kind.follows is some(prayer) {
+    if prayers.has(name) or name == funeral { fail Problem("{name} can't have follows") }
+    @check_can_be_followed(prayer) catch problem { fail Problem("{name}: {problem.message}") }
+  } else if kind.gap is not none and name != funeral {
+    fail Problem("{name} has a gap, but follows nothing")
+  }
 }
 
 fn Rules.check_kinds(self, owner: Str, kinds: List<Text>?) {

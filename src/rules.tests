@@ -23,3 +23,33 @@ test "a mistake in the rules is named" {
   expect refusal(`"lasts": 40`, `"lasts": 0`).contains("must be 1 to 1440")
   expect refusal(`["echo", "relay", "1", "on"]`, "[]").contains("has to name a program")
 }
+
+fn refusal_with(name: Str, fields: Str) -> Text {
+  refusal("\"{name}\": \{", "\"{name}\": \{ {fields},")
+}
+
+test "a follower or a funeral may have a gap, and nothing else may" {
+  expect refusal_with("eid", `"follows": "fajr", "gap": 0`) == "accepted"
+  expect refusal_with("funeral", `"gap": 1440`) == "accepted"
+  expect refusal_with("funeral", `"gap": 1441`).contains("must be 0 to 1440")
+  name = each("isha", "eid")
+  expect refusal_with(name, `"gap": 5`) == "{name} has a gap, but follows nothing"
+}
+
+test "the six prayers can be followed, and neither they nor a funeral can follow" {
+  name = each("fajr", "dhuhr", "jumuah", "asr", "maghrib", "isha", "funeral")
+  expect (refusal_with("eid", "\"follows\": \"{name}\"") == "accepted") == (name != "funeral")
+  expect refusal_with(name, `"follows": "fajr"`) == "{name} can't have follows"
+}
+
+test "a prayer that's misspelled, isn't in the rules or has a season can't be followed" {
+  name = each("ishaa", "eid", "asr", "fajr")
+  text = """
+    \{"time_zone": "UTC", "gatherings": \{
+      "fajr": \{"lasts": 9, "season": "ramadan_days"}, "isha": \{"lasts": 9}, "eid": \{"lasts": 9},
+      "funeral": \{"lasts": 9}, "talk": \{"lasts": 9, "follows": "{name}"}}}
+    """
+  expect Rules.parse(text) fails Problem {
+    message: "talk: {name} can't be followed (only isha can)",
+  }
+}
