@@ -7,7 +7,7 @@
     "asr": { "lasts": 10, "quiet_before": 2, "quiet_after": 3 },
     "maghrib": { "lasts": 10, "quiet_before": 2, "quiet_after": 3 },
     "isha": { "lasts": 15, "quiet_before": 2, "quiet_after": 3 },
-    "taraweeh": { "lasts": 75, "quiet_before": 2, "season": "ramadan_evenings" },
+    "taraweeh": { "lasts": 75, "quiet_before": 2, "season": "ramadan_evenings", "follows": "isha" },
     "eid": { "lasts": 45, "quiet_before": 2, "season": "eid" },
     "funeral": { "lasts": 10, "quiet_before": 2, "quiet_after": 5 }
   },

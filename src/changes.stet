@@ -4,6 +4,7 @@ import ./announcements { Cue, is_cue_for, is_protected }
 import ./clock_time { ClockTime }
 import ./entries { Entries, Move }
 import ./equipment
+import ./following
 import ./gatherings { Gathering, Id, is_held }
 import ./months
 import ./mosque { Mosque }
@@ -85,6 +86,11 @@ pub fn delay(mosque: Mosque, request: Delay, now: Moment) -> Change {
   name = request.gathering
   if request.date is none { check_is_nearest(mosque, Id { date, name }, now) }
   gathering = find(mosque, date, name)
+  if following.wait_of(mosque, gathering.id) is some(wait) and start < wait.until {
+    earliest = mosque.clock(wait.until)
+    fail Problem("{name} waits for {wait.prayer}, so it can't be earlier than {earliest}")
+  }
+
   if mosque.timetable.start(date, name) is some(approved) and start < approved {
     fail Problem("{name} can't be earlier than the timetable's {mosque.clock(approved)}")
   }

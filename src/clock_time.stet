@@ -33,6 +33,12 @@ pub fn is_near(date: Date, moment: Moment) -> Bool {
   date.start_of_day() - 24h <= moment < date.start_of_day() + 72h
 }
 
+// Whether following could put a gathering of `date` at `moment`. Its prayer, a funeral and the gap
+// after each can add up to a day apiece.
+pub fn is_within_following(date: Date, moment: Moment) -> Bool {
+  date.start_of_day() - 24h <= moment < date.start_of_day() + 168h
+}
+
 // If the clocks go back and show this time twice, it means the first.
 pub fn ClockTime.on(self, date: Date, local: Zone) -> Moment {
   claim if succeeds { is_near(date, result) }

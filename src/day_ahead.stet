@@ -3,6 +3,7 @@ import time { Date }
 import zone
 import ./announcements { Cue, Occasion }
 import ./equipment
+import ./following
 import ./gatherings { Gathering }
 import ./months { Season }
 import ./mosque { Mosque }
@@ -64,7 +65,9 @@ fn equipment_lines(
 fn gathering_line(mosque: Mosque, gathering: Gathering, span: Period) -> Line {
   var text = gathering.id.name.upper_ascii()
   if gathering.start < span.from { text.add(" began at {mosque.clock(gathering.start)}") }
-  if gathering.moves.first() is some(move) and move.from != gathering.start {
+  if following.decided_by(mosque, gathering.id) is some(prayer) {
+    text.add(", after {prayer}")
+  } else if gathering.moves.first() is some(move) and move.from != gathering.start {
     text.add(", moved from {mosque.clock(move.from)}")
   }
 

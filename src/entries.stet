@@ -2,7 +2,7 @@
 import io
 import json { Json }
 import time { Date }
-import ./clock_time { is_near }
+import ./clock_time { is_near, is_within_following }
 import ./gatherings { Id }
 import ./months { Ramadan, Season }
 import ./problems { Problem }
@@ -16,7 +16,9 @@ pub type Entries {
   pub kept_seasons: Set<(Id, Season)> = Set(),
 }
   claim every id, listed in @moves {
-    every move in listed { is_near(id.date, move.from) and is_near(id.date, move.to) }
+    every move in listed {
+      is_within_following(id.date, move.from) and is_near(id.date, move.to)
+    }
   }
   claim every date, listed in @funerals {
     every funeral in listed { is_near(date, funeral.start) }
@@ -47,8 +49,11 @@ pub spec fn Entries.keeps(self, earlier: Entries) -> Bool {
     }
 }
 
+// The latest time that staff gave a gathering.
+pub fn Entries.given_time(self, id: Id) -> Moment? { @moves.get(id)?.last()?.to }
+
 pub fn Entries.add_move(edit self, id: Id, move: Move) {
-  proved require is_near(id.date, move.from) and is_near(id.date, move.to)
+  proved require is_within_following(id.date, move.from) and is_near(id.date, move.to)
   claim @moves.get(id) == ((old @moves).get(id) else []) + [move]
   claim every other: Id { other == id or @moves.get(other) == (old @moves).get(other) }
   claim identical(self, Entries { ..old self, moves: @moves })

@@ -101,10 +101,12 @@ fn Play.delay(edit self, kind: Kind, soon: Int) {
     else => true
   })
 
-  is_allowed = prayer.is_held(month) and start >= earliest and is_in_order and not is_taken
+  is_too_early = start < earliest or start < (prayer.waits_until else start)
+  is_allowed = prayer.is_held(month) and is_in_order and not is_too_early and not is_taken
   if not ask(line, is_allowed) { return }
   if prayer.delayed_to != start { prayer.earlier.push((prayer.start(), now)) }
   prayer.delayed_to = start
+  @model.follow()
 }
 
 fn Play.add_funeral(edit self, soon: Int, prefers_next_date: Bool) {
@@ -230,6 +232,7 @@ fn play(evening: Evening, steps: [(Action, Soon)]) {
     })
 
     var played = Play { evening, model: Model { now: evening.first_listed(:maghrib) - 4, prayers } }
+    played.model.follow()
     played.write_timetable(prayers.map(prayer => prayer.listed))
     start_at(evening.utc(played.model.now))
     played.check(has_just_started: true)

@@ -24,13 +24,19 @@ pub data Prayer {
   // Its time in the timetable or the funeral's entry, or none if it was removed or canceled.
   listed: Int?,
   delayed_to: Int? = none,
+  // The earliest start that following allows it.
+  waits_until: Int? = none,
   // Each time that it had before, and the minute in which that was changed.
   earlier: List<(Int, Int)> = [],
   keeps_season: Bool = false,
   announced: Set<Text> = Set(),
 }
 
-pub fn Prayer.start(self) -> Int { @delayed_to else @listed else panic("it's held") }
+pub fn Prayer.start(self) -> Int {
+  own = @delayed_to else @listed else panic("it's held")
+  max(own, @waits_until else own)
+}
+
 fn Prayer.end(self) -> Int { @start() + @kind.lasts }
 
 fn Prayer.is_protected(self, now: Int) -> Bool { @start() - 2 <= now < @end() + @kind.quiet_after }
@@ -88,6 +94,12 @@ pub data Model { now: Int, prayers: List<Prayer>, month: Month = :not_yet }
 
 pub fn Model.held(self) -> List<Prayer> { @prayers.filter(prayer => prayer.is_held(@month)) }
 
+// Taraweeh waits until five minutes after isha.
+pub fn Model.follow(edit self) {
+  isha = @held().first_where(prayer => prayer.kind == :isha)
+  @prayers[Int(Kind.taraweeh)].waits_until = isha.map(prayer => prayer.end() + 5)
+}
+
 pub fn Model.confirm(edit self, month: Month) {
   for edit prayer in @prayers {
     if prayer.is_held(@month)
@@ -104,15 +116,18 @@ pub fn Model.confirm(edit self, month: Month) {
 // `starts` are a new timetable's maghrib, isha and taraweeh. Returns whether it's accepted.
 pub fn Model.take_up(edit self, starts: [Int?]) -> Bool {
   if not starts[..2].filter_map(listed => listed).is_sorted() { return false }
-  for i, listed in starts {
-    was = @prayers[i]
-    keeps_its_time = listed == was.listed or (listed is not none and was.delayed_to is not none)
+  var next = self
+  for i, listed in starts { next.prayers[i].listed = listed }
+  next.follow()
+  for i, was in @prayers {
+    keeps_its_time = was.listed is none
+      or (next.prayers[i].listed is not none and next.prayers[i].start() == was.start())
     if was.is_held(@month) and was.is_under_way(@now, @month) and not keeps_its_time {
       return false
     }
   }
 
-  for i, listed in starts { @prayers[i].listed = listed }
+  self = next
   true
 }
 

@@ -1,15 +1,17 @@
 // Which gatherings take place, and when.
 import time { Date }
-import ./clock_time { is_near }
+import ./clock_time { is_within_following }
 import ./entries { Entries, Funeral, Move }
+import ./following
 import ./months { Season }
 import ./mosque { Mosque }
 import ./periods { Period }
 import ./rules { Kind }
 
-// A gathering starts within three days of its date's beginning in UTC. It lasts up to a day, and a
-// rule then reaches up to a day further, and waits or joins for up to another.
-const reach_in_days = 6
+// A gathering starts from a day before its date's beginning in UTC until seven days after. It lasts
+// up to a day, and a rule reaches up to a day from it, and waits or joins for up to another.
+const days_back = 10
+const days_ahead = 3
 
 // A gathering keeps its id when its time changes.
 pub data Id { date: Date, name: Text }
@@ -64,7 +66,7 @@ spec fn is_timetabled(mosque: Mosque, gathering: Gathering) -> Bool {
   gathering.kind == id.name
     and mosque.entries.gives_season(id, gathering.timing.season)
     and mosque.timetable.start(id.date, id.name) is some(approved)
-    and starts_at_latest(gathering, approved)
+    and gathering.start == following.start_by_rule(mosque, id, gathering.timing, approved)
 }
 
 spec fn is_added_funeral(mosque: Mosque, gathering: Gathering) -> Bool {
@@ -118,8 +120,8 @@ pub spec fn is_in_reach(gathering: Gathering, span: Period) -> Bool {
 pub proof fn stays_near_its_date(mosque: Mosque, gathering: Gathering) {
   require is_held(mosque, gathering)
 
-  claim is_near(gathering.id.date, gathering.start)
-  claim every move in gathering.moves { is_near(gathering.id.date, move.from) }
+  claim is_within_following(gathering.id.date, gathering.start)
+  claim every move in gathering.moves { is_within_following(gathering.id.date, move.from) }
 }
 
 // Returns every gathering that could affect the building during `span`, in order of their starts.
@@ -134,16 +136,16 @@ pub fn around(mosque: Mosque, span: Period) -> List<Gathering> {
   days = time.days_between(first, time.date(span.to))
   prove every held: Gathering {
     if is_held(mosque, held) and is_in_reach(held, span) {
-      -reach_in_days <= time.days_between(first, held.id.date) <= days + reach_in_days
+      -days_back <= time.days_between(first, held.id.date) <= days + days_ahead
     }
   } by {
     stays_near_its_date(mosque, held)
   }
 
   var found = List<Gathering>()
-  for n in -reach_in_days..days + reach_in_days + 1 {
+  for n in -days_back..days + days_ahead + 1 {
     invariant every held: Gathering {
-      if is_held(mosque, held) and -reach_in_days <= time.days_between(first, held.id.date) < n {
+      if is_held(mosque, held) and -days_back <= time.days_between(first, held.id.date) < n {
         found.has(held)
       }
     }
@@ -194,8 +196,10 @@ fn timetabled(mosque: Mosque, date: Date) -> List<Gathering> {
       }
     }
 
-    start = mosque.timetable.start(date, name) else continue
-    gathering = with_entries(mosque.entries, Id { date, name }, name, timing, start)
+    listed = mosque.timetable.start(date, name) else continue
+    id = Id { date, name }
+    start = following.timetabled_start(mosque, id, timing, listed)
+    gathering = with_entries(mosque.entries, id, name, timing, start)
     if gathering.seasons.has(timing.season) { found.push(gathering) }
   }
 
@@ -224,20 +228,14 @@ fn funerals(mosque: Mosque, date: Date) -> List<Gathering> {
 
     if funeral.is_canceled { continue }
     id = Id { date, name: funeral.name }
-    found.push(with_entries(mosque.entries, id, rules.funeral, timing, funeral.start))
+    start = mosque.entries.given_time(id) else funeral.start
+    found.push(with_entries(mosque.entries, id, rules.funeral, timing, start))
   }
 
   found
 }
 
-fn with_entries(
-  entered: Entries,
-  id: Id,
-  kind: Str,
-  timing: Kind,
-  first_start: Moment,
-) -> Gathering {
+fn with_entries(entered: Entries, id: Id, kind: Str, timing: Kind, start: Moment) -> Gathering {
   moves = entered.moves.get(id) else []
-  start = moves.last()?.to else first_start
   Gathering { id, kind, timing, start, moves, seasons: entered.seasons_of(id) }
 }

@@ -17,6 +17,8 @@ pub type CommandLine = List<Text> where it.size > 0, "has to name a program"
 // The kind of gathering that staff can add. Each day's are named funeral-1, funeral-2 and so on.
 pub const funeral = "funeral"
 
+const default_gap = 5
+
 pub data Rules {
   time_zone: Text,
   gatherings: Map<Text, Kind>,
@@ -75,6 +77,8 @@ Announcement is Json {
 pub fn Rules.zone(self) -> Zone {
   tzdata.load(@time_zone) else fail Problem("there's no time zone named {@time_zone}")
 }
+
+pub fn Kind.gap_length(self) -> Duration { 1m * (@gap else default_gap) }
 
 // A prayer that's followed has no season, so confirming a month can't move its followers.
 pub fn Rules.can_be_followed(self, name: Str) -> Bool {

@@ -1,0 +1,104 @@
+// Each scene is on Wednesday 3 March 2027, in Ramadan, when the example's timetable has dhuhr at
+// 13:00, isha at 19:30 and taraweeh at 20:00.
+import server/scenarios { main_host, run_command, wait, write_file }
+import ./scenes { edit_timetable, refused, start_at, with_example }
+
+with scenarios
+
+fn plan() -> Text { run_command("day").stdout }
+
+fn start_in_ramadan(clock: Str) {
+  start_at("2027-03-03T{clock}")
+  expect run_command("ramadan 2027-02-08").exit_code == 0
+}
+
+fn edit_rules(from: Str, to: Str) {
+  text = scenarios.read_file("rules.json") else panic("the scene has one")
+  expect text.count(from) == 1
+  write_file("rules.json", text.replace(from, to))
+}
+
+// The lines that come before the plan in the reply to a request that has to be accepted.
+fn accepted(line: Str) -> List<Text> {
+  answer = run_command(line)
+  expect (line, answer.stderr, answer.exit_code) == (line, "", 0)
+  answer.stdout.cut_text("\n\n").0.lines().map(each => "{each}")
+}
+
+test "taraweeh follows a delayed isha, and comes back with it" {
+  with_example(() => {
+    start_in_ramadan("09:00")
+    before = plan()
+    expect accepted("delay isha 19:40") == ["isha on 2027-03-03 is now at 19:40"]
+    expect plan().contains("20:00  TARAWEEH, protected") and not plan().contains("after isha")
+    _ = accepted("delay isha 20:20")
+    expect plan().contains("20:40  TARAWEEH, after isha, protected 20:38 to 21:55\n")
+    expect plan().contains("22:05  ventilation off") and plan().contains("22:15  lights off")
+    _ = accepted("delay isha 19:30")
+    expect plan() == before
+  })
+}
+
+test "a follower that's delayed has its own time, and goes on following" {
+  with_example(() => {
+    start_in_ramadan("09:00")
+    _ = accepted("delay isha 20:20")
+    expect run_command("delay taraweeh {each("19:59", "20:39")}")
+      == refused("taraweeh waits for isha, so it can't be earlier than 20:40")
+    _ = accepted("delay taraweeh 20:40")
+    _ = accepted("delay isha 20:21")
+    expect plan().contains("20:41  TARAWEEH, after isha, protected")
+    _ = accepted("delay isha 19:30")
+    expect plan().contains("20:40  TARAWEEH, ") and not plan().contains("after isha")
+  })
+}
+
+test "a follower needs its cell and its season, and with no isha it has its own time" {
+  with_example(() => {
+    start_at("2027-03-03T09:00")
+    expect accepted("delay isha 20:20").size == 1 and not plan().contains("TARAWEEH")
+    expect run_command("ramadan 2027-02-08").stdout.contains("20:40  TARAWEEH, after isha")
+    edit_timetable("17:52,19:30,20:00", "17:52,,20:00")
+    expect run_command("reload").stdout.contains("20:00  TARAWEEH, protected")
+    edit_timetable("17:52,,20:00", "17:52,19:30,")
+    expect accepted("reload").size == 1 and not plan().contains("TARAWEEH")
+  })
+}
+
+test "a reload can't move a follower that's under way by dropping its prayer" {
+  with_example(() => {
+    start_in_ramadan("09:00")
+    _ = accepted("delay isha 20:20")
+    edit_timetable("17:52,19:30", "17:52,")
+    scenes.set_clock("2027-03-03T21:00")
+    expect run_command("reload")
+      == refused("taraweeh is under way, and the new timetable moves or removes it")
+    scenes.set_clock("2027-03-03T22:14")
+    expect run_command("reload").stderr.contains("taraweeh still needs lights")
+    scenes.set_clock("2027-03-03T22:15")
+    _ = accepted("reload")
+  })
+}
+
+const preview = "preview rules.json times.csv --date 2027-03-03"
+
+test "preview follows by the gap in the rules" {
+  with_example(() => {
+    edit_rules(`"season": "ramadan_evenings"`, `"gap": 20`)
+    expect run_command(preview).stdout.contains("20:05  TARAWEEH, after isha, protected")
+  })
+}
+
+test "preview refuses rules in which the wrong gathering follows or is followed" {
+  with_example(() => {
+    (from, to) = each(
+      (`"follows": "isha"`, `"follows": "ishaa"`),
+      (`"follows": "isha"`, `"follows": "eid"`),
+      (`"asr": {`, `"asr": { "follows": "dhuhr",`),
+      (`"funeral": {`, `"funeral": { "follows": "dhuhr",`),
+      (`"isha": {`, `"isha": { "gap": 5,`),
+    )
+    edit_rules(from, to)
+    expect run_command(preview).exit_code == 1
+  })
+}
