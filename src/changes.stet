@@ -15,7 +15,7 @@ import ./requests { Cancel, Delay }
 import ./rules
 import ./timetable { Timetable }
 
-// The entries as they'll be once they're saved, and a sentence that says what changed.
+// The entries as they'll be once they're saved, and a line for each thing that changed.
 pub data Change { entries: Entries, summary: Text }
 
 spec fn changes_only_times(before: Entries, after: Entries) -> Bool {
@@ -104,11 +104,52 @@ pub fn delay(mosque: Mosque, request: Delay, now: Moment) -> Change {
 
   // The timetable's own time is recorded too, so that it stands if the timetable changes.
   var changed = mosque.entries
-  if gathering.moves.last()?.to != start {
+  if changed.given_time(gathering.id) != start {
     changed.add_move(gathering.id, Move { from: gathering.start, to: start, entered: now })
   }
 
-  Change { entries: changed, summary: "{name} on {date} is now at {request.time}" }
+  summary = "{name} on {date} is now at {request.time}"
+  with_followers(mosque, Change { entries: changed, summary }, gathering.id, now)
+}
+
+// A gathering that a request moves without naming it, and its new start.
+data Shift { was: Gathering, to: Moment }
+
+// Completes a change to one gathering, by counting each that it moves as delayed.
+fn with_followers(mosque: Mosque, take change: Change, named: Id, now: Moment) -> Change {
+  after = Mosque { ..mosque, entries: change.entries }
+  for shift in shifts(mosque, after, named).sorted_by(each => each.to) {
+    id = shift.was.id
+    check_shift(mosque, shift, now)
+    move = Move { from: shift.was.start, to: shift.to, entered: now, is_given: false }
+    change.entries.add_move(id, move)
+    change.summary.add("\n{id.name} on {id.date} is now at {mosque.clock_on(id.date, shift.to)}")
+  }
+
+  change
+}
+
+// A gathering follows only what's listed under its own date.
+fn shifts(mosque: Mosque, after: Mosque, named: Id) -> List<Shift> {
+  held = gatherings.on_date(after, named.date)
+  var found = List<Shift>()
+  for was in gatherings.on_date(mosque, named.date) {
+    if was.id == named or held.has(was) { continue }
+    moved = held.first_where(each => each.id == was.id) else panic("only `named` can be removed")
+    found.push(Shift { was, to: moved.start })
+  }
+
+  found
+}
+
+fn check_shift(mosque: Mosque, shift: Shift, now: Moment) {
+  id = shift.was.id
+  moving = "that would move {id.name} on {id.date} to {mosque.clock_on(id.date, shift.to)}"
+  if shift.was.protected().from <= now {
+    fail Problem("{moving}, but its protected period has begun")
+  }
+
+  if has_passed(shift.to, now) { fail Problem("{moving}, which has passed") }
 }
 
 fn check_order(mosque: Mosque, id: Id, start: Moment) {
@@ -487,6 +528,8 @@ fn check_funerals_on(mosque: Mosque, after: Mosque, date: Date) {
   }
 }
 
+fn has_passed(start: Moment, now: Moment) -> Bool { start < now.round_down(1m) }
+
 // With no date, a time is today's. But just after midnight, 24:10 still belongs to last evening.
 fn upcoming(mosque: Mosque, clock: ClockTime, given: Date?, now: Moment) -> (Date, Moment) {
   wall = mosque.zone.to_local(now)
@@ -499,7 +542,7 @@ fn upcoming(mosque: Mosque, clock: ClockTime, given: Date?, now: Moment) -> (Dat
     }
 
   moment = clock.on(date, mosque.zone)
-  if moment < now.round_down(1m) {
+  if has_passed(moment, now) {
     fail Problem("{clock} on {date} has passed (1 pm is 13:00, and midnight is 24:00)")
   }
 

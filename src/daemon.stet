@@ -257,7 +257,7 @@ fn Daemon.apply(edit self, take change: Change, call: Call) -> Text {
 // Logs a change, and returns the new plan. The loop's next round acts on it, and prints it.
 fn Daemon.report(self, summary: Str, call: Call) -> Text {
   who: LogLine = if call.user is some(user) { "user {user}" } else { "an unknown user" }
-  Log.line("{who}: {system.unquoted_line(summary)}")
+  for line in summary.lines() { Log.line("{who}: {system.unquoted_line(line)}") }
   "{summary}\n\n{@day_ahead(Clock.now())}"
 }
 

@@ -65,9 +65,10 @@ fn equipment_lines(
 fn gathering_line(mosque: Mosque, gathering: Gathering, span: Period) -> Line {
   var text = gathering.id.name.upper_ascii()
   if gathering.start < span.from { text.add(" began at {mosque.clock(gathering.start)}") }
+  is_delayed = mosque.entries.given_time(gathering.id) is not none
   if following.decided_by(mosque, gathering.id) is some(prayer) {
     text.add(", after {prayer}")
-  } else if gathering.moves.first() is some(move) and move.from != gathering.start {
+  } else if is_delayed and gathering.moves.first() is some(move) and move.from != gathering.start {
     text.add(", moved from {mosque.clock(move.from)}")
   }
 

@@ -16,16 +16,20 @@ pub type Entries {
   pub kept_seasons: Set<(Id, Season)> = Set(),
 }
   claim every id, listed in @moves {
-    every move in listed {
-      is_within_following(id.date, move.from) and is_near(id.date, move.to)
-    }
+    every move in listed { move.fits(id.date) }
   }
   claim every date, listed in @funerals {
     every funeral in listed { is_near(date, funeral.start) }
   }
 
-// A change to a gathering's start, and when it was entered.
-pub data Move { from: Moment, to: Moment, entered: Moment }
+// A change to a gathering's start, and when it was entered. One that staff didn't give came from
+// following: it holds equipment on as a delay does, but gives the gathering no time of its own.
+pub data Move { from: Moment, to: Moment, entered: Moment, is_given: Bool = true }
+
+pub fn Move.fits(self, date: Date) -> Bool {
+  is_within_following(date, @from)
+    and if @is_given { is_near(date, @to) } else { is_within_following(date, @to) }
+}
 
 // A canceled funeral stays listed, so that its name and its announcements aren't taken for
 // another's.
@@ -50,10 +54,12 @@ pub spec fn Entries.keeps(self, earlier: Entries) -> Bool {
 }
 
 // The latest time that staff gave a gathering.
-pub fn Entries.given_time(self, id: Id) -> Moment? { @moves.get(id)?.last()?.to }
+pub fn Entries.given_time(self, id: Id) -> Moment? {
+  (try @moves.get(id)).last_where(move => move.is_given)?.to
+}
 
 pub fn Entries.add_move(edit self, id: Id, move: Move) {
-  proved require is_within_following(id.date, move.from) and is_near(id.date, move.to)
+  proved require move.fits(id.date)
   claim @moves.get(id) == ((old @moves).get(id) else []) + [move]
   claim every other: Id { other == id or @moves.get(other) == (old @moves).get(other) }
   claim identical(self, Entries { ..old self, moves: @moves })

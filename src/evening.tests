@@ -85,11 +85,28 @@ fn ask(line: Str, should_be_accepted: Bool = true) -> Bool {
   should_be_accepted
 }
 
+// If the request is allowed in itself, it leaves the `prayers` like this. Its reply has to list the
+// others that it moves.
+fn Play.request(edit self, line: Str, is_allowed: Bool, named: Int, prayers: List<Prayer>) {
+  moved = if is_allowed { @model.request(named, prayers) } else { none }
+  answer = run_command(line)
+  expect (line, answer.exit_code) == (line, if moved is none { 1 } else { 0 })
+  expected = (moved else return).map(i => {
+    prayer = @model.prayers[i]
+    clock = @evening.clock(prayer.start(), prayer.day)
+    "{prayer.name} on {@evening.day(prayer.day)} is now at {clock}"
+  })
+
+  expect answer.stdout.cut_text("\n\n").0.lines()[1..].join("\n") == expected.join("\n")
+}
+
 fn Play.delay(edit self, kind: Kind, soon: Int) {
   (evening, now, month) = (@evening, @model.now, @model.month)
   held = @model.held()
   funerals = held.filter(each => each.kind == :funeral)
-  edit prayer = @model.prayers.last_where(each => each.kind == kind) else return
+  var prayers = copy @model.prayers
+  named = prayers.find_last_where(each => each.kind == kind) else return
+  edit prayer = prayers[named]
   earliest = if kind == :funeral { now } else { max(now, prayer.listed else now) }
   wanted = max(earliest + soon, evening.meant(prayer.day * whole_day))
   start = evening.meant(evening.shown(wanted))
@@ -103,10 +120,9 @@ fn Play.delay(edit self, kind: Kind, soon: Int) {
 
   is_too_early = start < earliest or start < (prayer.waits_until else start)
   is_allowed = prayer.is_held(month) and is_in_order and not is_too_early and not is_taken
-  if not ask(line, is_allowed) { return }
-  if prayer.delayed_to != start { prayer.earlier.push((prayer.start(), now)) }
+  if is_allowed and prayer.delayed_to != start { prayer.earlier.push((prayer.start(), now)) }
   prayer.delayed_to = start
-  @model.follow()
+  @request(line, is_allowed, named, prayers)
 }
 
 fn Play.add_funeral(edit self, soon: Int, prefers_next_date: Bool) {
@@ -317,5 +333,21 @@ test "an evening on which maghrib is delayed as far as isha" {
     (:delay(:isha, 4), 0),
     (:delay(:maghrib, 25), 0),
     (:delay(:isha, 0), 0),
+  ])
+}
+
+test "an evening on which isha is delayed until taraweeh has to follow it" {
+  set_time_limit(120s)
+  play(each(Evening.all), [
+    (:confirm(:begins_tomorrow), 25),
+    (:cancel, 25),
+    (:delay(:isha, 25), 5),
+    (:power_cut, 0),
+    (:delay(:taraweeh, 0), 0),
+    (:delay(:isha, 10), 22),
+    (:delay(:isha, 15), 25),
+    (:delay(:taraweeh, 25), 0),
+    (:delay(:isha, 0), 24),
+    (:delay(:isha, 5), 0),
   ])
 }

@@ -100,6 +100,24 @@ pub fn Model.follow(edit self) {
   @prayers[Int(Kind.taraweeh)].waits_until = isha.map(prayer => prayer.end() + 5)
 }
 
+// Takes up the prayers as a request about the one at `named` leaves them, unless it's refused for
+// what it does to the others. Returns the positions of those that it moves, in order of time.
+pub fn Model.request(edit self, named: Int, prayers: List<Prayer>) -> List<Int>? {
+  var next = Model { ..self, prayers }, moved = List<Int>()
+  next.follow()
+  for i, was in @prayers {
+    if i == named or not was.is_held(@month) { continue }
+    start = next.prayers[i].start()
+    if start == was.start() { continue }
+    if was.start() - 2 <= @now or start < @now { return none }
+    next.prayers[i].earlier.push((was.start(), @now))
+    moved.push(i)
+  }
+
+  self = next
+  moved.sorted_by(i => @prayers[i].start())
+}
+
 pub fn Model.confirm(edit self, month: Month) {
   for edit prayer in @prayers {
     if prayer.is_held(@month)

@@ -1,7 +1,7 @@
 // Each scene is on Wednesday 3 March 2027, in Ramadan, when the example's timetable has dhuhr at
 // 13:00, isha at 19:30 and taraweeh at 20:00.
 import server/scenarios { main_host, run_command, wait, write_file }
-import ./scenes { edit_timetable, refused, start_at, with_example }
+import ./scenes { edit_timetable, refused, start_at, times_run, watch_until, with_example }
 
 with scenarios
 
@@ -31,10 +31,11 @@ test "taraweeh follows a delayed isha, and comes back with it" {
     before = plan()
     expect accepted("delay isha 19:40") == ["isha on 2027-03-03 is now at 19:40"]
     expect plan().contains("20:00  TARAWEEH, protected") and not plan().contains("after isha")
-    _ = accepted("delay isha 20:20")
+    expect accepted("delay isha 20:20")
+      == ["isha on 2027-03-03 is now at 20:20", "taraweeh on 2027-03-03 is now at 20:40"]
     expect plan().contains("20:40  TARAWEEH, after isha, protected 20:38 to 21:55\n")
     expect plan().contains("22:05  ventilation off") and plan().contains("22:15  lights off")
-    _ = accepted("delay isha 19:30")
+    expect accepted("delay isha 19:30")[1..] == ["taraweeh on 2027-03-03 is now at 20:00"]
     expect plan() == before
   })
 }
@@ -48,8 +49,8 @@ test "a follower that's delayed has its own time, and goes on following" {
     _ = accepted("delay taraweeh 20:40")
     _ = accepted("delay isha 20:21")
     expect plan().contains("20:41  TARAWEEH, after isha, protected")
-    _ = accepted("delay isha 19:30")
-    expect plan().contains("20:40  TARAWEEH, ") and not plan().contains("after isha")
+    expect accepted("delay isha 19:30")[1..] == ["taraweeh on 2027-03-03 is now at 20:40"]
+    expect plan().contains("20:40  TARAWEEH, moved from 20:00, protected")
   })
 }
 
@@ -77,6 +78,83 @@ test "a reload can't move a follower that's under way by dropping its prayer" {
     expect run_command("reload").stderr.contains("taraweeh still needs lights")
     scenes.set_clock("2027-03-03T22:15")
     _ = accepted("reload")
+  })
+}
+
+test "a follower that's moved keeps its equipment on, and isn't announced again" {
+  with_example(() => {
+    edit_rules(
+      `"equipment": {`,
+      """
+        "equipment": \{ "gallery": \{
+          "on": ["echo", "gallery", "on"], "off": ["echo", "gallery", "off"],
+          "needs": [\{ "for": ["taraweeh"], "before": 30 }] },
+        """,
+    )
+    edit_rules(
+      `"announcements": {`,
+      """
+        "announcements": \{ "upstairs": \{
+          "command": ["echo", "gallery call"], "for": ["taraweeh"], "when": \{ "before": 35 } },
+        """,
+    )
+    start_in_ramadan("19:20")
+    expect gallery_until("19:31") == ["19:25 gallery call", "19:30 gallery on"]
+    expect accepted("delay isha 21:00")[1..] == ["taraweeh on 2027-03-03 is now at 21:20"]
+    expect gallery_until("20:00").is_empty()
+    if each(false, true) { restart() }
+
+    expect gallery_until("22:40") == ["22:35 gallery off"]
+    expect times_run("gallery off") == 2 and times_run("gallery call") == 1  // A start sent one.
+  })
+}
+
+fn gallery_until(clock: Str) -> List<Text> {
+  watch_until("2027-03-03T{clock}").filter(line => line.contains("gallery"))
+}
+
+fn restart() {
+  main_host().kill()
+  main_host().start()
+  wait(1s)
+}
+
+test "a delay can't move a follower whose protected period has begun" {
+  with_example(() => {
+    start_in_ramadan("19:58")
+    before = plan()
+    expect run_command("delay isha 20:05") == refused(
+      "that would move taraweeh on 2027-03-03 to 20:25, but its protected period has begun"
+    )
+    expect plan() == before and run_command("day --date 2027-03-03").stdout.contains("19:30  ISHA")
+    _ = accepted("delay taraweeh 20:30")
+    expect accepted("delay isha 20:05").size == 1 and plan().contains("20:30  TARAWEEH")
+  })
+}
+
+test "a delay can move a follower until its protected period begins" {
+  with_example(() => {
+    start_in_ramadan("19:57")
+    expect accepted("delay isha 20:05")[1..] == ["taraweeh on 2027-03-03 is now at 20:25"]
+  })
+}
+
+test "a follower that's moved past midnight is listed as it would be entered" {
+  with_example(() => {
+    start_in_ramadan("09:00")
+    expect accepted("delay isha 23:50")[1..] == ["taraweeh on 2027-03-03 is now at 24:10"]
+    expect accepted("delay isha 47:59 --date 2027-03-03")[1..]
+      == ["taraweeh on 2027-03-03 is now at 48:19"]
+  })
+}
+
+test "a follower that was moved and came back has no time of its own" {
+  with_example(() => {
+    start_in_ramadan("09:00")
+    _ = accepted("delay isha 20:20")
+    _ = accepted("delay isha 19:30")
+    edit_timetable("17:52,19:30,20:00", "17:52,19:30,19:55")
+    expect run_command("reload").stdout.contains("19:55  TARAWEEH, protected")
   })
 }
 

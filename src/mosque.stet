@@ -15,6 +15,13 @@ pub fn Mosque.date_at(self, moment: Moment) -> Date { @zone.to_local(moment).dat
 
 pub fn Mosque.clock(self, moment: Moment) -> Text { @zone.format("%H:%M", moment) }
 
+// As it would be entered for `date`, so ten past the next midnight is 24:10.
+pub fn Mosque.clock_on(self, date: Date, moment: Moment) -> Text {
+  wall = @zone.to_local(moment)
+  hour = wall.time.hour + 24 * time.days_between(date, wall.date)
+  "{hour.zero_pad(2)}:{wall.time.minute.zero_pad(2)}"
+}
+
 pub fn Mosque.whole_day(self, date: Date) -> Period {
   next = date.plus_days(1) else fail Problem("that day ends after the year 9999")
   Period { from: @zone.start_of_day(date), to: @zone.start_of_day(next) }
