@@ -88,7 +88,7 @@ pub fn delay(mosque: Mosque, request: Delay, now: Moment) -> Change {
   gathering = find(mosque, date, name)
   if following.wait_of(mosque, gathering.id) is some(wait) and start < wait.until {
     earliest = mosque.clock(wait.until)
-    fail Problem("{name} waits for {wait.prayer}, so it can't be earlier than {earliest}")
+    fail Problem("{name} waits for {wait.ahead}, so it can't be earlier than {earliest}")
   }
 
   if mosque.timetable.start(date, name) is some(approved) and start < approved {
@@ -217,10 +217,16 @@ spec fn funerals_listed(entered: Entries, date: Date) -> Int {
 }
 
 pub fn add_funeral(mosque: Mosque, request: requests.Funeral, now: Moment) -> Change {
+  if request.time is some(clock) { return add_funeral_at(mosque, clock, request.date, now) }
+  prayer = request.after else panic("a request has one or the other")
+  add_funeral_after(mosque, prayer, request.date, now)
+}
+
+fn add_funeral_at(mosque: Mosque, clock: ClockTime, given: Date?, now: Moment) -> Change {
   claim if succeeds { changes_only_funerals(mosque.entries, result.entries) }
 
   // No other is made up beside it.
-  claim if succeeds and upcoming(mosque, request.time, request.date, now) returns (day, _) {
+  claim if succeeds and upcoming(mosque, clock, given, now) returns (day, _) {
     every each: Date {
       funerals_listed(result.entries, each) - funerals_listed(mosque.entries, each)
         <= if each == day { 1 } else { 0 }
@@ -235,24 +241,23 @@ pub fn add_funeral(mosque: Mosque, request: requests.Funeral, now: Moment) -> Ch
   }
 
   // A second funeral at the same time is the same prayer, whichever date it's listed under.
-  claim if succeeds and upcoming(mosque, request.time, request.date, now) returns (day, given) {
+  claim if succeeds and upcoming(mosque, clock, given, now) returns (day, wanted) {
     if any held: Gathering {
-      is_held(mosque, held) and held.kind == rules.funeral and held.start == given
+      is_held(mosque, held) and held.kind == rules.funeral and held.start == wanted
     } {
       identical(result.entries, mosque.entries)
     } else {
       result.entries.funerals.get(day)?.last() is some(added)
-        and added.start == given
+        and added.start == wanted
         and not added.is_canceled
     }
   }
 
-  (date, start) = upcoming(mosque, request.time, request.date, now)
+  (date, start) = upcoming(mosque, clock, given, now)
 
   // Two people may enter the same funeral, or one may try again after getting no answer.
   if funerals_at(mosque, start).first() is some(same) {
-    hour = request.time.hour + 24 * time.days_between(same.id.date, date)
-    listed_at = "{hour.zero_pad(2)}:{request.time.minute.zero_pad(2)}"
+    listed_at = mosque.clock_on(same.id.date, start)
     return Change {
       entries: mosque.entries,
       summary: "{same.id.name} on {same.id.date} is already at {listed_at}",
@@ -261,7 +266,36 @@ pub fn add_funeral(mosque: Mosque, request: requests.Funeral, now: Moment) -> Ch
 
   var changed = mosque.entries
   name = changed.add_funeral(date, start)
-  Change { entries: changed, summary: "{name} on {date} is at {request.time}" }
+  Change { entries: changed, summary: "{name} on {date} is at {clock}" }
+}
+
+fn add_funeral_after(mosque: Mosque, prayer: Text, given: Date?, now: Moment) -> Change {
+  mosque.rules.check_can_be_followed(prayer)
+  date = given else mosque.date_at(now)
+  if given is none { check_is_nearest(mosque, Id { date, name: prayer }, now) }
+  wait = following.funeral_wait(mosque, date, prayer) else fail not_held(mosque, date, prayer)
+
+  same = mosque.entries.funeral_after(date, prayer)
+  start = if same is some(funeral) {
+    following.funeral_start(mosque, date, funeral)
+  } else {
+    wait.until
+  }
+
+  at = mosque.clock_on(date, start)
+  if has_passed(start, now) {
+    fail Problem("a funeral after {prayer} on {date} would be at {at}, which has passed")
+  }
+
+  if same is some(funeral) {
+    summary = "{funeral.name} on {date} is already at {at}, after {prayer}"
+    return Change { entries: mosque.entries, summary }
+  }
+
+  var changed = mosque.entries
+  name = changed.add_funeral(date, start, prayer)
+  summary = "{name} on {date} is at {at}, after {prayer}"
+  with_followers(mosque, Change { entries: changed, summary }, Id { date, name }, now)
 }
 
 pub fn cancel_funeral(mosque: Mosque, request: Cancel, now: Moment) -> Change {
@@ -288,13 +322,13 @@ pub fn cancel_funeral(mosque: Mosque, request: Cancel, now: Moment) -> Change {
   }
 
   date = request.date else mosque.date_at(now)
-  if request.date is none {
-    check_is_nearest(mosque, Id { date, name: request.funeral }, now)
-  }
+  id = Id { date, name: request.funeral }
+  if request.date is none { check_is_nearest(mosque, id, now) }
 
   var changed = mosque.entries
   changed.cancel_funeral(date, request.funeral)
-  Change { entries: changed, summary: "{request.funeral} on {date} is canceled" }
+  summary = "{request.funeral} on {date} is canceled"
+  with_followers(mosque, Change { entries: changed, summary }, id, now)
 }
 
 // Delays and funerals are left alone, and so is every Ramadan that begins far from `date`.
@@ -566,10 +600,13 @@ fn check_is_nearest(mosque: Mosque, assumed: Id, now: Moment) {
 
 fn find(mosque: Mosque, date: Date, name: Str) -> Gathering {
   all = gatherings.on_date(mosque, date)
-  all.first_where(gathering => gathering.id.name == name) else {
-    names = if all.is_empty() { "nothing" } else { all.map(each => each.id.name).join(", ") }
-    fail Problem("there's no {name} on {date}, which has {names}")
-  }
+  all.first_where(gathering => gathering.id.name == name) else fail not_held(mosque, date, name)
+}
+
+fn not_held(mosque: Mosque, date: Date, name: Str) -> Problem {
+  all = gatherings.on_date(mosque, date)
+  names = if all.is_empty() { "nothing" } else { all.map(each => each.id.name).join(", ") }
+  Problem("there's no {name} on {date}, which has {names}")
 }
 
 // They may be listed under any date, since 00:10 is also 24:10 on the day before.

@@ -54,6 +54,16 @@ test "a request with no final newline is answered once the caller has finished" 
   })
 }
 
+test "a funeral has a time or a prayer to be after, and not both" {
+  with_example(() => {
+    start_at("2027-03-03T09:00")
+    fields = each("", `,"time":"14:00","after":"dhuhr"`)
+    expect send_raw([`{"request":"funeral"` + fields + "}\n"]).starts_with(`{"refused":`)
+    expect send_raw([`{"request":"funeral","after":"dhuhr"}`, "\n"])
+      .starts_with(`{"ok":"funeral-1 on 2027-03-03 is at 13:15, after dhuhr`)
+  })
+}
+
 // A padded request is within a byte of the longest that's allowed.
 type Spare = Int where -1 <= it <= 1
 type Line = whole | cut_short(u8) | padded(Spare) | other(Text)

@@ -19,7 +19,7 @@ pub type Entries {
     every move in listed { move.fits(id.date) }
   }
   claim every date, listed in @funerals {
-    every funeral in listed { is_near(date, funeral.start) }
+    every funeral in listed { funeral.fits(date) }
   }
 
 // A change to a gathering's start, and when it was entered. One that staff didn't give came from
@@ -32,8 +32,13 @@ pub fn Move.fits(self, date: Date) -> Bool {
 }
 
 // A canceled funeral stays listed, so that its name and its announcements aren't taken for
-// another's.
-pub data Funeral { name: Text, start: Moment, is_canceled: Bool = false }
+// another's. If it's `after` a prayer, `start` is the time that staff were first told, and counts
+// only if that prayer is no longer held.
+pub data Funeral { name: Text, start: Moment, is_canceled: Bool = false, after: Text? = none }
+
+pub fn Funeral.fits(self, date: Date) -> Bool {
+  if @after is none { is_near(date, @start) } else { is_within_following(date, @start) }
+}
 
 Entries is Json { is_saved = true }
 
@@ -67,11 +72,15 @@ pub fn Entries.add_move(edit self, id: Id, move: Move) {
   @moves.get_or_insert(id, []).push(move)
 }
 
+pub fn Entries.funeral_after(self, date: Date, prayer: Str) -> read Funeral? {
+  (try @funerals.get(date)).first_where(each => each.after == prayer and not each.is_canceled)
+}
+
 // Returns the funeral's name.
-pub fn Entries.add_funeral(edit self, date: Date, start: Moment) -> Text {
-  proved require is_near(date, start)
+pub fn Entries.add_funeral(edit self, date: Date, start: Moment, after: Text? = none) -> Text {
+  proved require if after is none { is_near(date, start) } else { is_within_following(date, start) }
   claim @funerals.get(date)
-    == ((old @funerals).get(date) else []) + [Funeral { name: result, start }]
+    == ((old @funerals).get(date) else []) + [Funeral { name: result, start, after }]
   claim every other: Date {
     other == date or @funerals.get(other) == (old @funerals).get(other)
   }
@@ -80,7 +89,7 @@ pub fn Entries.add_funeral(edit self, date: Date, start: Moment) -> Text {
 
   edit listed = @funerals.get_or_insert(date, [])
   name = "{rules.funeral}-{listed.size + 1}"
-  listed.push(Funeral { name, start })
+  listed.push(Funeral { name, start, after })
   name
 }
 

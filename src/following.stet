@@ -1,11 +1,13 @@
 // When a gathering starts, given that it may have to wait for a prayer.
 import time { Date }
+import ./entries { Funeral }
 import ./gatherings { Id }
 import ./mosque { Mosque }
 import ./rules { Kind }
 
-// A follower of `prayer` can't start `until` its gap has passed since that ended.
-pub data Wait { prayer: Text, until: Moment }
+// A follower of `prayer` can't start `until` its gap has passed since the end of the gathering
+// that's `ahead` of it. That's the prayer, or the funeral after it.
+pub data Wait { prayer: Text, ahead: Text, until: Moment }
 
 // The spec functions are written from the rule, apart from the code that applies it.
 spec fn end_by_rule(mosque: Mosque, date: Date, prayer: Text) -> Moment? {
@@ -15,11 +17,31 @@ spec fn end_by_rule(mosque: Mosque, date: Date, prayer: Text) -> Moment? {
   (mosque.entries.given_time(Id { date, name: prayer }) else listed) + 1m * timing.lasts
 }
 
+pub spec fn funeral_start_by_rule(
+  mosque: Mosque,
+  date: Date,
+  timing: Kind,
+  funeral: Funeral,
+) -> Moment {
+  own = mosque.entries.given_time(Id { date, name: funeral.name })
+  prayer = funeral.after else return own else funeral.start
+  end = end_by_rule(mosque, date, prayer) else return own else funeral.start
+  earliest = end + 1m * (timing.gap else 5)
+  max(own else earliest, earliest)
+}
+
 pub spec fn start_by_rule(mosque: Mosque, id: Id, timing: Kind, listed: Moment) -> Moment {
   own = mosque.entries.given_time(id) else listed
   prayer = timing.follows else return own
   end = end_by_rule(mosque, id.date, prayer) else return own
-  max(own, end + 1m * (timing.gap else 5))
+  gap = 1m * (timing.gap else 5)
+  if mosque.entries.funeral_after(id.date, prayer) is some(funeral)
+      and mosque.rules.gatherings.get(rules.funeral) is some(its_timing) {
+    start = funeral_start_by_rule(mosque, id.date, its_timing, funeral)
+    return max(own, start + 1m * its_timing.lasts + gap)
+  }
+
+  max(own, end + gap)
 }
 
 // Returns none if the prayer isn't held on that date.
@@ -30,9 +52,30 @@ fn prayer_end(mosque: Mosque, date: Date, prayer: Str) -> Moment? {
   start + 1m * mosque.rules.gatherings[prayer].lasts
 }
 
+// Returns none if the prayer isn't held on that date.
+pub fn funeral_wait(mosque: Mosque, date: Date, prayer: Str) -> Wait? {
+  end = try prayer_end(mosque, date, prayer)
+  Wait { prayer, ahead: prayer, until: end + mosque.rules.funeral_timing().gap_length() }
+}
+
+pub fn funeral_start(mosque: Mosque, date: Date, funeral: Funeral) -> Moment {
+  claim result == funeral_start_by_rule(mosque, date, mosque.rules.funeral_timing(), funeral)
+
+  own = mosque.entries.given_time(Id { date, name: funeral.name })
+  if funeral.after is some(prayer) and funeral_wait(mosque, date, prayer) is some(wait) {
+    return max(own else wait.until, wait.until)
+  }
+
+  own else funeral.start
+}
+
 fn timetabled_wait(mosque: Mosque, date: Date, timing: Kind) -> Wait? {
   prayer = try timing.follows
-  Wait { prayer, until: (try prayer_end(mosque, date, prayer)) + timing.gap_length() }
+  end = try prayer_end(mosque, date, prayer)
+  funeral = mosque.entries.funeral_after(date, prayer)
+    else return Wait { prayer, ahead: prayer, until: end + timing.gap_length() }
+  funeral_end = funeral_start(mosque, date, funeral) + 1m * mosque.rules.funeral_timing().lasts
+  Wait { prayer, ahead: funeral.name, until: funeral_end + timing.gap_length() }
 }
 
 // `listed` is its time in the timetable.
@@ -45,7 +88,12 @@ pub fn timetabled_start(mosque: Mosque, id: Id, timing: Kind, listed: Moment) ->
 
 // Returns none if the gathering follows nothing that's held.
 pub fn wait_of(mosque: Mosque, id: Id) -> Wait? {
-  timetabled_wait(mosque, id.date, try mosque.rules.gatherings.get(id.name))
+  if mosque.rules.gatherings.get(id.name) is some(timing) {
+    return timetabled_wait(mosque, id.date, timing)
+  }
+
+  funeral = try (try mosque.entries.funerals.get(id.date)).first_where(each => each.name == id.name)
+  funeral_wait(mosque, id.date, try funeral.after)
 }
 
 // Names the prayer that a gathering's time comes from, unless it's at its own time.

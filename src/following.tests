@@ -180,3 +180,113 @@ test "preview refuses rules in which the wrong gathering follows or is followed"
     expect run_command(preview).exit_code == 1
   })
 }
+
+test "a funeral follows its prayer through a restart, and is called once" {
+  with_example(() => {
+    start_in_ramadan("09:00")
+    expect accepted("funeral --after dhuhr") == ["funeral-1 on 2027-03-03 is at 13:15, after dhuhr"]
+    before = plan()
+    expect accepted("funeral --after dhuhr")
+      == ["funeral-1 on 2027-03-03 is already at 13:15, after dhuhr"]
+    expect accepted("funeral 13:15") == ["funeral-1 on 2027-03-03 is already at 13:15"]
+    expect plan() == before
+    _ = accepted("delay dhuhr 13:20")
+    expect plan().contains("13:35  FUNERAL-1, after dhuhr, protected 13:33 to 13:50\n")
+    restart()
+    expect accepted("delay dhuhr 13:00")[1..] == ["funeral-1 on 2027-03-03 is now at 13:15"]
+    scenes.set_clock("2027-03-03T12:50")
+    expect watch_until("2027-03-03T13:50").filter(line => line.contains("funeral"))
+      == ["13:14 Please form rows for the funeral prayer."]
+  })
+}
+
+test "a funeral after isha goes first, and taraweeh waits for it" {
+  with_example(() => {
+    start_in_ramadan("09:00")
+    expect accepted("funeral --after isha") == [
+      "funeral-1 on 2027-03-03 is at 19:50, after isha",
+      "taraweeh on 2027-03-03 is now at 20:05",
+    ]
+    expect run_command("delay funeral-1 19:49")
+      == refused("funeral-1 waits for isha, so it can't be earlier than 19:50")
+    expect accepted("delay funeral-1 20:00")[1..] == ["taraweeh on 2027-03-03 is now at 20:15"]
+    expect plan().contains("20:00  FUNERAL-1, moved from 19:50, protected")
+    expect plan().contains("20:15  TARAWEEH, after isha, protected")
+    expect run_command("delay taraweeh 20:10")
+      == refused("taraweeh waits for funeral-1, so it can't be earlier than 20:15")
+    expect accepted("delay isha 20:00")[1..]
+      == ["funeral-1 on 2027-03-03 is now at 20:20", "taraweeh on 2027-03-03 is now at 20:35"]
+    expect accepted("cancel funeral-1")[1..] == ["taraweeh on 2027-03-03 is now at 20:20"]
+    expect accepted("funeral --after isha")[0] == "funeral-2 on 2027-03-03 is at 20:20, after isha"
+  })
+}
+
+test "nothing waits for a funeral that has a clock time, or whose prayer is gone" {
+  with_example(() => {
+    start_in_ramadan("09:00")
+    expect accepted("funeral 19:55").size == 1 and plan().contains("20:00  TARAWEEH, protected")
+    _ = accepted("funeral --after isha")
+    _ = accepted("delay funeral-2 20:10")
+    edit_timetable("17:52,19:30", "17:52,")
+    _ = accepted("reload")
+    expect plan().contains("20:00  TARAWEEH, protected") and plan().contains("20:10  FUNERAL-2")
+  })
+}
+
+test "a cancel can't move taraweeh into the past, or once it's protected" {
+  with_example(() => {
+    start_in_ramadan("09:00")
+    _ = accepted("funeral --after isha")
+    scenes.set_clock("2027-03-03T20:01")
+    before = plan()
+    moving = "that would move taraweeh on 2027-03-03 to"
+    expect run_command("cancel funeral-1") == refused("{moving} 20:00, which has passed")
+    expect plan() == before
+    scenes.set_clock("2027-03-03T20:03")
+    expect run_command("cancel funeral-1")
+      == refused("{moving} 20:00, but its protected period has begun")
+  })
+}
+
+test "a funeral follows by its own gap, and can't move a gathering that has begun" {
+  with_example(() => {
+    edit_rules(`"funeral": {`, `"funeral": { "gap": 20,`)
+    start_in_ramadan("19:58")
+    expect run_command("funeral --after isha") == refused(
+      "that would move taraweeh on 2027-03-03 to 20:20, but its protected period has begun"
+    )
+    expect not plan().contains("FUNERAL")
+    expect accepted("funeral --after fajr --date 2027-03-04")
+      == ["funeral-1 on 2027-03-04 is at 06:15, after fajr"]
+  })
+}
+
+test "a funeral's prayer has to be held and be the nearest, and its time can't have passed" {
+  with_example(() => {
+    start_in_ramadan("13:16")
+    expect run_command("funeral --after taraweeh")
+      == refused("taraweeh can't be followed (only fajr, jumuah, dhuhr, asr, maghrib, isha can)")
+    expect run_command("funeral --after dhuhr --date 2027-03-05").stderr
+      .starts_with("miqat: there's no dhuhr on 2027-03-05")
+    expect run_command("funeral --after dhuhr")
+      == refused("a funeral after dhuhr on 2027-03-03 would be at 13:15, which has passed")
+    expect accepted("funeral --after jumuah --date 2027-03-05")
+      == ["funeral-1 on 2027-03-05 is at 13:30, after jumuah"]
+    scenes.set_clock("2027-03-03T23:00")
+    expect run_command("funeral --after fajr")
+      == refused("the fajr at 05:40 is listed under 2027-03-04, so give the date that you mean")
+    expect run_command(each("funeral", "funeral 23:30 --after isha")).exit_code == 2
+  })
+}
+
+test "a funeral stops following a prayer that new rules give a season" {
+  with_example(() => {
+    start_in_ramadan("09:00")
+    _ = accepted("funeral --after dhuhr")
+    _ = accepted("delay dhuhr 13:20")
+    edit_rules(`"dhuhr": {`, `"dhuhr": { "season": "ramadan_days",`)
+    restart()
+    expect plan().contains("13:15  FUNERAL-1, protected")
+    expect run_command("funeral --after dhuhr").stderr.contains("dhuhr can't be followed")
+  })
+}

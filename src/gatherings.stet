@@ -71,18 +71,15 @@ spec fn is_timetabled(mosque: Mosque, gathering: Gathering) -> Bool {
 
 spec fn is_added_funeral(mosque: Mosque, gathering: Gathering) -> Bool {
   mosque.entries.funerals.get(gathering.id.date) is some(listed)
-    and any funeral in listed { is_for(gathering, funeral) }
+    and any funeral in listed { is_for(mosque, gathering, funeral) }
 }
 
-spec fn is_for(gathering: Gathering, funeral: Funeral) -> Bool {
+spec fn is_for(mosque: Mosque, gathering: Gathering, funeral: Funeral) -> Bool {
   gathering.kind == rules.funeral
     and gathering.id.name == funeral.name
     and not funeral.is_canceled
-    and starts_at_latest(gathering, funeral.start)
-}
-
-spec fn starts_at_latest(gathering: Gathering, first_start: Moment) -> Bool {
-  gathering.start == if gathering.moves.last() is some(move) { move.to } else { first_start }
+    and gathering.start
+      == following.funeral_start_by_rule(mosque, gathering.id.date, gathering.timing, funeral)
 }
 
 // If two mosques differ only in the times that staff gave, they hold the same gatherings.
@@ -98,11 +95,13 @@ pub proof fn is_held_whatever_its_time(one: Mosque, other: Mosque, gathering: Ga
   id = gathering.id
   moves = other.entries.moves.get(id) else []
   if is_timetabled(one, gathering) and one.timetable.start(id.date, id.name) is some(approved) {
-    prove is_held(other, Gathering { ..gathering, moves, start: moves.last()?.to else approved })
+    start = following.start_by_rule(other, id, gathering.timing, approved)
+    prove is_held(other, Gathering { ..gathering, moves, start })
   } else if one.entries.funerals.get(id.date) is some(listed) {
     prove every funeral in listed {
-      if is_for(gathering, funeral) {
-        is_held(other, Gathering { ..gathering, moves, start: moves.last()?.to else funeral.start })
+      if is_for(one, gathering, funeral) {
+        start = following.funeral_start_by_rule(other, id.date, gathering.timing, funeral)
+        is_held(other, Gathering { ..gathering, moves, start })
       }
     }
   }
@@ -217,18 +216,20 @@ fn funerals(mosque: Mosque, date: Date) -> List<Gathering> {
   }
 
   listed = mosque.entries.funerals.get(date) else return []
-  timing = mosque.rules.gatherings.get(rules.funeral) else panic("the rules have to describe one")
+  timing = mosque.rules.funeral_timing()
   var found = List<Gathering>()
   for at, funeral in listed {
     invariant every held: Gathering {
       every done in listed[..at] {
-        if is_held(mosque, held) and held.id.date == date and is_for(held, done) { found.has(held) }
+        if is_held(mosque, held) and held.id.date == date and is_for(mosque, held, done) {
+          found.has(held)
+        }
       }
     }
 
     if funeral.is_canceled { continue }
     id = Id { date, name: funeral.name }
-    start = mosque.entries.given_time(id) else funeral.start
+    start = following.funeral_start(mosque, date, funeral)
     found.push(with_entries(mosque.entries, id, rules.funeral, timing, start))
   }
 

@@ -48,8 +48,8 @@ type Miqat =
   | day(OnDate)
   // give a congregation a later time, as HH:MM
   | delay(gathering: Text, time: ClockTime, OnDate)
-  // add a funeral prayer, at HH:MM
-  | funeral(time: ClockTime, OnDate)
+  // add a funeral prayer, at HH:MM or after a prayer
+  | funeral(NewFuneral)
   // cancel a funeral prayer, such as funeral-1
   | cancel(funeral: Text, OnDate)
   // confirm Ramadan's first day of fasting, as YYYY-MM-DD
@@ -67,7 +67,14 @@ data OnDate {
   date: Date?,  // the date, as YYYY-MM-DD, if it isn't today
 }
 
+data NewFuneral {
+  time: ClockTime?,
+  after: Text?,  // the prayer that it follows, in place of a time
+  date: Date?,   // the date, as YYYY-MM-DD, if it isn't today
+} where (time is none) != (after is none), "give either a time or --after"
+
 Miqat is cli.Cli
+NewFuneral is cli.Cli { time as "TIME", after as "--after PRAYER" }
 Serve is cli.Cli { state as "--state FOLDER" }
 
 fn preview(mosque: Mosque, date: Date?) {
@@ -89,7 +96,8 @@ fn run(command: Miqat) {
     :preview(rules, timetable, on) => preview(Mosque.load(rules.path(), timetable.path()), on.date)
     :day(on) => ask(:day(requests.Day { date: on.date }))
     :delay(gathering, time, on) => ask(:delay(requests.Delay { gathering, time, date: on.date }))
-    :funeral(time, on) => ask(:funeral(requests.Funeral { time, date: on.date }))
+    :funeral(NewFuneral { time, after, date }) =>
+      ask(:funeral(requests.Funeral { time, after, date }))
     :cancel(funeral, on) => ask(:cancel(requests.Cancel { funeral, date: on.date }))
     :ramadan(date) => ask(:ramadan(requests.MonthStart { date }))
     :shawwal(date) => ask(:shawwal(requests.MonthStart { date }))

@@ -16,7 +16,10 @@ pub type Request =
 pub data Day { date: Date? = none }
 
 pub data Delay { gathering: Text, time: ClockTime, date: Date? = none }
-pub data Funeral { time: ClockTime, date: Date? = none }
+
+pub data Funeral { time: ClockTime? = none, after: Text? = none, date: Date? = none }
+  where (time is none) != (after is none), "give either a time or a prayer for it to be after"
+
 pub data Cancel { funeral: Text, date: Date? = none }
 pub data MonthStart { date: Date }
 

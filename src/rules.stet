@@ -78,6 +78,10 @@ pub fn Rules.zone(self) -> Zone {
   tzdata.load(@time_zone) else fail Problem("there's no time zone named {@time_zone}")
 }
 
+pub fn Rules.funeral_timing(self) -> read Kind {
+  @gatherings.get(funeral) else panic("the rules have to describe one")
+}
+
 pub fn Kind.gap_length(self) -> Duration { 1m * (@gap else default_gap) }
 
 // A prayer that's followed has no season, so confirming a month can't move its followers.
