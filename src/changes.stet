@@ -120,7 +120,7 @@ fn with_followers(mosque: Mosque, take change: Change, named: Id, now: Moment) -
   after = Mosque { ..mosque, entries: change.entries }
   for shift in shifts(mosque, after, named).sorted_by(each => each.to) {
     id = shift.was.id
-    check_shift(mosque, shift, now)
+    check_shift(after, shift, now)
     move = Move { from: shift.was.start, to: shift.to, entered: now, is_given: false }
     change.entries.add_move(id, move)
     change.summary.add("\n{id.name} on {id.date} is now at {mosque.clock_on(id.date, shift.to)}")
@@ -142,14 +142,18 @@ fn shifts(mosque: Mosque, after: Mosque, named: Id) -> List<Shift> {
   found
 }
 
-fn check_shift(mosque: Mosque, shift: Shift, now: Moment) {
+fn check_shift(after: Mosque, shift: Shift, now: Moment) {
   id = shift.was.id
-  moving = "that would move {id.name} on {id.date} to {mosque.clock_on(id.date, shift.to)}"
+  moving = "that would move {id.name} on {id.date} to {after.clock_on(id.date, shift.to)}"
   if shift.was.protected().from <= now {
     fail Problem("{moving}, but its protected period has begun")
   }
 
   if has_passed(shift.to, now) { fail Problem("{moving}, which has passed") }
+  if shift.was.kind == rules.funeral
+      and funerals_at(after, shift.to).first_where(each => each.id != id) is some(other) {
+    fail Problem("{moving}, the time of another, so {hold_together(id, other.id)}")
+  }
 }
 
 fn check_order(mosque: Mosque, id: Id, start: Moment) {
@@ -290,6 +294,11 @@ fn add_funeral_after(mosque: Mosque, prayer: Text, given: Date?, now: Moment) ->
   if same is some(funeral) {
     summary = "{funeral.name} on {date} is already at {at}, after {prayer}"
     return Change { entries: mosque.entries, summary }
+  }
+
+  if funerals_at(mosque, start).first() is some(other) {
+    taken = "{other.id.name} on {other.id.date} is already at that time"
+    fail Problem("{taken}, so {call_off(other.id)} first if it's to follow {prayer}")
   }
 
   var changed = mosque.entries
@@ -543,6 +552,10 @@ fn check_funerals(mosque: Mosque, after: Mosque) {
 
     if starts.has(rules.funeral) { check_funerals_on(mosque, after, date) }
   }
+
+  for date, listed in after.entries.funerals {
+    if listed.any(each => each.after is not none) { check_funerals_on(mosque, after, date) }
+  }
 }
 
 fn check_funerals_on(mosque: Mosque, after: Mosque, date: Date) {
@@ -554,12 +567,21 @@ fn check_funerals_on(mosque: Mosque, after: Mosque, date: Date) {
   for added in gatherings.on_date(after, date) {
     if added.kind != rules.funeral or earlier.has(added) { continue }
     other = funerals_at(after, added.start).first_where(each => each.id != added.id) else continue
-
-    // Staff can only cancel one that they added.
-    cure = if other.id.name == rules.funeral { "empty the cell" } else { "cancel {other.id.name}" }
-    taken = "the new timetable's funeral on {date} is at the time of another"
-    fail Problem("{taken}, so {cure} on {other.id.date} to hold them together")
+    taken = "the new timetable's {added.id.name} on {date} is at the time of another"
+    fail Problem("{taken}, so {hold_together(added.id, other.id)}")
   }
+}
+
+// What to do about a funeral that's `moved` to the time of an `other`.
+fn hold_together(moved: Id, other: Id) -> Text {
+  spare = if other.name == rules.funeral and moved.name != rules.funeral { moved } else { other }
+  "{call_off(spare)} to hold them together"
+}
+
+// Staff can only cancel a funeral that they added.
+fn call_off(id: Id) -> Text {
+  action = if id.name == rules.funeral { "empty the cell" } else { "cancel {id.name}" }
+  "{action} on {id.date}"
 }
 
 fn has_passed(start: Moment, now: Moment) -> Bool { start < now.round_down(1m) }

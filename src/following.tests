@@ -290,3 +290,58 @@ test "a funeral stops following a prayer that new rules give a season" {
     expect run_command("funeral --after dhuhr").stderr.contains("dhuhr can't be followed")
   })
 }
+
+test "neither a delay nor a reload moves a funeral to the time of another" {
+  with_example(() => {
+    start_in_ramadan("09:00")
+    _ = accepted("funeral 13:35")
+    expect accepted("funeral --after dhuhr") == ["funeral-2 on 2027-03-03 is at 13:15, after dhuhr"]
+    cure = "so cancel funeral-1 on 2027-03-03 to hold them together"
+    expect run_command("delay dhuhr 13:20")
+      == refused("that would move funeral-2 on 2027-03-03 to 13:35, the time of another, {cure}")
+    edit_timetable("03-03,05:40,,13:00", "03-03,05:40,,13:20")
+    expect run_command("reload")
+      == refused("the new timetable's funeral-2 on 2027-03-03 is at the time of another, {cure}")
+    edit_timetable("13:20", "13:30")
+    expect run_command("reload").stdout.contains("13:45  FUNERAL-2, after dhuhr")
+    edit_timetable("13:30", "")
+    expect run_command("reload").stdout.contains("13:15  FUNERAL-2, protected")
+  })
+}
+
+test "a funeral isn't added after a prayer at the time of another" {
+  with_example(() => {
+    start_in_ramadan("09:00")
+    _ = accepted("funeral 13:15")
+    expect run_command("funeral --after dhuhr") == refused(
+      "funeral-1 on 2027-03-03 is already at that time, "
+        + "so cancel funeral-1 on 2027-03-03 first if it's to follow dhuhr"
+    )
+  })
+}
+
+test "a funeral isn't moved onto the timetable's, or onto another by losing its row" {
+  with_example(() => {
+    write_file("times.csv", "date,isha,funeral\n2027-03-09,23:30,\n2027-03-10,,00:10\n")
+    start_in_ramadan("09:00")
+    _ = accepted("funeral --after isha --date 2027-03-09")
+    expect run_command("delay isha 23:50 --date 2027-03-09").stderr
+      .ends_with("so cancel funeral-1 on 2027-03-09 to hold them together\n")
+    _ = accepted("delay isha 23:40 --date 2027-03-09")
+    expect accepted("funeral 23:50 --date 2027-03-09") == ["funeral-2 on 2027-03-09 is at 23:50"]
+    write_file("times.csv", "date\n")
+    expect run_command("reload").stderr.contains("so cancel funeral-2 on 2027-03-09")
+  })
+}
+
+test "a funeral that's under way doesn't stop a reload that leaves it at its time" {
+  with_example(() => {
+    start_in_ramadan("09:00")
+    _ = accepted("funeral --after dhuhr")
+    scenes.set_clock("2027-03-03T13:35")
+    edit_timetable("03-03,05:40,,13:00", "03-03,05:40,,13:01")
+    expect run_command("reload").stderr.contains("funeral-1 still needs lights")
+    edit_timetable("13:01", "")
+    _ = accepted("reload")
+  })
+}
