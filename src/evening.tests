@@ -58,6 +58,7 @@ type Action =
   | delay(Kind, Soon)
   | funeral(Soon)
   | funeral_on_next_date(Soon)
+  | funeral_after(Listed)
   | cancel
   | reload(Listed, later_by: Soon?)
   | rewrite(Listed, later_by: Soon?)
@@ -136,10 +137,31 @@ fn Play.add_funeral(edit self, soon: Int, prefers_next_date: Bool) {
   @model.prayers.push(Prayer { kind: :funeral, name: "funeral-{number}", day, listed: start })
 }
 
+fn Play.add_funeral_after(edit self, kind: Kind) {
+  line = "funeral --after {kind.name} --date {@evening.date}"
+  held = @model.held()
+  followed = held.first_where(each => each.kind == kind and kind != :taraweeh) else {
+    _ = ask(line, false)
+    return
+  }
+
+  if held.first_where(each => each.kind == :funeral and each.after == kind) is some(same) {
+    _ = ask(line, same.start() >= @model.now)
+    return
+  }
+
+  start = followed.start() + kind.lasts + 5
+  number = @model.prayers.count(each => each.kind == :funeral and each.day == 0) + 1
+  added = Prayer { kind: :funeral, name: "funeral-{number}", listed: start, after: kind }
+  @request(line, start >= @model.now, @model.prayers.size, @model.prayers + [added])
+}
+
 fn Play.cancel(edit self) {
-  edit prayer = @model.prayers.last_where(each => each.kind == :funeral) else return
-  _ = ask("cancel {prayer.name} --date {@evening.day(prayer.day)}")
-  prayer.listed = none
+  var prayers = copy @model.prayers
+  named = prayers.find_last_where(each => each.kind == :funeral) else return
+  prayers[named].listed = none
+  line = "cancel {prayers[named].name} --date {@evening.day(prayers[named].day)}"
+  @request(line, true, named, prayers)
 }
 
 fn Play.write_timetable(edit self, starts: List<Int?>) {
@@ -183,6 +205,7 @@ fn Play.act(edit self, action: Action) {
     :delay(kind, soon) => @delay(kind, soon)
     :funeral(soon) => @add_funeral(soon, false)
     :funeral_on_next_date(soon) => @add_funeral(soon, true)
+    :funeral_after(kind) => @add_funeral_after(kind)
     :cancel => @cancel()
     :reload(kind, later_by) => {
       @rewrite(kind, later_by)
@@ -245,6 +268,7 @@ fn play(evening: Evening, steps: [(Action, Soon)]) {
       kind,
       name: kind.name,
       listed: evening.first_listed(kind),
+      after: if kind == :taraweeh { :isha } else { none },
     })
 
     var played = Play { evening, model: Model { now: evening.first_listed(:maghrib) - 4, prayers } }
@@ -270,6 +294,19 @@ test "no prayer is interrupted or left in the dark, and nothing is said twice" (
 ) {
   set_time_limit(120s)
   play(evening, steps)
+}
+
+test "nor is one when a funeral and taraweeh are already waiting for isha" (
+  evening: Evening,
+  steps: Steps,
+) {
+  set_time_limit(120s)
+  opening: List<(Action, Soon)> = [
+    (:confirm(:begins_tomorrow), 0),
+    (:funeral_after(:isha), 25),
+    (:delay(:isha, 25), 0),
+  ]
+  play(evening, opening + steps)
 }
 
 test "an evening on which the news of the moon keeps changing" {
@@ -349,5 +386,24 @@ test "an evening on which isha is delayed until taraweeh has to follow it" {
     (:delay(:taraweeh, 25), 0),
     (:delay(:isha, 0), 24),
     (:delay(:isha, 5), 0),
+  ])
+}
+
+test "an evening of funerals after maghrib and isha" {
+  set_time_limit(120s)
+  play(each(Evening.all), [
+    (:confirm(:begins_tomorrow), 0),
+    (:funeral(24), 0),
+    (:funeral_after(:maghrib), 0),
+    (:delay(:maghrib, 5), 0),
+    (:delay(:maghrib, 6), 0),
+    (:funeral_after(:isha), 25),
+    (:funeral_after(:maghrib), 0),
+    (:delay(:isha, 25), 5),
+    (:power_cut, 0),
+    (:reload(:isha, none), 0),
+    (:reload(:isha, 10), 25),
+    (:delay(:funeral, 25), 20),
+    (:cancel, 0),
   ])
 }

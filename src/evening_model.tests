@@ -24,7 +24,8 @@ pub data Prayer {
   // Its time in the timetable or the funeral's entry, or none if it was removed or canceled.
   listed: Int?,
   delayed_to: Int? = none,
-  // The earliest start that following allows it.
+  // The prayer that it follows, and the earliest start that this allows it.
+  after: Kind? = none,
   waits_until: Int? = none,
   // Each time that it had before, and the minute in which that was changed.
   earlier: List<(Int, Int)> = [],
@@ -33,6 +34,7 @@ pub data Prayer {
 }
 
 pub fn Prayer.start(self) -> Int {
+  if @kind == :funeral and @delayed_to is none and @waits_until is some(time) { return time }
   own = @delayed_to else @listed else panic("it's held")
   max(own, @waits_until else own)
 }
@@ -94,10 +96,27 @@ pub data Model { now: Int, prayers: List<Prayer>, month: Month = :not_yet }
 
 pub fn Model.held(self) -> List<Prayer> { @prayers.filter(prayer => prayer.is_held(@month)) }
 
-// Taraweeh waits until five minutes after isha.
+// Those that follow a prayer queue up behind it five minutes apart, with a funeral first.
 pub fn Model.follow(edit self) {
-  isha = @held().first_where(prayer => prayer.kind == :isha)
-  @prayers[Int(Kind.taraweeh)].waits_until = isha.map(prayer => prayer.end() + 5)
+  for edit prayer in @prayers { prayer.waits_until = none }
+  for followed in @held() {
+    var end = followed.end()
+    for kind in [Kind.funeral, Kind.taraweeh] {
+      for edit prayer in @prayers {
+        if prayer.kind != kind or prayer.after != followed.kind or prayer.listed is none {
+          continue
+        }
+
+        prayer.waits_until = end + 5
+        end = prayer.end()
+      }
+    }
+  }
+}
+
+fn Model.has_two_funerals_at_once(self) -> Bool {
+  starts = @held().filter(prayer => prayer.kind == :funeral).map(prayer => prayer.start())
+  Set.of(starts).size < starts.size
 }
 
 // Takes up the prayers as a request about the one at `named` leaves them, unless it's refused for
@@ -105,6 +124,7 @@ pub fn Model.follow(edit self) {
 pub fn Model.request(edit self, named: Int, prayers: List<Prayer>) -> List<Int>? {
   var next = Model { ..self, prayers }, moved = List<Int>()
   next.follow()
+  if next.has_two_funerals_at_once() { return none }
   for i, was in @prayers {
     if i == named or not was.is_held(@month) { continue }
     start = next.prayers[i].start()
@@ -137,6 +157,7 @@ pub fn Model.take_up(edit self, starts: [Int?]) -> Bool {
   var next = self
   for i, listed in starts { next.prayers[i].listed = listed }
   next.follow()
+  if next.has_two_funerals_at_once() { return false }
   for i, was in @prayers {
     keeps_its_time = was.listed is none
       or (next.prayers[i].listed is not none and next.prayers[i].start() == was.start())

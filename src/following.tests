@@ -1,5 +1,6 @@
 // Each scene is on Wednesday 3 March 2027, in Ramadan, when the example's timetable has dhuhr at
 // 13:00, isha at 19:30 and taraweeh at 20:00.
+import tasks
 import server/scenarios { main_host, run_command, wait, write_file }
 import ./scenes { edit_timetable, refused, start_at, times_run, watch_until, with_example }
 
@@ -343,5 +344,39 @@ test "a funeral that's under way doesn't stop a reload that leaves it at its tim
     expect run_command("reload").stderr.contains("funeral-1 still needs lights")
     edit_timetable("13:01", "")
     _ = accepted("reload")
+  })
+}
+
+test "a funeral that follows past the last date doesn't stop the daemon from starting again" {
+  with_example(() => {
+    write_file("times.csv", "date,isha\n9999-12-31,23:50\n")
+    start_in_ramadan("09:00")
+    _ = accepted("funeral --after isha --date 9999-12-31")
+    restart()
+    expect plan().starts_with("Wednesday")
+  })
+}
+
+test "staff who act at once add one funeral after a prayer, and leave its followers in order" {
+  with_example(() => {
+    start_in_ramadan("09:00")
+    asked = ["funeral --after isha", "delay isha 20:00", "funeral --after isha"]
+    answers = simulate(only: [], () => tasks.map(asked, line => run_command(line)))
+    expect answers.all(answer => answer.exit_code == 0)
+    expect plan().count("FUNERAL") == 1 and plan().contains("20:20  FUNERAL-1, after isha")
+    expect plan().contains("20:35  TARAWEEH, after isha")
+  })
+}
+
+test "what was saved before gatherings could follow keeps its meaning" {
+  with_example(() => {
+    saved = `{"moves":[[{"date":"2027-03-03","name":"taraweeh"},[{"from":"2027-03-03T20:00:00Z",`
+      + `"to":"2027-03-03T20:30:00Z","entered":"2027-03-03T08:00:00Z"}]]],"funerals":{"2027-03-03":`
+      + `[{"name":"funeral-1","start":"2027-03-03T13:15:00Z","is_canceled":false}]}}`
+    write_file("state/entries.json", saved)
+    start_in_ramadan("09:00")
+    expect accepted("delay dhuhr 13:20").size == 1
+    expect plan().contains("13:15  FUNERAL-1, protected")
+    expect plan().contains("20:30  TARAWEEH, moved from 20:00")
   })
 }

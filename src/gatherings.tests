@@ -1,8 +1,11 @@
 import ./announcements
+import ./changes
+import ./clock_time { ClockTime }
 import ./equipment
 import ./rules { Announcement, Equipment, Need, Rules }
 import ./samples { today }
 import ./timetable { Timetable }
+import ./requests
 
 test "the longest rules find their gathering, in the furthest zones" {
   day_long = Kind { lasts: 1440 }
@@ -31,4 +34,32 @@ test "the longest rules find their gathering, in the furthest zones" {
   thanks = Announcement { command: ["say"], when: :after(1440), max_wait: 1440 }
   expect announcements.cues(Map.of_pairs([("thanks", thanks)]), all)
     .any(cue => cue.may_begin(all, Set(), late))
+}
+
+test "the longest rules find a follower that waits for the longest gaps" {
+  day_long = Kind { lasts: 1440 }
+  approved = Rules {
+    time_zone: "Etc/GMT+12",
+    gatherings: Map.of_pairs([
+      ("isha", day_long),
+      ("vigil", Kind { ..day_long, follows: "isha", gap: 1440 }),
+      ("funeral", Kind { ..day_long, gap: 1440 }),
+    ]),
+  }
+
+  timetable = Timetable.parse("date,isha,vigil\n{today},47:58,00:00", approved, approved.zone())
+  var mosque = Mosque { rules: approved, zone: approved.zone(), timetable }
+  now = samples.at("00:00")
+  mosque.entries =
+    changes.add_funeral(mosque, requests.Funeral { after: "isha", date: today }, now).entries
+  later = requests.Delay {
+    gathering: "isha",
+    time: ClockTime { hour: 47, minute: 59 },
+    date: today,
+  }
+
+  mosque.entries = changes.delay(mosque, later, now).entries
+
+  start = timetable.days[today]["isha"] + 1m + 96h
+  expect near(mosque, start + 72h + 59s).any(each => each.kind == "vigil" and each.start == start)
 }
