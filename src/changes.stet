@@ -31,6 +31,16 @@ spec fn are_out_of_order(earlier: Gathering, later: Gathering) -> Bool {
     and earlier.start > later.start
 }
 
+spec fn is_in_order(mosque: Mosque, id: Id) -> Bool {
+  every named: Gathering {
+    every held: Gathering {
+      if is_held(mosque, named) and is_held(mosque, held) and named.id == id {
+        not are_out_of_order(named, held) and not are_out_of_order(held, named)
+      }
+    }
+  }
+}
+
 pub fn delay(mosque: Mosque, request: Delay, now: Moment) -> Change {
   // The gathering that was named gets the time that was given, and no other is moved.
   claim if succeeds {
@@ -70,16 +80,10 @@ pub fn delay(mosque: Mosque, request: Delay, now: Moment) -> Change {
 
   // It's left in order with every other prayer of its date.
   claim if succeeds and upcoming(mosque, request.time, request.date, now) returns (day, _) {
-    after = Mosque { ..mosque, entries: result.entries }
-    every moved: Gathering {
-      every held: Gathering {
-        if is_held(after, moved)
-            and is_held(after, held)
-            and moved.id == Id { date: day, name: request.gathering } {
-          not are_out_of_order(moved, held) and not are_out_of_order(held, moved)
-        }
-      }
-    }
+    is_in_order(
+      Mosque { ..mosque, entries: result.entries },
+      Id { date: day, name: request.gathering },
+    )
   }
 
   (date, start) = upcoming(mosque, request.time, request.date, now)
@@ -95,7 +99,6 @@ pub fn delay(mosque: Mosque, request: Delay, now: Moment) -> Change {
     fail Problem("{name} can't be earlier than the timetable's {mosque.clock(approved)}")
   }
 
-  check_order(mosque, gathering.id, start)
   if gathering.kind == rules.funeral
       and funerals_at(mosque, start).first_where(each => each.id != gathering.id) is some(other) {
     taken = "{other.id.name} on {other.id.date} is at that time"
@@ -104,32 +107,39 @@ pub fn delay(mosque: Mosque, request: Delay, now: Moment) -> Change {
 
   // The timetable's own time is recorded too, so that it stands if the timetable changes.
   var changed = mosque.entries
-  if changed.given_time(gathering.id) != start {
+  if gathering.start != start or changed.given_time(gathering.id) != start {
     changed.add_move(gathering.id, Move { from: gathering.start, to: start, entered: now })
   }
 
   summary = "{name} on {date} is now at {request.time}"
-  with_followers(mosque, Change { entries: changed, summary }, gathering.id, now)
+  settle(mosque, Change { entries: changed, summary }, gathering.id, now)
 }
 
 // A gathering that a request moves without naming it, and its new start.
 data Shift { was: Gathering, to: Moment }
 
-// Completes a change to one gathering, by counting each that it moves as delayed.
-fn with_followers(mosque: Mosque, take change: Change, named: Id, now: Moment) -> Change {
-  after = Mosque { ..mosque, entries: change.entries }
-  for shift in shifts(mosque, after, named).sorted_by(each => each.to) {
+// Completes a change to one gathering. Each other that it moves counts as delayed, and it's judged
+// by the times that result.
+fn settle(mosque: Mosque, change: Change, named: Id, now: Moment) -> Change {
+  var after = Mosque { ..mosque, entries: change.entries }, summary = change.summary
+  for shift in shifts(mosque, after, named) {
     id = shift.was.id
-    check_shift(after, shift, now)
+    check_shift(mosque, shift, now)
     move = Move { from: shift.was.start, to: shift.to, entered: now, is_given: false }
-    change.entries.add_move(id, move)
-    change.summary.add("\n{id.name} on {id.date} is now at {mosque.clock_on(id.date, shift.to)}")
+    after.entries.add_move(id, move)
+    summary.add("\n{id.name} on {id.date} is now at {mosque.clock_on(id.date, shift.to)}")
   }
 
-  change
+  check_order(after, named)
+  if doubled_funeral(mosque, after, named.date) is some((moved, other)) {
+    taken = "that would move {moved.name} on {moved.date} to the time of another funeral"
+    fail Problem("{taken}, so {hold_together(moved, other)}")
+  }
+
+  Change { entries: after.entries, summary }
 }
 
-// A gathering follows only what's listed under its own date.
+// Returns them in order of their new starts. A gathering follows only what's on its own date.
 fn shifts(mosque: Mosque, after: Mosque, named: Id) -> List<Shift> {
   held = gatherings.on_date(after, named.date)
   var found = List<Shift>()
@@ -139,41 +149,42 @@ fn shifts(mosque: Mosque, after: Mosque, named: Id) -> List<Shift> {
     found.push(Shift { was, to: moved.start })
   }
 
-  found
+  found.sorted_by(shift => shift.to)
 }
 
-fn check_shift(after: Mosque, shift: Shift, now: Moment) {
+fn check_shift(mosque: Mosque, shift: Shift, now: Moment) {
   id = shift.was.id
-  moving = "that would move {id.name} on {id.date} to {after.clock_on(id.date, shift.to)}"
+  moving = "that would move {id.name} on {id.date} to {mosque.clock_on(id.date, shift.to)}"
   if shift.was.protected().from <= now {
     fail Problem("{moving}, but its protected period has begun")
   }
 
   if has_passed(shift.to, now) { fail Problem("{moving}, which has passed") }
-  if shift.was.kind == rules.funeral
-      and funerals_at(after, shift.to).first_where(each => each.id != id) is some(other) {
-    fail Problem("{moving}, the time of another, so {hold_together(id, other.id)}")
+}
+
+fn check_order(mosque: Mosque, id: Id) {
+  claim succeeds == is_in_order(mosque, id)
+
+  all = gatherings.on_date(mosque, id.date)
+  for earlier in all {
+    for later in all {
+      if earlier.start <= later.start or not must_precede(earlier.id.name, later.id.name) {
+        continue
+      }
+
+      if earlier.id == id {
+        fail Problem("{id.name} can't be after {with_time(mosque, later)}")
+      }
+
+      if later.id == id {
+        fail Problem("{id.name} can't be before {with_time(mosque, earlier)}")
+      }
+    }
   }
 }
 
-fn check_order(mosque: Mosque, id: Id, start: Moment) {
-  claim fails == any held: Gathering {
-    is_held(mosque, held)
-      and held.id.date == id.date
-      and ((comes_before(id.name, held.id.name) and start > held.start)
-        or (comes_before(held.id.name, id.name) and held.start > start))
-  }
-
-  for other in gatherings.on_date(mosque, id.date) {
-    named = "{other.id.name}, which is at {mosque.clock(other.start)}"
-    if must_precede(id.name, other.id.name) and start > other.start {
-      fail Problem("{id.name} can't be after {named}")
-    }
-
-    if must_precede(other.id.name, id.name) and start < other.start {
-      fail Problem("{id.name} can't be before {named}")
-    }
-  }
+fn with_time(mosque: Mosque, gathering: Gathering) -> Text {
+  "{gathering.id.name}, which is at {mosque.clock(gathering.start)}"
 }
 
 // A delay makes no announcement new. Each one after it is for a gathering that was already held,
@@ -304,7 +315,7 @@ fn add_funeral_after(mosque: Mosque, prayer: Text, given: Date?, now: Moment) ->
   var changed = mosque.entries
   name = changed.add_funeral(date, start, prayer)
   summary = "{name} on {date} is at {at}, after {prayer}"
-  with_followers(mosque, Change { entries: changed, summary }, Id { date, name }, now)
+  settle(mosque, Change { entries: changed, summary }, Id { date, name }, now)
 }
 
 pub fn cancel_funeral(mosque: Mosque, request: Cancel, now: Moment) -> Change {
@@ -337,7 +348,7 @@ pub fn cancel_funeral(mosque: Mosque, request: Cancel, now: Moment) -> Change {
   var changed = mosque.entries
   changed.cancel_funeral(date, request.funeral)
   summary = "{request.funeral} on {date} is canceled"
-  with_followers(mosque, Change { entries: changed, summary }, id, now)
+  settle(mosque, Change { entries: changed, summary }, id, now)
 }
 
 // Delays and funerals are left alone, and so is every Ramadan that begins far from `date`.
@@ -480,6 +491,12 @@ spec fn is_newly_doubled(before: Mosque, after: Mosque, gathering: Gathering) ->
     }
 }
 
+spec fn doubles_none_on(before: Mosque, after: Mosque, date: Date) -> Bool {
+  every gathering: Gathering {
+    if gathering.id.date == date { not is_newly_doubled(before, after, gathering) }
+  }
+}
+
 spec fn doubles_no_funeral(before: Mosque, after: Mosque) -> Bool {
   every gathering: Gathering { not is_newly_doubled(before, after, gathering) }
 }
@@ -559,17 +576,25 @@ fn check_funerals(mosque: Mosque, after: Mosque) {
 }
 
 fn check_funerals_on(mosque: Mosque, after: Mosque, date: Date) {
-  claim succeeds == every held: Gathering {
-    if held.id.date == date { not is_newly_doubled(mosque, after, held) }
-  }
+  claim succeeds == doubles_none_on(mosque, after, date)
+
+  (moved, other) = doubled_funeral(mosque, after, date) else return
+  taken = "the new timetable's {moved.name} on {date} is at the time of another"
+  fail Problem("{taken}, so {hold_together(moved, other)}")
+}
+
+// Finds a funeral of that date that's new or has moved, and another that's at its time.
+fn doubled_funeral(mosque: Mosque, after: Mosque, date: Date) -> (Id, Id)? {
+  claim (result is none) == doubles_none_on(mosque, after, date)
 
   earlier = gatherings.on_date(mosque, date)
   for added in gatherings.on_date(after, date) {
     if added.kind != rules.funeral or earlier.has(added) { continue }
     other = funerals_at(after, added.start).first_where(each => each.id != added.id) else continue
-    taken = "the new timetable's {added.id.name} on {date} is at the time of another"
-    fail Problem("{taken}, so {hold_together(added.id, other.id)}")
+    return (added.id, other.id)
   }
+
+  none
 }
 
 // What to do about a funeral that's `moved` to the time of an `other`.

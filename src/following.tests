@@ -299,7 +299,7 @@ test "neither a delay nor a reload moves a funeral to the time of another" {
     expect accepted("funeral --after dhuhr") == ["funeral-2 on 2027-03-03 is at 13:15, after dhuhr"]
     cure = "so cancel funeral-1 on 2027-03-03 to hold them together"
     expect run_command("delay dhuhr 13:20")
-      == refused("that would move funeral-2 on 2027-03-03 to 13:35, the time of another, {cure}")
+      == refused("that would move funeral-2 on 2027-03-03 to the time of another funeral, {cure}")
     edit_timetable("03-03,05:40,,13:00", "03-03,05:40,,13:20")
     expect run_command("reload")
       == refused("the new timetable's funeral-2 on 2027-03-03 is at the time of another, {cure}")
