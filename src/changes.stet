@@ -1,7 +1,7 @@
 // Decides whether a change that staff ask for makes sense, and what it does to their entries.
 import time { Date }
 import ./announcements { Cue, is_cue_for, is_protected }
-import ./clock_time { ClockTime }
+import ./clock_time { ClockTime, is_within_following }
 import ./entries { Entries, Move }
 import ./equipment
 import ./following
@@ -41,21 +41,57 @@ spec fn is_in_order(mosque: Mosque, id: Id) -> Bool {
   }
 }
 
+// Its equipment is held on by a record of the time that it had, and until when.
+spec fn counts_as_delayed(after: Entries, was: Gathering, now: Moment) -> Bool {
+  after.moves.get(was.id) is some(moves)
+    and any move in moves { move.from == was.start and move.entered == now }
+}
+
+// A request moves a gathering that it doesn't name only before that one's protected period, and it
+// then counts as delayed. No two funerals are newly put at one time.
+spec fn is_fair_to_others(before: Mosque, entered: Entries, named: Id, now: Moment) -> Bool {
+  after = Mosque { ..before, entries: entered }
+  doubles_no_funeral(before, after) and every was: Gathering {
+    if is_held(before, was) and was.id != named {
+      gatherings.keeps_its_time(after, was)
+        or (not has_begun(was, now) and counts_as_delayed(entered, was, now))
+    }
+  }
+}
+
+spec fn gives_no_time(before: Entries, after: Entries) -> Bool {
+  every id: Id { after.given_time(id) == before.given_time(id) }
+}
+
+spec fn changes_only_date(before: Entries, after: Entries, date: Date) -> Bool {
+  after.ramadans == before.ramadans
+    and identical(after.kept_seasons, before.kept_seasons)
+    and every id: Id {
+      id.date == date or after.moves.get(id) == before.moves.get(id)
+    }
+    and every other: Date {
+      other == date or after.funerals.get(other) == before.funerals.get(other)
+    }
+}
+
 pub fn delay(mosque: Mosque, request: Delay, now: Moment) -> Change {
-  // The gathering that was named gets the time that was given, and no other is moved.
+  // The gathering that was named gets the time that was given, and no other gets one of its own.
   claim if succeeds {
     any id: Id {
       id.name == request.gathering
         and (request.date is none or request.date == id.date)
         and request.time.on(id.date, mosque.zone) returns given
-        and result.entries.moves.get(id)?.last()?.to == given
+        and result.entries.given_time(id) == given
         and every other: Id {
-          other == id or result.entries.moves.get(other) == mosque.entries.moves.get(other)
+          other == id or result.entries.given_time(other) == mosque.entries.given_time(other)
         }
     }
   }
 
   claim if succeeds { changes_only_times(mosque.entries, result.entries) }
+  claim if succeeds and upcoming(mosque, request.time, request.date, now) returns (day, _) {
+    is_fair_to_others(mosque, result.entries, Id { date: day, name: request.gathering }, now)
+  }
 
   // Equipment that's on for it is held on by the record of the time that it had, and until when.
   claim if succeeds
@@ -107,10 +143,12 @@ pub fn delay(mosque: Mosque, request: Delay, now: Moment) -> Change {
 
   // The timetable's own time is recorded too, so that it stands if the timetable changes.
   var changed = mosque.entries
+  proof gatherings.stays_near_its_date(mosque, gathering)
   if gathering.start != start or changed.given_time(gathering.id) != start {
     changed.add_move(gathering.id, Move { from: gathering.start, to: start, entered: now })
   }
 
+  prove changes_only_times(mosque.entries, changed)
   summary = "{name} on {date} is now at {request.time}"
   settle(mosque, Change { entries: changed, summary }, gathering.id, now)
 }
@@ -121,8 +159,32 @@ data Shift { was: Gathering, to: Moment }
 // Completes a change to one gathering. Each other that it moves counts as delayed, and it's judged
 // by the times that result.
 fn settle(mosque: Mosque, change: Change, named: Id, now: Moment) -> Change {
+  proved require changes_only_date(mosque.entries, change.entries, named.date)
+  claim if succeeds { changes_only_times(change.entries, result.entries) }
+  claim if succeeds { gives_no_time(change.entries, result.entries) }
+  claim if succeeds {
+    result.entries.moves.get(named) == change.entries.moves.get(named)
+  }
+
+  claim if succeeds {
+    is_in_order(Mosque { ..mosque, entries: result.entries }, named)
+  }
+
+  claim if succeeds { is_fair_to_others(mosque, result.entries, named, now) }
+
   var after = Mosque { ..mosque, entries: change.entries }, summary = change.summary
-  for shift in shifts(mosque, after, named) {
+  spec asked = after
+  moved_too = shifts(mosque, after, named)
+  for at, shift in moved_too {
+    invariant identical(after, Mosque { ..mosque, entries: after.entries })
+    invariant changes_only_times(change.entries, after.entries)
+    invariant changes_only_date(mosque.entries, after.entries, named.date)
+    invariant gives_no_time(change.entries, after.entries)
+    invariant after.entries.moves.get(named) == change.entries.moves.get(named)
+    invariant every done in moved_too[..at] {
+      not has_begun(done.was, now) and counts_as_delayed(after.entries, done.was, now)
+    }
+
     id = shift.was.id
     check_shift(mosque, shift, now)
     move = Move { from: shift.was.start, to: shift.to, entered: now, is_given: false }
@@ -136,16 +198,64 @@ fn settle(mosque: Mosque, change: Change, named: Id, now: Moment) -> Change {
     fail Problem("{taken}, so {hold_together(moved, other)}")
   }
 
+  proof leaves_other_dates(mosque, after, named.date)
+  prove every held: Gathering {
+    if is_held(asked, held) { gatherings.keeps_its_time(after, held) }
+  } by {
+    gatherings.depends_on_its_date(asked, after, held)
+  }
+
   Change { entries: after.entries, summary }
+}
+
+proof fn leaves_other_dates(before: Mosque, after: Mosque, date: Date) {
+  require identical(after, Mosque { ..before, entries: after.entries })
+  require changes_only_date(before.entries, after.entries, date)
+
+  claim every held: Gathering {
+    if held.id.date != date { is_held(before, held) == is_held(after, held) }
+  }
+
+  prove every held: Gathering {
+    if held.id.date != date and is_held(before, held) { is_held(after, held) }
+  } by {
+    gatherings.depends_on_its_date(before, after, held)
+  }
+
+  prove every held: Gathering {
+    if held.id.date != date and is_held(after, held) { is_held(before, held) }
+  } by {
+    gatherings.depends_on_its_date(after, before, held)
+  }
 }
 
 // Returns them in order of their new starts. A gathering follows only what's on its own date.
 fn shifts(mosque: Mosque, after: Mosque, named: Id) -> List<Shift> {
+  claim every shift in result {
+    shift.was.id != named
+      and shift.was.id.date == named.date
+      and is_within_following(named.date, shift.was.start)
+      and is_within_following(named.date, shift.to)
+  }
+
+  claim every was: Gathering {
+    if is_held(mosque, was) and was.id.date == named.date and was.id != named {
+      is_held(after, was) or any shift in result { shift.was == was }
+    }
+  }
+
   held = gatherings.on_date(after, named.date)
   var found = List<Shift>()
-  for was in gatherings.on_date(mosque, named.date) {
+  earlier = gatherings.on_date(mosque, named.date)
+  for at, was in earlier {
+    invariant every done in earlier[..at] {
+      done.id == named or held.has(done) or any shift in found { shift.was == done }
+    }
+
     if was.id == named or held.has(was) { continue }
     moved = held.first_where(each => each.id == was.id) else panic("only `named` can be removed")
+    proof gatherings.stays_near_its_date(mosque, was)
+    proof gatherings.stays_near_its_date(after, moved)
     found.push(Shift { was, to: moved.start })
   }
 
@@ -153,6 +263,8 @@ fn shifts(mosque: Mosque, after: Mosque, named: Id) -> List<Shift> {
 }
 
 fn check_shift(mosque: Mosque, shift: Shift, now: Moment) {
+  claim fails == (has_begun(shift.was, now) or shift.to < now.round_down(1m))
+
   id = shift.was.id
   moving = "that would move {id.name} on {id.date} to {mosque.clock_on(id.date, shift.to)}"
   if shift.was.protected().from <= now {
@@ -166,8 +278,18 @@ fn check_order(mosque: Mosque, id: Id) {
   claim succeeds == is_in_order(mosque, id)
 
   all = gatherings.on_date(mosque, id.date)
-  for earlier in all {
-    for later in all {
+  for i, earlier in all {
+    invariant every first in all[..i] {
+      every second in all {
+        not are_out_of_order(first, second) or (first.id != id and second.id != id)
+      }
+    }
+
+    for j, later in all {
+      invariant every second in all[..j] {
+        not are_out_of_order(earlier, second) or (earlier.id != id and second.id != id)
+      }
+
       if earlier.start <= later.start or not must_precede(earlier.id.name, later.id.name) {
         continue
       }
@@ -222,7 +344,7 @@ pub proof fn a_delay_makes_nothing_new(
 
 spec fn changes_only_funerals(before: Entries, after: Entries) -> Bool {
   after.keeps(before)
-    and identical(after.moves, before.moves)
+    and gives_no_time(before, after)
     and after.ramadans == before.ramadans
     and identical(after.kept_seasons, before.kept_seasons)
 }
@@ -232,6 +354,8 @@ spec fn funerals_listed(entered: Entries, date: Date) -> Int {
 }
 
 pub fn add_funeral(mosque: Mosque, request: requests.Funeral, now: Moment) -> Change {
+  claim if succeeds { changes_only_funerals(mosque.entries, result.entries) }
+
   if request.time is some(clock) { return add_funeral_at(mosque, clock, request.date, now) }
   prayer = request.after else panic("a request has one or the other")
   add_funeral_after(mosque, prayer, request.date, now)
@@ -239,6 +363,14 @@ pub fn add_funeral(mosque: Mosque, request: requests.Funeral, now: Moment) -> Ch
 
 fn add_funeral_at(mosque: Mosque, clock: ClockTime, given: Date?, now: Moment) -> Change {
   claim if succeeds { changes_only_funerals(mosque.entries, result.entries) }
+  claim if succeeds { identical(result.entries.moves, mosque.entries.moves) }
+
+  // It moves nothing, since nothing waits for it.
+  claim if succeeds {
+    every was: Gathering {
+      if is_held(mosque, was) { is_held(Mosque { ..mosque, entries: result.entries }, was) }
+    }
+  }
 
   // No other is made up beside it.
   claim if succeeds and upcoming(mosque, clock, given, now) returns (day, _) {
@@ -285,6 +417,30 @@ fn add_funeral_at(mosque: Mosque, clock: ClockTime, given: Date?, now: Moment) -
 }
 
 fn add_funeral_after(mosque: Mosque, prayer: Text, given: Date?, now: Moment) -> Change {
+  claim if succeeds { changes_only_funerals(mosque.entries, result.entries) }
+
+  // A second one after the same prayer is the same. Otherwise just one is added, a gap after the
+  // prayer's end.
+  claim if succeeds {
+    day = given else mosque.date_at(now)
+    if mosque.entries.funeral_after(day, prayer) is not none {
+      identical(result.entries, mosque.entries)
+    } else {
+      result.entries.funerals.get(day) is some(listed)
+        and listed.last() is some(added)
+        and listed == (mosque.entries.funerals.get(day) else []) + [added]
+        and every each: Date {
+          each == day or result.entries.funerals.get(each) == mosque.entries.funerals.get(each)
+        }
+        and added.after == prayer
+        and not added.is_canceled
+        and following.end_by_rule(mosque, day, prayer) is some(end)
+        and mosque.rules.gatherings.get(rules.funeral) is some(timing)
+        and added.start == end + 1m * (timing.gap else 5)
+        and is_fair_to_others(mosque, result.entries, Id { date: day, name: added.name }, now)
+    }
+  }
+
   mosque.rules.check_can_be_followed(prayer)
   date = given else mosque.date_at(now)
   if given is none { check_is_nearest(mosque, Id { date, name: prayer }, now) }
@@ -320,6 +476,11 @@ fn add_funeral_after(mosque: Mosque, prayer: Text, given: Date?, now: Moment) ->
 
 pub fn cancel_funeral(mosque: Mosque, request: Cancel, now: Moment) -> Change {
   claim if succeeds { changes_only_funerals(mosque.entries, result.entries) }
+
+  claim if succeeds {
+    named = Id { date: request.date else mosque.date_at(now), name: request.funeral }
+    is_fair_to_others(mosque, result.entries, named, now)
+  }
 
   // None is made up.
   claim if succeeds {
@@ -539,6 +700,14 @@ fn check_prayers_under_way(mosque: Mosque, after: Mosque, now: Moment) {
 fn check_rows(mosque: Mosque, after: Mosque, now: Moment) {
   claim succeeds == has_rows_for_the_day_ahead(mosque, after, now)
 
+  prove every held: Gathering {
+    if is_held(mosque, held) and now <= held.start <= now + 24h {
+      gatherings.is_in_reach(held, Period { from: now, to: now })
+    }
+  } by {
+    gatherings.stays_near_its_date(mosque, held)
+  }
+
   for gathering in gatherings.near(mosque, now) {
     id = gathering.id
     is_from_timetable = mosque.timetable.start(id.date, id.name) is not none
@@ -551,26 +720,39 @@ fn check_rows(mosque: Mosque, after: Mosque, now: Moment) {
   }
 }
 
+spec fn has_a_following_funeral(entered: Entries, date: Date) -> Bool {
+  entered.funerals.get(date) is some(listed) and any each in listed { each.after is not none }
+}
+
 fn check_funerals(mosque: Mosque, after: Mosque) {
   proved require identical(after, Mosque { ..mosque, timetable: after.timetable })
   claim succeeds == doubles_no_funeral(mosque, after)
 
-  // Only the timetable's own column can have a new one.
+  // Only the timetable's own column can have a new one, and only one that follows can be moved.
   prove every held: Gathering {
     if is_held(after, held) and held.kind == rules.funeral and not is_held(mosque, held) {
       after.timetable.start(held.id.date, rules.funeral) is not none
+        or has_a_following_funeral(after.entries, held.id.date)
     }
   }
 
   for date, starts in after.timetable.days {
     invariant every held: Gathering {
-      if is_newly_doubled(mosque, after, held) { _rest.has(held.id.date) }
+      if is_newly_doubled(mosque, after, held) {
+        _rest.has(held.id.date) or has_a_following_funeral(after.entries, held.id.date)
+      }
     }
 
     if starts.has(rules.funeral) { check_funerals_on(mosque, after, date) }
   }
 
   for date, listed in after.entries.funerals {
+    invariant every held: Gathering {
+      if is_newly_doubled(mosque, after, held) {
+        _rest.has(held.id.date) and has_a_following_funeral(after.entries, held.id.date)
+      }
+    }
+
     if listed.any(each => each.after is not none) { check_funerals_on(mosque, after, date) }
   }
 }
@@ -588,7 +770,10 @@ fn doubled_funeral(mosque: Mosque, after: Mosque, date: Date) -> (Id, Id)? {
   claim (result is none) == doubles_none_on(mosque, after, date)
 
   earlier = gatherings.on_date(mosque, date)
-  for added in gatherings.on_date(after, date) {
+  held = gatherings.on_date(after, date)
+  for at, added in held {
+    invariant every done in held[..at] { not is_newly_doubled(mosque, after, done) }
+
     if added.kind != rules.funeral or earlier.has(added) { continue }
     other = funerals_at(after, added.start).first_where(each => each.id != added.id) else continue
     return (added.id, other.id)
@@ -646,6 +831,8 @@ fn check_is_nearest(mosque: Mosque, assumed: Id, now: Moment) {
 }
 
 fn find(mosque: Mosque, date: Date, name: Str) -> Gathering {
+  claim if succeeds { is_held(mosque, result) and result.id == Id { date, name } }
+
   all = gatherings.on_date(mosque, date)
   all.first_where(gathering => gathering.id.name == name) else fail not_held(mosque, date, name)
 }

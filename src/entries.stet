@@ -60,6 +60,8 @@ pub spec fn Entries.keeps(self, earlier: Entries) -> Bool {
 
 // The latest time that staff gave a gathering.
 pub fn Entries.given_time(self, id: Id) -> Moment? {
+  claim (result is none) == every move in @moves.get(id) else [] { not move.is_given }
+
   (try @moves.get(id)).last_where(move => move.is_given)?.to
 }
 
@@ -68,11 +70,23 @@ pub fn Entries.add_move(edit self, id: Id, move: Move) {
   claim @moves.get(id) == ((old @moves).get(id) else []) + [move]
   claim every other: Id { other == id or @moves.get(other) == (old @moves).get(other) }
   claim identical(self, Entries { ..old self, moves: @moves })
+  claim every each: Id {
+    @given_time(each)
+      == if each == id and move.is_given { move.to } else { (old self).given_time(each) }
+  }
 
   @moves.get_or_insert(id, []).push(move)
 }
 
 pub fn Entries.funeral_after(self, date: Date, prayer: Str) -> read Funeral? {
+  claim (result is none) == every funeral in @funerals.get(date) else [] {
+    funeral.is_canceled or funeral.after != prayer
+  }
+
+  claim if result is some(found) {
+    (@funerals.get(date) else []).has(found) and found.after == prayer and not found.is_canceled
+  }
+
   (try @funerals.get(date)).first_where(each => each.after == prayer and not each.is_canceled)
 }
 
@@ -100,6 +114,10 @@ pub fn Entries.cancel_funeral(edit self, date: Date, name: Str) {
 
   claim @keeps(old self)
   claim identical(self, Entries { ..old self, funerals: @funerals })
+
+  claim every other: Date {
+    other == date or @funerals.get(other) == (old @funerals).get(other)
+  }
 
   // No other funeral is canceled with it.
   claim every day, was in old @funerals {

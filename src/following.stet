@@ -10,7 +10,7 @@ import ./rules { Kind }
 pub data Wait { prayer: Text, ahead: Text, until: Moment }
 
 // The spec functions are written from the rule, apart from the code that applies it.
-spec fn end_by_rule(mosque: Mosque, date: Date, prayer: Text) -> Moment? {
+pub spec fn end_by_rule(mosque: Mosque, date: Date, prayer: Text) -> Moment? {
   timing = try mosque.rules.gatherings.get(prayer)
   listed = try mosque.timetable.start(date, prayer)
   if not mosque.rules.can_be_followed(prayer) { return none }
@@ -23,6 +23,7 @@ pub spec fn funeral_start_by_rule(
   timing: Kind,
   funeral: Funeral,
 ) -> Moment {
+  opaque
   own = mosque.entries.given_time(Id { date, name: funeral.name })
   prayer = funeral.after else return own else funeral.start
   end = end_by_rule(mosque, date, prayer) else return own else funeral.start
@@ -31,6 +32,7 @@ pub spec fn funeral_start_by_rule(
 }
 
 pub spec fn start_by_rule(mosque: Mosque, id: Id, timing: Kind, listed: Moment) -> Moment {
+  opaque
   own = mosque.entries.given_time(id) else listed
   prayer = timing.follows else return own
   end = end_by_rule(mosque, id.date, prayer) else return own
@@ -59,7 +61,9 @@ pub fn funeral_wait(mosque: Mosque, date: Date, prayer: Str) -> Wait? {
 }
 
 pub fn funeral_start(mosque: Mosque, date: Date, funeral: Funeral) -> Moment {
-  claim result == funeral_start_by_rule(mosque, date, mosque.rules.funeral_timing(), funeral)
+  claim if mosque.rules.gatherings.get(rules.funeral) is some(timing) {
+    result == funeral_start_by_rule(mosque, date, timing, funeral)
+  }
 
   own = mosque.entries.given_time(Id { date, name: funeral.name })
   if funeral.after is some(prayer) and funeral_wait(mosque, date, prayer) is some(wait) {

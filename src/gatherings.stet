@@ -43,13 +43,22 @@ pub fn Gathering.protected(self) -> Period {
 // The latest time that staff gave it, or else the one in the timetable or in a funeral's entry.
 spec fn has_entered_time(mosque: Mosque, gathering: Gathering) -> Bool {
   id = gathering.id
-  if mosque.entries.moves.get(id) is some(moves) and moves.last() is some(move) {
-    return gathering.start == move.to
-  }
+  if mosque.entries.given_time(id) is some(given) { return gathering.start == given }
 
   mosque.timetable.start(id.date, id.name) == gathering.start
     or (mosque.entries.funerals.get(id.date) is some(listed)
       and listed.any(funeral => funeral.name == id.name and funeral.start == gathering.start))
+}
+
+spec fn is_a_gap_after(ahead: Gathering, gathering: Gathering) -> Bool {
+  ahead.id.date == gathering.id.date
+    and gathering.start == ahead.start + 1m * (ahead.timing.lasts + (gathering.timing.gap else 5))
+}
+
+// Its time was entered, or is its gap after the end of another that's held, and so on back.
+spec fn has_the_mosques_time(mosque: Mosque, gathering: Gathering) -> Bool {
+  has_entered_time(mosque, gathering)
+    or any ahead: Gathering { is_held(mosque, ahead) and is_a_gap_after(ahead, gathering) }
 }
 
 // Whether the mosque holds this gathering, just as it's described. The claims of other modules
@@ -80,6 +89,96 @@ spec fn is_for(mosque: Mosque, gathering: Gathering, funeral: Funeral) -> Bool {
     and not funeral.is_canceled
     and gathering.start
       == following.funeral_start_by_rule(mosque, gathering.id.date, gathering.timing, funeral)
+}
+
+spec fn follows(mosque: Mosque, gathering: Gathering, prayer: Text) -> Bool {
+  if gathering.kind != rules.funeral { return gathering.timing.follows == prayer }
+  mosque.entries.funerals.get(gathering.id.date) is some(listed) and any funeral in listed {
+    is_for(mosque, gathering, funeral) and funeral.after == prayer
+  }
+}
+
+pub proof fn never_starts_before_its_prayer_ends(
+  mosque: Mosque,
+  follower: Gathering,
+  prayer: Gathering,
+) {
+  require is_held(mosque, follower) and is_held(mosque, prayer)
+  require follower.id.date == prayer.id.date
+  require follows(mosque, follower, prayer.kind) and mosque.rules.can_be_followed(prayer.kind)
+
+  claim follower.start >= prayer.start + 1m * prayer.timing.lasts
+}
+
+spec fn as_held(mosque: Mosque, id: Id, kind: Text, timing: Kind, start: Moment) -> Gathering {
+  moves = mosque.entries.moves.get(id) else []
+  Gathering { id, kind, timing, start, moves, seasons: mosque.entries.seasons_of(id) }
+}
+
+// A prayer has an end to count from only if it's held.
+pub proof fn ends_a_held_prayer(mosque: Mosque, date: Date, name: Text) {
+  claim if following.end_by_rule(mosque, date, name) is some(end) {
+    any prayer: Gathering {
+      is_held(mosque, prayer)
+        and prayer.id == Id { date, name }
+        and end == prayer.start + 1m * prayer.timing.lasts
+    }
+  }
+
+  id = Id { date, name }
+  if mosque.rules.can_be_followed(name)
+      and mosque.rules.gatherings.get(name) is some(timing)
+      and mosque.timetable.start(date, name) is some(listed) {
+    prove is_held(
+      mosque,
+      as_held(mosque, id, name, timing, mosque.entries.given_time(id) else listed),
+    )
+  }
+}
+
+proof fn makes_up_no_time(mosque: Mosque, gathering: Gathering) {
+  require is_held(mosque, gathering)
+
+  claim has_the_mosques_time(mosque, gathering)
+
+  date = gathering.id.date
+  if is_timetabled(mosque, gathering) {
+    if gathering.timing.follows is some(prayer) {
+      ends_a_held_prayer(mosque, date, prayer)
+      if mosque.entries.funeral_after(date, prayer) is some(funeral)
+          and mosque.rules.gatherings.get(rules.funeral) is some(timing) {
+        start = following.funeral_start_by_rule(mosque, date, timing, funeral)
+        id = Id { date, name: funeral.name }
+        prove is_held(mosque, as_held(mosque, id, rules.funeral, timing, start))
+      }
+    }
+  } else if mosque.entries.funerals.get(date) is some(listed) {
+    prove every funeral in listed {
+      if is_for(mosque, gathering, funeral) { has_the_mosques_time(mosque, gathering) }
+    } by {
+      if funeral.after is some(prayer) { ends_a_held_prayer(mosque, date, prayer) }
+    }
+  }
+}
+
+// Whether it's held at the same time, whatever has been recorded of its moves.
+pub spec fn keeps_its_time(mosque: Mosque, gathering: Gathering) -> Bool {
+  is_held(mosque, Gathering { ..gathering, moves: mosque.entries.moves.get(gathering.id) else [] })
+}
+
+// A gathering's time depends only on what staff have entered for its own date.
+pub proof fn depends_on_its_date(one: Mosque, other: Mosque, gathering: Gathering) {
+  require is_held(one, gathering)
+  require identical(one.rules, other.rules) and identical(one.timetable, other.timetable)
+  require one.entries.ramadans == other.entries.ramadans
+  require identical(one.entries.kept_seasons, other.entries.kept_seasons)
+  require one.entries.funerals.get(gathering.id.date)
+    == other.entries.funerals.get(gathering.id.date)
+  require every id: Id {
+    if id.date == gathering.id.date { one.entries.given_time(id) == other.entries.given_time(id) }
+  }
+
+  claim keeps_its_time(other, gathering)
 }
 
 // If two mosques differ only in the times that staff gave, they hold the same gatherings.
@@ -125,7 +224,7 @@ pub proof fn stays_near_its_date(mosque: Mosque, gathering: Gathering) {
 
 // Returns every gathering that could affect the building during `span`, in order of their starts.
 pub fn around(mosque: Mosque, span: Period) -> List<Gathering> {
-  claim every gathering in result { has_entered_time(mosque, gathering) }
+  claim every gathering in result { has_the_mosques_time(mosque, gathering) }
   claim every gathering in result { is_held(mosque, gathering) }
   claim every gathering: Gathering {
     if is_held(mosque, gathering) and is_in_reach(gathering, span) { result.has(gathering) }
@@ -168,10 +267,16 @@ pub fn near(mosque: Mosque, now: Moment) -> List<Gathering> {
 }
 
 pub fn on_date(mosque: Mosque, date: Date) -> List<Gathering> {
-  claim every gathering in result { has_entered_time(mosque, gathering) }
+  claim every gathering in result { has_the_mosques_time(mosque, gathering) }
   claim every gathering in result { is_held(mosque, gathering) and gathering.id.date == date }
   claim every gathering: Gathering {
     if is_held(mosque, gathering) and gathering.id.date == date { result.has(gathering) }
+  }
+
+  prove every held: Gathering {
+    if is_held(mosque, held) { has_the_mosques_time(mosque, held) }
+  } by {
+    makes_up_no_time(mosque, held)
   }
 
   timetabled(mosque, date) + funerals(mosque, date)

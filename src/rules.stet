@@ -86,6 +86,12 @@ pub fn Kind.gap_length(self) -> Duration { 1m * (@gap else default_gap) }
 
 // A prayer that's followed has no season, so confirming a month can't move its followers.
 pub fn Rules.can_be_followed(self, name: Str) -> Bool {
+  claim result
+    == (name is "fajr" | "dhuhr" | "jumuah" | "asr" | "maghrib" | "isha"
+      and @gatherings.get(name) is some(its)
+      and its.season is :all_year
+      and its.follows is none)
+
   prayers.has(name)
     and @gatherings.get(name) is some(kind)
     and kind.season is :all_year
@@ -101,6 +107,12 @@ pub fn Rules.check_can_be_followed(self, name: Str) {
 
 // Refuses any name that it doesn't know, since a misspelled rule would silently do nothing.
 pub fn Rules.parse(text: [u8]) -> Rules {
+  claim if succeeds {
+    every _, each in result.gatherings {
+      if each.follows is some(prayer) { result.can_be_followed(prayer) }
+    }
+  }
+
   rules = json.decode_strict<Rules>(text) catch e { fail Problem("{e}") }
   _ = rules.zone()
 
