@@ -413,6 +413,13 @@ fn add_funeral_at(mosque: Mosque, clock: ClockTime, given: Date?, now: Moment) -
 
   var changed = mosque.entries
   name = changed.add_funeral(date, start)
+  spec after = Mosque { ..mosque, entries: changed }
+  prove every held: Gathering {
+    if is_held(mosque, held) { is_held(after, held) }
+  } by {
+    gatherings.ignores_a_clock_time(mosque, after, date, entries.Funeral { name, start }, held)
+  }
+
   Change { entries: changed, summary: "{name} on {date} is at {clock}" }
 }
 

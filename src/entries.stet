@@ -61,6 +61,7 @@ pub spec fn Entries.keeps(self, earlier: Entries) -> Bool {
 // The latest time that staff gave a gathering.
 pub fn Entries.given_time(self, id: Id) -> Moment? {
   claim (result is none) == every move in @moves.get(id) else [] { not move.is_given }
+  claim if result is some(given) { is_near(id.date, given) }
 
   (try @moves.get(id)).last_where(move => move.is_given)?.to
 }

@@ -1,5 +1,6 @@
 // When a gathering starts, given that it may have to wait for a prayer.
 import time { Date }
+import ./clock_time { is_near, is_within_following }
 import ./entries { Funeral }
 import ./gatherings { Id }
 import ./mosque { Mosque }
@@ -44,6 +45,44 @@ pub spec fn start_by_rule(mosque: Mosque, id: Id, timing: Kind, listed: Moment) 
   }
 
   max(own, end + gap)
+}
+
+// A prayer starts within three days of its date's beginning, and each length or gap adds up to one.
+proof fn ends_within_four_days(mosque: Mosque, date: Date, prayer: Text) {
+  claim if end_by_rule(mosque, date, prayer) is some(end) {
+    date.start_of_day() - 24h <= end < date.start_of_day() + 96h
+  }
+}
+
+pub proof fn funeral_is_within_following(
+  mosque: Mosque,
+  date: Date,
+  timing: Kind,
+  funeral: Funeral,
+) {
+  require funeral.fits(date)
+
+  spec start = funeral_start_by_rule(mosque, date, timing, funeral)
+  claim is_within_following(date, start)
+  claim if funeral.after is some(prayer) and end_by_rule(mosque, date, prayer) is not none {
+    start < date.start_of_day() + 120h
+  }
+
+  if funeral.after is some(prayer) { ends_within_four_days(mosque, date, prayer) }
+}
+
+pub proof fn start_is_within_following(mosque: Mosque, id: Id, timing: Kind, listed: Moment) {
+  require is_near(id.date, listed)
+
+  claim is_within_following(id.date, start_by_rule(mosque, id, timing, listed))
+
+  if timing.follows is some(prayer) {
+    ends_within_four_days(mosque, id.date, prayer)
+    if mosque.entries.funeral_after(id.date, prayer) is some(funeral)
+        and mosque.rules.gatherings.get(rules.funeral) is some(its_timing) {
+      funeral_is_within_following(mosque, id.date, its_timing, funeral)
+    }
+  }
 }
 
 // Returns none if the prayer isn't held on that date.

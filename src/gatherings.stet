@@ -181,6 +181,41 @@ pub proof fn depends_on_its_date(one: Mosque, other: Mosque, gathering: Gatherin
   claim keeps_its_time(other, gathering)
 }
 
+// Nothing waits for a funeral that has a clock time, so adding one moves nothing.
+pub proof fn ignores_a_clock_time(
+  one: Mosque,
+  other: Mosque,
+  date: Date,
+  added: Funeral,
+  gathering: Gathering,
+) {
+  require is_held(one, gathering) and added.after is none
+  require identical(other, Mosque { ..one, entries: other.entries })
+  require one.entries.ramadans == other.entries.ramadans
+  require identical(one.entries.kept_seasons, other.entries.kept_seasons)
+  require identical(one.entries.moves, other.entries.moves)
+  require other.entries.funerals.get(date) == (one.entries.funerals.get(date) else []) + [added]
+  require every day: Date {
+    day == date or one.entries.funerals.get(day) == other.entries.funerals.get(day)
+  }
+
+  claim is_held(other, gathering)
+
+  id = gathering.id
+  if is_timetabled(one, gathering) and one.timetable.start(id.date, id.name) is some(approved) {
+    if gathering.timing.follows is some(prayer) {
+      prove one.entries.funeral_after(id.date, prayer)
+        == other.entries.funeral_after(id.date, prayer)
+    }
+
+    prove following.start_by_rule(other, id, gathering.timing, approved) == gathering.start
+  } else if one.entries.funerals.get(id.date) is some(listed) {
+    prove every funeral in listed {
+      if is_for(one, gathering, funeral) { is_for(other, gathering, funeral) }
+    }
+  }
+}
+
 // If two mosques differ only in the times that staff gave, they hold the same gatherings.
 pub proof fn is_held_whatever_its_time(one: Mosque, other: Mosque, gathering: Gathering) {
   require is_held(one, gathering)
@@ -220,6 +255,18 @@ pub proof fn stays_near_its_date(mosque: Mosque, gathering: Gathering) {
 
   claim is_within_following(gathering.id.date, gathering.start)
   claim every move in gathering.moves { is_within_following(gathering.id.date, move.from) }
+
+  id = gathering.id
+  if is_timetabled(mosque, gathering)
+      and mosque.timetable.start(id.date, id.name) is some(approved) {
+    following.start_is_within_following(mosque, id, gathering.timing, approved)
+  } else if mosque.entries.funerals.get(id.date) is some(listed) {
+    prove every funeral in listed {
+      if is_for(mosque, gathering, funeral) { is_within_following(id.date, gathering.start) }
+    } by {
+      following.funeral_is_within_following(mosque, id.date, gathering.timing, funeral)
+    }
+  }
 }
 
 // Returns every gathering that could affect the building during `span`, in order of their starts.
