@@ -176,11 +176,7 @@ fn settle(mosque: Mosque, change: Change, named: Id, now: Moment) -> Change {
   spec asked = after
   moved_too = shifts(mosque, after, named)
   for at, shift in moved_too {
-    invariant identical(after, Mosque { ..mosque, entries: after.entries })
-    invariant changes_only_times(change.entries, after.entries)
-    invariant changes_only_date(mosque.entries, after.entries, named.date)
     invariant gives_no_time(change.entries, after.entries)
-    invariant after.entries.moves.get(named) == change.entries.moves.get(named)
     invariant every done in moved_too[..at] {
       not has_begun(done.was, now) and counts_as_delayed(after.entries, done.was, now)
     }

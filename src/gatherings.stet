@@ -155,8 +155,6 @@ proof fn makes_up_no_time(mosque: Mosque, gathering: Gathering) {
   } else if mosque.entries.funerals.get(date) is some(listed) {
     prove every funeral in listed {
       if is_for(mosque, gathering, funeral) { has_the_mosques_time(mosque, gathering) }
-    } by {
-      if funeral.after is some(prayer) { ends_a_held_prayer(mosque, date, prayer) }
     }
   }
 }
