@@ -1,5 +1,5 @@
 #!/usr/bin/env python3
-"""Runs the built daemon on fifty years of timetable and of past announcements."""
+"""Runs the built daemon on fifty years of timetable, of funerals and of past announcements."""
 import datetime
 import json
 import os
@@ -16,11 +16,13 @@ prayers = ["fajr", "dhuhr", "asr", "maghrib", "isha"]
 # Whatever the time is, this is due for some prayer.
 call = {"command": ["touch", "heard"], "when": {"before": 1440}, "max_wait": 1440, "routine": False}
 kinds = {name: {"lasts": 10} for name in prayers + ["funeral"]}
+kinds["taraweeh"] = {"lasts": 60, "follows": "isha"}
 rules = {"time_zone": "UTC", "gatherings": kinds, "announcements": {"call": call}}
 pathlib.Path("rules.json").write_text(json.dumps(rules))
 
-rows = "".join(f"{date},05:00,13:00,16:00,18:00,20:00\n" for date in dates)
-pathlib.Path("times.csv").write_text(f"date,{','.join(prayers)}\n{rows}")
+header = f"date,{','.join(prayers)},taraweeh"
+rows = "".join(f"{date},05:00,13:00,16:00,18:00,20:00,20:30\n" for date in dates)
+pathlib.Path("times.csv").write_text(f"{header}\n{rows}")
 
 made = [
     {"gathering": {"date": date, "name": name}, "announcement": "call"}
@@ -30,6 +32,12 @@ made = [
 record = pathlib.Path("state/announced.json")
 record.parent.mkdir()
 record.write_text(json.dumps({"made": made}))
+
+after_isha = {
+    date: [{"name": "funeral-1", "start": f"{date}T20:15:00Z", "after": "isha"}]
+    for date in dates[:-1]
+}
+pathlib.Path("state/entries.json").write_text(json.dumps({"funerals": after_isha}))
 
 began = time.monotonic()
 words = [PROGRAM, "serve", "rules.json", "times.csv", "--state", "state"]
@@ -46,9 +54,29 @@ try:
     # A new funeral on every date is the most that a reload can have to check.
     began = time.monotonic()
     rows = rows.replace("\n", ",14:00\n")
-    pathlib.Path("times.csv").write_text(f"date,{','.join(prayers)},funeral\n{rows}")
+    pathlib.Path("times.csv").write_text(f"{header},funeral\n{rows}")
     assert "FUNERAL" in subprocess.check_output([PROGRAM, "reload"], text=True)
     print(f"reloaded after {time.monotonic() - began:.1f} s")
+
+    # A later isha moves every funeral after it, apart from those that could be under way.
+    began = time.monotonic()
+    lines = rows.splitlines(keepends=True)
+    rows = "".join(lines[:-7]).replace(",20:00,", ",20:05,") + "".join(lines[-7:])
+    pathlib.Path("times.csv").write_text(f"{header},funeral\n{rows}")
+    subprocess.check_output([PROGRAM, "reload"])
+    first = subprocess.check_output([PROGRAM, "day", "--date", dates[0]], text=True)
+    assert "20:20  FUNERAL-1, after isha" in first and "20:35  TARAWEEH, after isha" in first
+    print(f"moved the funerals after {time.monotonic() - began:.1f} s")
+
+    began = time.monotonic()
+    for request, moved_to in [
+        (["delay", "isha", "21:00"], "21:15"),
+        (["funeral", "--after", "isha"], "21:30"),
+        (["cancel", "funeral-1"], "21:15"),
+    ]:
+        reply = subprocess.check_output([PROGRAM, *request, "--date", dates[-1]], text=True)
+        assert f"taraweeh on {dates[-1]} is now at {moved_to}" in reply, reply
+    print(f"made three changes after {time.monotonic() - began:.1f} s")
 
     daemon.kill()
     daemon.wait()
