@@ -352,6 +352,15 @@ spec fn funerals_listed(entered: Entries, date: Date) -> Int {
 pub fn add_funeral(mosque: Mosque, request: requests.Funeral, now: Moment) -> Change {
   claim if succeeds { changes_only_funerals(mosque.entries, result.entries) }
 
+  // What's claimed of the next two functions holds of every request that's accepted.
+  claim if succeeds and request.time is some(at) {
+    add_funeral_at(mosque, at, request.date, now) returns same and identical(result, same)
+  }
+
+  claim if succeeds and request.after is some(name) {
+    add_funeral_after(mosque, name, request.date, now) returns same and identical(result, same)
+  }
+
   if request.time is some(clock) { return add_funeral_at(mosque, clock, request.date, now) }
   prayer = request.after else panic("a request has one or the other")
   add_funeral_after(mosque, prayer, request.date, now)
