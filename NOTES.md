@@ -1,15 +1,16 @@
 # Notes
 
 ## Open questions
-- **Should `funeral --after dhuhr` take over a funeral that was already added at that clock time?**
-  It's refused, and names that one to cancel. Only the other order is said to be the same funeral,
-  and "already at 13:15" would let staff think that it follows dhuhr when it doesn't.
+- **Should staff be able to play a routine announcement by hand during a protected period?**
+  It's refused, naming the gathering and its period. Staff may name any announcement, whatever its
+  `for`, `when` and `season`, but SPEC.md says that a routine one never begins then (rule 3). One
+  that's marked `"routine": false` does play.
 
 ## Rules that must always hold
 1. Every prayer time is one that the mosque entered, in its timetable or through its staff, or comes
    from one by the mosque's own lengths and gaps alone.
 2. Ramadan begins only on a date that staff confirmed.
-3. A routine announcement never begins within a protected prayer period.
+3. A routine announcement never begins within a protected prayer period, even if staff ask for it.
 4. Equipment stays on while any gathering needs it.
 5. Equipment isn't switched off for a short gap between two gatherings.
 6. No announcement is made twice for one gathering, whatever happens to its time or to the daemon.
@@ -21,19 +22,27 @@
 11. A gathering never starts before the prayer that it follows has ended.
 12. Once a gathering's protected period has begun, no delay, funeral or cancel moves it without
     naming it.
+13. Two announcements never play at once.
+14. One request plays its announcement once at most, and a refused one plays nothing, then or later.
 
 ## Other rules
 - Equipment that's already on for a gathering when it's delayed stays on, however long the delay.
 - Starting the daemon sends every piece of equipment a command. Stopping it switches nothing.
 - A switch that fails is tried again every 15 seconds, and the day ahead warns of it.
 - A process that a command leaves behind gets SIGPIPE if it prints after the daemon has stopped.
-- Announcements play one at a time, in the order that they fall due.
+- Announcements play in the order that they fall due. Each is playing until its command exits.
 - One that's due before a gathering is skipped once the gathering starts.
 - A routine one isn't started in the last two seconds before a protected period.
 - One that has begun isn't cut off when a protected period begins.
 - Every one is routine, unless the rules mark it `"routine": false`.
 - One whose command fails, or that a crash cuts off, counts as made. One that can't be recorded
   isn't made.
+- Staff can play any of the rules' announcements by hand, and again once it has ended. It's for no
+  gathering, so it isn't planned or recorded, and neither a failure nor a restart plays it again.
+- That's refused while another is playing. A planned one that's due goes first, so the refusal names
+  it. One that falls due later waits, and is skipped if it can't wait long enough.
+- A request that gets no answer in 30 seconds hasn't been refused. A daemon that was held up still
+  carries it out, judging it by the time then.
 - A new time can't be in the past, or before the timetable's. A prayer whose time has come can still
   be delayed, and its protected period moves with it.
 - A follower starts at the later of its own time and the end of that date's prayer plus its gap.
@@ -62,6 +71,8 @@
   as 24:10 and the other as 00:10 on the next date. So is a second one after the same prayer. Any
   other request or reload that would newly put two at one time is refused, on any date, even a past
   one, and names one to cancel, or else the cell to empty.
+- A funeral after a prayer doesn't take over one that was added at that clock time. It's refused,
+  and names that one to cancel.
 - A funeral that's canceled and added again is a new one, and is announced again.
 - A start of Ramadan can be corrected, but not withdrawn. One within 300 days of another corrects
   it, and Shawwal has to be confirmed again.
