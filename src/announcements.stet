@@ -88,6 +88,11 @@ fn quiet_period(gathering: Gathering) -> Period {
   Period { from: protected.from - start_margin, to: protected.to }
 }
 
+// Returns a gathering for whose sake no routine announcement may begin now.
+pub fn needing_quiet(all: [Gathering], now: Moment) -> Gathering? {
+  all.first_where(gathering => quiet_period(gathering).has(now))
+}
+
 // Returns the first moment from `now` on at which it may begin, or none if it has to be skipped.
 pub fn Cue.next_chance(self, all: [Gathering], now: Moment) -> Moment? {
   earliest = max(now, @window.from)

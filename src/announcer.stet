@@ -1,4 +1,5 @@
-// Makes announcements, one at a time, and keeps the record that stops any from being made twice.
+// Makes announcements, one at a time, and keeps the record that stops a planned one from being made
+// twice.
 import io
 import json { Json }
 import ./announcements { Occasion }
@@ -13,7 +14,12 @@ data Record { made: Set<Occasion> }
 
 Record is Json { is_saved = true }
 
-pub type Announcer { file: Path, pub readonly made: Set<Occasion>, playing: Occasion? = none }
+pub type Announcer {
+  file: Path,
+  pub readonly made: Set<Occasion>,
+  // The one that's playing, as the log and staff are told it.
+  playing: Text? = none,
+}
 
 pub fn Announcer.load(file: Path) -> Announcer {
   // What was saved is read back whole, and nothing but a missing file counts as empty.
@@ -97,12 +103,35 @@ pub fn Announcer.follow_plan(edit self, edit programs: Commands, mosque: Mosque)
 
   programs.announce(cue)
   @made = record.made
-  @playing = cue.occasion
+  @playing = "{cue.occasion}"
   Log.line("announcing {cue.occasion}")
+}
+
+// Begins an announcement that staff asked for, or refuses it. Nothing is queued or recorded, so it
+// can't play later, or stand in for a planned one.
+pub fn Announcer.play_by_hand(edit self, edit programs: Commands, mosque: Mosque, name: Str) {
+  rule = mosque.rules.announcements.get(name) else fail unknown(mosque, name)
+  if @playing is some(other) { fail Problem("{other} is still playing") }
+  now = Clock.now()
+  if rule.is_routine
+      and announcements.needing_quiet(gatherings.near(mosque, now), now) is some(gathering) {
+    protected = gathering.protected()
+    period = "from {mosque.clock(protected.from)} to {mosque.clock(protected.to)}"
+    fail Problem("{name} is routine, and {gathering.id.name} is protected {period}")
+  }
+
+  programs.announce_by_hand(rule, now)
+  @playing = name
+}
+
+fn unknown(mosque: Mosque, name: Str) -> Problem {
+  known = mosque.rules.announcements.keys()
+  names = if known.is_empty() { "none" } else { known.join(", ") }
+  Problem("there's no announcement named {name} in the rules, which have {names}")
 }
 
 // One that failed isn't tried again, since some of it may have been heard.
 pub fn Announcer.finish(edit self, failure: LogLine?) {
-  occasion = @playing.take() else panic("it was noted when it began")
-  if failure is some(reason) { Log.line("the command to announce {occasion} {reason}") }
+  played = @playing.take() else panic("it was noted when it began")
+  if failure is some(reason) { Log.line("the command to announce {played} {reason}") }
 }

@@ -7,7 +7,7 @@ import tasks
 import zone { Zone }
 import ./announcements { Cue }
 import ./problems { Problem }
-import ./rules { CommandLine, Equipment }
+import ./rules { Announcement, CommandLine, Equipment }
 
 // How long a program has to clean up, between SIGTERM and SIGKILL.
 const grace = 2s
@@ -65,12 +65,20 @@ pub fn Commands.announce(edit self, cue: Cue) {
     device is :loudspeaker and started == cue.rule.command
   }
 
+  @play(cue.rule, cue.occasion.gathering.name, cue.gathering_start)
+}
+
+pub fn Commands.announce_by_hand(edit self, rule: Announcement, now: Moment) {
+  @play(rule, gathering: "", time: now)
+}
+
+fn Commands.play(edit self, rule: Announcement, gathering: Str, time: Moment) {
   env: List<exec.Variable> = [
-    exec.Variable { name: "MIQAT_GATHERING", value: cue.occasion.gathering.name },
-    exec.Variable { name: "MIQAT_TIME", value: @zone.format("%H:%M", cue.gathering_start) },
+    exec.Variable { name: "MIQAT_GATHERING", value: gathering },
+    exec.Variable { name: "MIQAT_TIME", value: @zone.format("%H:%M", time) },
   ]
 
-  @start(:loudspeaker, cue.rule.command, 1s * cue.rule.timeout_seconds, env)
+  @start(:loudspeaker, rule.command, 1s * rule.timeout_seconds, env)
 }
 
 fn Commands.start(

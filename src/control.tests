@@ -1,5 +1,5 @@
 import server/scenarios { main_host, run_command }
-import ./scenes { start_at, with_example }
+import ./scenes { commands_run, start_at, with_example }
 
 with scenarios
 
@@ -61,6 +61,26 @@ test "a funeral has a time or a prayer to be after, and not both" {
     expect send_raw([`{"request":"funeral"` + fields + "}\n"]).starts_with(`{"refused":`)
     expect send_raw([`{"request":"funeral","after":"dhuhr"}`, "\n"])
       .starts_with(`{"ok":"funeral-1 on 2027-03-03 is at 13:15, after dhuhr`)
+  })
+}
+
+test "an announcement is asked for by its name alone, and is told the time of day" {
+  with_example(() => {
+    (date, time_of_day) = each(("2027-03-03", "10:00"), ("2027-06-21", "11:00"))
+    start_at("{date}T10:00")
+    before = commands_run()
+    for fields in ["", `,"announcement":"iftar","date":"2027-03-03"`] {
+      expect send_raw([`{"request":"announce"` + fields + "}\n"]).starts_with(`{"refused":`)
+    }
+
+    // A connection carries only one request, however many lines it has and however it ends.
+    request = `{"request":"announce","announcement":"iftar"}`
+    expect send_raw([request + each("", "\n", "\n{request}\n")], then_finishes: true).trim()
+      == `{"ok":"playing iftar\n"}`
+    expect commands_run() == before + ["Iftar is served in the hall."]
+    variables = Exec.start_settings.last()?.env else []
+    expect variables.map(variable => "{variable.name}={variable.value}")
+      == ["MIQAT_GATHERING=", "MIQAT_TIME={time_of_day}"]
   })
 }
 

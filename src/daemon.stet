@@ -153,7 +153,7 @@ fn Daemon.collect_finished(edit self) {
 
 fn Daemon.answer(edit self, call: Call) -> Reply {
   // A change is accepted only once the entries that are in force with it are on the disk.
-  claim if result is :ok(_) and call.request is not (:day(_) | :reload) {
+  claim if result is :ok(_) and call.request is not (:day(_) | :announce(_) | :reload) {
     last Entries.save(saved) returned _ and identical(saved, @mosque.entries)
   }
 
@@ -161,7 +161,7 @@ fn Daemon.answer(edit self, call: Call) -> Reply {
     last Timetable.save(saved) returned _ and identical(saved, @mosque.timetable)
   }
 
-  claim if result is :refused(_) { identical(@mosque, old @mosque) }
+  claim if result is :refused(_) or call.request is :announce(_) { identical(@mosque, old @mosque) }
 
   text = @carry_out(call) catch e { return :refused("{e}") }
   :ok(text)
@@ -180,6 +180,12 @@ fn Daemon.carry_out(edit self, call: Call) -> Text {
     :cancel(cancel) => @apply(changes.cancel_funeral(@mosque, cancel, now), call)
     :ramadan(start) => @apply(changes.confirm_ramadan(@mosque, start.date, now), call)
     :shawwal(start) => @apply(changes.confirm_shawwal(@mosque, start.date, now), call)
+    :announce(asked) => {
+      @announcer.play_by_hand(edit @commands, @mosque, asked.announcement)
+      summary = "playing {asked.announcement}"
+      log_request(summary, call)
+      "{summary}\n"
+    }
     :reload => {
       @reload()
       @report("the timetable was read again", call)
@@ -256,9 +262,13 @@ fn Daemon.apply(edit self, take change: Change, call: Call) -> Text {
 
 // Logs a change, and returns the new plan. The loop's next round acts on it, and prints it.
 fn Daemon.report(self, summary: Str, call: Call) -> Text {
+  log_request(summary, call)
+  "{summary}\n\n{@day_ahead(Clock.now())}"
+}
+
+fn log_request(summary: Str, call: Call) {
   who: LogLine = if call.user is some(user) { "user {user}" } else { "an unknown user" }
   for line in summary.lines() { Log.line("{who}: {system.unquoted_line(line)}") }
-  "{summary}\n\n{@day_ahead(Clock.now())}"
 }
 
 fn Daemon.day_ahead(self, now: Moment) -> Text {

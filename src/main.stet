@@ -17,8 +17,15 @@ import ./timetable { Timetable }
 
 // No announcement or switch can get round the rules that are proved of these functions.
 claim never uses commands.Commands.announce except [announcer.Announcer.follow_plan]
+claim never uses commands.Commands.announce_by_hand except [announcer.Announcer.play_by_hand]
 claim never uses commands.Commands.switch except [switches.Switches.follow_plan]
-claim never uses Exec.spawn except [commands.Commands.announce, commands.Commands.switch]
+
+claim never uses Exec.spawn except [
+  commands.Commands.announce,
+  commands.Commands.announce_by_hand,
+  commands.Commands.switch,
+]
+
 claim never uses announcer.Announcer.follow_plan except [daemon.Daemon.follow_plan]
 claim never uses switches.Switches.follow_plan except [daemon.Daemon.follow_plan]
 
@@ -56,6 +63,8 @@ type Miqat =
   | ramadan(date: Date)
   // confirm the day of Eid, which ends Ramadan
   | shawwal(date: Date)
+  // play one of the rules' announcements now
+  | announce(announcement: Text)
   // have the daemon read its timetable again
   | reload
 
@@ -101,6 +110,7 @@ fn run(command: Miqat) {
     :cancel(funeral, on) => ask(:cancel(requests.Cancel { funeral, date: on.date }))
     :ramadan(date) => ask(:ramadan(requests.MonthStart { date }))
     :shawwal(date) => ask(:shawwal(requests.MonthStart { date }))
+    :announce(announcement) => ask(:announce(requests.Announce { announcement }))
     :reload => ask(:reload)
   }
 }

@@ -10,6 +10,7 @@ pub type Request =
   | cancel(Cancel)
   | ramadan(MonthStart)
   | shawwal(MonthStart)
+  | announce(Announce)
   | reload
 
 // With no date, it's for the next 24 hours.
@@ -22,6 +23,7 @@ pub data Funeral { time: ClockTime? = none, after: Text? = none, date: Date? = n
 
 pub data Cancel { funeral: Text, date: Date? = none }
 pub data MonthStart { date: Date }
+pub data Announce { announcement: Text }
 
 pub type Reply = ok(Text) | refused(Text)
 

@@ -36,6 +36,8 @@ fn time_until(clock: Str) -> Duration {
 
 pub fn set_clock(clock: Str) { move_clock(time_until(clock)) }
 
+pub fn wait_until(clock: Str, and_then: Duration = 0s) { wait(time_until(clock) + and_then) }
+
 pub fn start_at(clock: Str) {
   set_clock(clock)
   main_host().start_service(serve_line)
