@@ -1,9 +1,15 @@
 // Announcements that staff ask for. On 3 March, dhuhr is protected from 12:58 to 13:13.
 import exec { Script }
+import net
+import tasks
 import server/scenarios {
-  CommandResult, checkpoint, main_host, run_command, set_disk_fault, wait, write_file,
+  CommandResult, checkpoint, main_host, run_command, set_disk_fault, start_command, wait,
+  write_file,
 }
-import ./scenes { commands_run, example_rules, phones, refused, start_at, wait_until, with_example }
+import ./scenes {
+  commands_run, example_rules, phones, refused, serve_line, set_clock, start_at, wait_until,
+  with_example,
+}
 
 with scenarios
 
@@ -179,5 +185,54 @@ test "a full disk that holds back a planned one doesn't stop it" {
     wait_until("2027-03-03T12:55", 10s)
     play("leave-quietly")
     expect heard() == [quietly]
+  })
+}
+
+test "of several staff who ask at once, only one is heard" {
+  with_example(() => {
+    asked = [("leave-quietly", quietly), ("iftar", iftar), ("iftar", iftar)]
+    for (_, words) in asked { make_last(words, 10s) }
+    start_at("2027-03-03T10:00")
+    main_host().pause(each(0s, 2s))
+    callers = asked.map(((name, _)) => start_command("announce {name}"))
+    codes = callers.map(caller => caller.wait_for_exit(5s) else panic("each is answered"))
+    expect codes.sorted() == [0, 1, 1]
+    wait(5m)
+    expect codes.find(0) is some(first) and heard() == [asked[first].1]
+  })
+}
+
+// Both requests are answered in one round of the loop. The first makes a planned one due, or else
+// is so slow to save that dhuhr's falls due.
+test "a request doesn't get ahead of a planned one that's due" {
+  with_example(() => {
+    (funeral, due_for) = each(("12:59", "funeral-1"), ("15:00", "dhuhr"))
+    make_last(phones, 30s)
+    set_clock("2027-03-03T12:54")
+    daemon = start_command(serve_line)
+    wait(1s)
+    if due_for == "dhuhr" {
+      wait(57s)
+      set_disk_fault(:slow(2s))
+    }
+
+    reply = main_host().run_function(() => {
+      (first, second) = (net.connect_at("socket"), net.connect_at("socket"))
+      _ = tasks.sleep(1s)
+      daemon.signal(:stop)
+      first.add(`{"request":"funeral","time":"` + funeral + `"}` + "\n")
+      second.add(`{"request":"announce","announcement":"iftar"}` + "\n")
+      _ = tasks.sleep(100ms)
+      daemon.signal(:cont)
+      (second.next() else []).utf8_lossy()
+    })
+
+    expect reply.trim() == `{"refused":"silence-phones for ` + due_for + ` is still playing"}`
+    wait(20s)
+    expect heard() == [phones]
+    wait(1h)
+    expect not heard().has(iftar)
+    daemon.signal(:term)
+    expect daemon.wait_for_exit(5s) == 0
   })
 }

@@ -181,6 +181,7 @@ fn Daemon.carry_out(edit self, call: Call) -> Text {
     :ramadan(start) => @apply(changes.confirm_ramadan(@mosque, start.date, now), call)
     :shawwal(start) => @apply(changes.confirm_shawwal(@mosque, start.date, now), call)
     :announce(asked) => {
+      @follow_plan(now)  // A planned one may have fallen due since the loop looked, and goes first.
       @announcer.play_by_hand(edit @commands, @mosque, asked.announcement)
       summary = "playing {asked.announcement}"
       log_request(summary, call)
