@@ -3,7 +3,7 @@
 import time { Date }
 import zone
 import server/scenarios { main_host, run_command, wait, write_file }
-import ./evening_model { Kind, Model, Month, Prayer, Relay }
+import ./evening_model { Kind, Message, Model, Month, Prayer, Relay }
 import ./scenes { commands_run, start_at, watch_until, with_example }
 
 with scenarios
@@ -64,6 +64,7 @@ type Action =
   | rewrite(Listed, later_by: Soon?)
   | mistype
   | confirm(Month)
+  | announce(Message)
   | power_cut
 
 // Each action is followed by that many minutes.
@@ -76,6 +77,8 @@ data Play {
   file: List<Int?>? = none,
   is_on_previous_timetable: Bool = false,
   relays_on: Set<Relay> = Set(),
+  // What staff have had played since the last check.
+  by_hand: Message? = none,
   // How many commands have been checked.
   seen: Int = 0,
 }
@@ -217,6 +220,9 @@ fn Play.act(edit self, action: Action) {
       @file = none
     }
     :confirm(month) => @confirm(month)
+    :announce(message) => if ask("announce {message.called}", @model.may_play(message)) {
+      @by_hand = message
+    }
     :power_cut => {
       main_host().power_loss()
       main_host().start()
@@ -233,6 +239,7 @@ fn Play.act(edit self, action: Action) {
 // Checks every command that has been run since the last check.
 fn Play.check(edit self, has_just_started: Bool) {
   var expected = @model.announce()
+  if @by_hand.take() is some(message) { expected.push(": {message.words}") }
   for relay in Relay.all {
     was_on = @relays_on.has(relay)
     is_on = @model.should_be_on(relay, was_on or has_just_started)
@@ -405,5 +412,23 @@ test "an evening of funerals after maghrib and isha" {
     (:reload(:isha, 10), 25),
     (:delay(:funeral, 25), 20),
     (:cancel, 0),
+  ])
+}
+
+test "an evening of announcements by hand, while the protected periods move" {
+  set_time_limit(120s)
+  play(each(Evening.all), [
+    (:announce(:phones), 2),
+    (:announce(:leave), 0),
+    (:announce(:rows), 0),
+    (:delay(:maghrib, 5), 0),
+    (:announce(:leave), 0),
+    (:power_cut, 0),
+    (:funeral(1), 0),
+    (:announce(:iftar), 0),
+    (:cancel, 0),
+    (:announce(:iftar), 19),
+    (:announce(:phones), 1),
+    (:announce(:phones), 0),
   ])
 }

@@ -13,6 +13,13 @@ pub table Relay | number: Int | join_within: Int {
   ventilation   | 2           | 20
 }
 
+pub table Message | called: Str      | words: Str {
+  phones          | "silence-phones" | "Please silence your phones."
+  leave           | "leave-quietly"  | "Please leave quietly."
+  iftar           | "iftar"          | "Iftar is served in the hall."
+  rows            | "funeral-call"   | "Please form rows for the funeral prayer."
+}
+
 // When staff last said that Ramadan begins or ends.
 pub type Month = not_yet | begins_tomorrow | began_four_weeks_ago | ends_tomorrow
 
@@ -201,6 +208,11 @@ pub fn Model.should_be_on(self, relay: Relay, was_on: Bool) -> Bool {
   }
 
   ended is some(since) and next - since <= relay.join_within
+}
+
+// Staff may ask for any, in any season. Only the call to form rows isn't routine.
+pub fn Model.may_play(self, message: Message) -> Bool {
+  message == :rows or not @held().any(prayer => prayer.is_protected(@now))
 }
 
 // Notes the announcements that should begin now, and returns them with their gatherings' names.
