@@ -78,6 +78,14 @@ try:
         assert f"taraweeh on {dates[-1]} is now at {moved_to}" in reply, reply
     print(f"made three changes after {time.monotonic() - began:.1f} s")
 
+    # The planned ones that are due go first.
+    began = time.monotonic()
+    request = [PROGRAM, "announce", "call"]
+    while (reply := subprocess.run(request, capture_output=True, text=True)).returncode != 0:
+        assert "is still playing" in reply.stderr and time.monotonic() < began + 40, reply
+    assert reply.stdout == "playing call\n"
+    print(f"announced by hand after {time.monotonic() - began:.2f} s")
+
     daemon.kill()
     daemon.wait()
     os.remove("times.csv")
