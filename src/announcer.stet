@@ -78,7 +78,11 @@ pub fn Announcer.follow_plan(edit self, edit programs: Commands, mosque: Mosque)
   claim before save(_, saved) { saved.made.has_all(old @made) }
   claim every Commands.announce(_, begun) returned _ { @made.has(begun.occasion) }
   claim @made.has_all(old @made)
+
+  // It begins one only if none is playing, and that one then counts as playing.
   claim Commands.announce.calls.size <= 1
+  claim before Commands.announce(_, _) { old @playing is none }
+  claim (@playing is none) == (old @playing is none and Commands.announce never called)
 
   if @playing is not none { return }
   now = Clock.now()
@@ -110,6 +114,26 @@ pub fn Announcer.follow_plan(edit self, edit programs: Commands, mosque: Mosque)
 // Begins an announcement that staff asked for, or refuses it. Nothing is queued or recorded, so it
 // can't play later, or stand in for a planned one.
 pub fn Announcer.play_by_hand(edit self, edit programs: Commands, mosque: Mosque, name: Str) {
+  // By the latest reading of the clock, a routine announcement is outside every protected period.
+  claim before Commands.announce_by_hand(_, begun) {
+    last Clock.now returned moment
+      and (not begun.is_routine or every held: Gathering {
+        not (is_held(mosque, held) and announcements.is_protected(held, moment))
+      })
+  }
+
+  // It's the one that was named, and begins just once, unless it's refused.
+  claim before Commands.announce_by_hand(_, begun) { mosque.rules.announcements.get(name) == begun }
+  claim Commands.announce_by_hand.calls.size == if succeeds { 1 } else { 0 }
+
+  // It talks over no other, and keeps the others waiting.
+  claim before Commands.announce_by_hand(_, _) { old @playing is none }
+  claim if succeeds { @playing is not none }
+
+  // It doesn't count as a planned one, and a refusal leaves nothing that could play later.
+  claim identical(@made, old @made)
+  claim if fails { @playing == old @playing }
+
   rule = mosque.rules.announcements.get(name) else fail unknown(mosque, name)
   if @playing is some(other) { fail Problem("{other} is still playing") }
   now = Clock.now()

@@ -69,6 +69,11 @@ pub fn Commands.announce(edit self, cue: Cue) {
 }
 
 pub fn Commands.announce_by_hand(edit self, rule: Announcement, now: Moment) {
+  claim Commands.start.calls.size == 1
+  claim before Commands.start(_, device, started) {
+    device is :loudspeaker and started == rule.command
+  }
+
   @play(rule, gathering: "", time: now)
 }
 

@@ -143,6 +143,11 @@ fn Daemon.follow_plan(edit self, now: Moment) {
 }
 
 fn Daemon.collect_finished(edit self) {
+  // An announcement counts as playing until its own command has ended.
+  claim before Announcer.finish(_, _) {
+    last Commands.next_finished returned some(ended) and ended.device is :loudspeaker
+  }
+
   while @commands.next_finished() is some(finished) {
     match finished.device {
       :equipment(name) => @switches.finish(name, finished.failure)
@@ -162,6 +167,13 @@ fn Daemon.answer(edit self, call: Call) -> Reply {
   }
 
   claim if result is :refused(_) or call.request is :announce(_) { identical(@mosque, old @mosque) }
+
+  // Only an accepted `announce` plays anything by hand, and it plays the one that it names, once.
+  claim Commands.announce_by_hand.calls.size
+    == if result is :ok(_) and call.request is :announce(_) { 1 } else { 0 }
+  claim before Announcer.play_by_hand(_, _, used, name) {
+    identical(used, old @mosque) and call.request is :announce(asked) and name == asked.announcement
+  }
 
   text = @carry_out(call) catch e { return :refused("{e}") }
   :ok(text)

@@ -27,6 +27,8 @@ claim never uses Exec.spawn except [
 ]
 
 claim never uses announcer.Announcer.follow_plan except [daemon.Daemon.follow_plan]
+claim never uses announcer.Announcer.play_by_hand except [daemon.Daemon.answer]
+claim never uses announcer.Announcer.finish except [daemon.Daemon.collect_finished]
 claim never uses switches.Switches.follow_plan except [daemon.Daemon.follow_plan]
 
 // Nothing else can overwrite or remove what has been saved.
