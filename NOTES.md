@@ -1,10 +1,7 @@
 # Notes
 
 ## Open questions
-- **Should staff be able to play a routine announcement by hand during a protected period?**
-  It's refused, naming the gathering and its period. Staff may name any announcement, whatever its
-  `for`, `when` and `season`, but SPEC.md says that a routine one never begins then (rule 3). One
-  that's marked `"routine": false` does play.
+None.
 
 ## Rules that must always hold
 1. Every prayer time is one that the mosque entered, in its timetable or through its staff, or comes
@@ -39,7 +36,8 @@
   isn't made.
 - Staff can play any of the rules' announcements by hand, and again once it has ended. It's for no
   gathering, so it isn't planned or recorded, and neither a failure nor a restart plays it again.
-- That's refused while another is playing. A planned one that's due goes first, so the refusal names
+- A routine one by hand is refused in a protected period, naming the gathering and its period.
+- Any is refused while another is playing. A planned one that's due goes first, so the refusal names
   it. One that falls due later waits, and is skipped if it can't wait long enough.
 - A request that gets no answer in 30 seconds hasn't been refused. A daemon that was held up still
   carries it out, judging it by the time then.
@@ -69,8 +67,9 @@
   own time when they gave it.
 - A funeral that's added with the clock time of another is the same prayer, even if one was entered
   as 24:10 and the other as 00:10 on the next date. So is a second one after the same prayer. Any
-  other request or reload that would newly put two at one time is refused, on any date, even a past
-  one, and names one to cancel, or else the cell to empty.
+  other delay, funeral, cancel or reload that would newly put two at one time is refused, on any
+  date, even a past one, and names one to cancel, or else the cell to empty. Confirming a month
+  isn't checked for that.
 - A funeral after a prayer doesn't take over one that was added at that clock time. It's refused,
   and names that one to cancel.
 - A funeral that's canceled and added again is a new one, and is announced again.
