@@ -3,8 +3,8 @@ import exec { Script }
 import io
 import server/scenarios { checkpoint, main_host, run_command, set_disk_fault, wait, write_file }
 import ./scenes {
-  commands_run, edit_timetable, refused, serve_line, start_again_at, start_at, watch_until,
-  with_example,
+  commands_run, edit_timetable, refused, serve_line, start_again_at, start_at, wait_until,
+  watch_until, with_example,
 }
 
 with scenarios
@@ -205,5 +205,98 @@ test "whichever write fails, a restart falls back on the timetable that was in f
     main_host().kill()
     main_host().start()
     expect plan().contains(isha)
+  })
+}
+
+test "a file that's refused at a start is taken up once the last prayer that it lacks is over" {
+  with_example(() => {
+    no_row = "{warning}the new timetable has no row for 2027-03-10"
+    start_at("2027-03-10T10:00")
+    header = scenes.example_timetable.cut('\n').0.utf8_lossy()
+    write_file("times.csv", "{header}\n2027-03-11,05:25,,13:00,,16:30,18:06,19:45,\n")
+    main_host().send_sigterm()
+    start_again_at("2027-03-10T11:00")
+    expect plan().starts_with("{no_row}, whose dhuhr starts")
+    wait_until("2027-03-10T14:00")
+    expect plan().starts_with("{no_row}, whose asr starts")
+    wait_until("2027-03-10T20:19", and_then: 30s)
+    expect plan().starts_with("{warning}isha still needs lights")
+    expect scenes.times_run(scenes.phones) == 4 and scenes.times_run("relay 2 on") == 4
+    expect watch_until("2027-03-10T20:20") == ["20:20 relay 1 off"]
+    expect plan().starts_with("Wednesday")
+
+    if each(false, true) {
+      remove_file("times.csv")
+      main_host().power_loss()
+      start_again_at("2027-03-10T23:00")
+    }
+
+    wait_until("2027-03-11T04:50")
+    expect watch_until("2027-03-11T04:55") == ["04:55 relay 1 on"]
+  })
+}
+
+test "a missing file is logged once and taken up when it's back, but no later edit is" {
+  with_example(() => {
+    start_at("2027-03-03T10:00")
+    remove_file("times.csv")
+    main_host().send_sigterm()
+    restarted = checkpoint()
+    start_again_at("2027-03-03T10:00")
+    wait(10m)
+    expect restarted.log_lines().count(line => line.contains("no such file or folder")) == 1
+
+    since = checkpoint()
+    write_file("times.csv", scenes.example_timetable.replace("17:52,19:30", "17:52,19:45"))
+    wait(1m)
+    expect since.output().starts_with("Wednesday") and since.output().count("19:45  ISHA") == 1
+    expect since.was_logged("the timetable was read again, and is now in force")
+    expect plan().starts_with("Wednesday") and plan().contains("19:45  ISHA")
+
+    wait_until("2027-03-03T10:15")
+    edit_timetable("17:52,19:45", "17:52,20:00")
+    wait_until("2027-03-03T11:00")
+    expect plan().contains("19:45  ISHA")
+  })
+}
+
+test "a refused reload changes the warning's reason, but never begins the tries" {
+  with_example(() => {
+    reason = "times.csv: there's no column named date"
+    start_at("10:00")
+    remove_file("times.csv")
+    is_warning = each(false, true)
+    if is_warning {
+      main_host().kill()
+      start_again_at("10:01")
+    }
+
+    since = checkpoint()
+    write_file("times.csv", "isha\n")
+    expect run_command("reload") == refused(reason)
+    expect plan().starts_with(warning + reason) == is_warning
+    wait(2m)
+    expect since.log_lines().count(line => line.contains("previous timetable: {reason}"))
+      == if is_warning { 1 } else { 0 }
+    write_file("times.csv", scenes.example_timetable.replace("17:48,19:30", "17:48,19:45"))
+    wait(1m)
+    expect plan().starts_with("Monday") and plan().contains("19:45  ISHA") == is_warning
+  })
+}
+
+test "a file that a start couldn't save is taken up once there's room" {
+  with_example(() => {
+    start_at("14:00")
+    main_host().kill()
+    edit_timetable("17:48,19:30", "17:48,19:45")
+    set_disk_fault(:full)
+    since = checkpoint()
+    start_again_at("14:01")
+    wait(3m)
+    expect plan().starts_with(warning) and plan().contains("19:30  ISHA")
+    expect since.log_lines().count(line => line.contains("new timetable couldn't be saved")) == 1
+    set_disk_fault(:ok)
+    wait(1m)
+    expect plan().starts_with("Monday") and plan().contains("19:45  ISHA")
   })
 }
