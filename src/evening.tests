@@ -181,7 +181,7 @@ fn Play.rewrite(edit self, kind: Kind, later_by: Soon?) {
   @write_timetable(starts)
 }
 
-// A reload and a start go by this one rule. Returns whether the file is accepted.
+// A reload, a start and each later try go by this one rule. Returns whether the file is accepted.
 fn Play.take_up_file(edit self) -> Bool {
   starts = @file else return false
   @model.take_up(starts)
@@ -232,6 +232,10 @@ fn Play.act(edit self, action: Action) {
 
   wait(500ms)
   @check(has_just_started: action is :power_cut)
+  @check_warning()
+}
+
+fn Play.check_warning(self) {
   expect run_command("day").stdout.starts_with("Warning: running on the previous timetable: ")
     == @is_on_previous_timetable
 }
@@ -265,6 +269,11 @@ fn Play.check(edit self, has_just_started: Bool) {
 fn Play.pass_minute(edit self) {
   @model.now += 1
   _ = watch_until(@evening.utc(@model.now))
+  if @is_on_previous_timetable {
+    @is_on_previous_timetable = not @take_up_file()
+    @check_warning()
+  }
+
   @check(has_just_started: false)
 }
 
@@ -312,6 +321,20 @@ test "nor is one when a funeral and taraweeh are already waiting for isha" (
     (:confirm(:begins_tomorrow), 0),
     (:funeral_after(:isha), 25),
     (:delay(:isha, 25), 0),
+  ]
+  play(evening, opening + steps)
+}
+
+test "nor is one when the daemon has started on the previous timetable" (
+  evening: Evening,
+  maghrib_later_by: Soon?,
+  steps: Steps,
+) {
+  set_time_limit(120s)
+  opening: List<(Action, Soon)> = [
+    (:mistype, 0),
+    (:power_cut, 2),
+    (:rewrite(:maghrib, maghrib_later_by), 0),
   ]
   play(evening, opening + steps)
 }
