@@ -21,6 +21,8 @@ None.
     naming it.
 13. Two announcements never play at once.
 14. One request plays its announcement once at most, and a refused one plays nothing, then or later.
+15. The daemon never stays on the previous timetable for over a minute while a reload would accept
+    the file, and never takes up a file that a reload would refuse.
 
 ## Other rules
 - Equipment that's already on for a gathering when it's delayed stays on, however long the delay.
@@ -84,8 +86,8 @@ None.
 - A reload is refused if it has no row for the date of a timetabled gathering that's held and starts
   within 24 hours, counting any delay. A funeral that staff added needs no row.
 - A reload may leave a delayed prayer out of order, since only the file's own rows are checked.
-- The warning about the previous timetable keeps the reason that was found at the start. A refused
-  reload neither adds that warning nor changes it.
+- While the warning about the previous timetable stands, the file is tried as each minute begins,
+  before that minute's commands. A refused reload updates the reason, but never adds the warning.
 - If a start can't save the timetable, a changed file is refused, as in a reload. With an unchanged
   file or no previous timetable, the daemon runs with no warning, and tries to save it each minute.
 - A timetable is refused if the clocks skip one of its times. A time that the clocks show twice

@@ -22,6 +22,8 @@ pub data Places { rules: Path, timetable: Path, state: Path, socket: Path }
 fn Places.entries(self) -> Path { "{@state}/entries.json" }
 fn Places.saved_timetable(self) -> Path { "{@state}/timetable.json" }
 
+data Refusal { reason: Text, minute: Moment }
+
 type Daemon {
   places: Places,
   mosque: Mosque,
@@ -30,8 +32,8 @@ type Daemon {
   announcer: Announcer,
   // When the plan was last printed, or none if it has changed since.
   printed_on: Date? = none,
-  // Why the timetable's file was refused at the start, until a reload accepts it.
-  refused_at_start: Text? = none,
+  // Why the timetable's file was last refused, if it hasn't been accepted since the start.
+  refusal: Refusal? = none,
   // Whether the state folder is known to have the timetable that's in force.
   is_timetable_saved: Bool = false,
 }
@@ -101,14 +103,16 @@ fn Daemon.run(edit self, edit staff: Control, signals: SignalQueue) {
         and answer == reply)
   }
 
-  @reload_at_start()
+  @reload_at_start(Clock.now())
   while not tasks.is_canceled() {
+    woke = Clock.now()
+    @retry_timetable(woke)
     now = Clock.now()
     @follow_plan(now)
     @keep_timetable_saved()
     if @printed_on != @mosque.date_at(now) { @print_day_ahead(now) }
 
-    pause = min(time_to_next_minute(now), @switches.time_to_retry())
+    pause = min(time_to_next_minute(woke), @switches.time_to_retry())
     (_, signal) = tasks.race(
       () => tasks.cancel_when_with(edit staff, () => @commands.wait(), (edit each) => each.wait()),
       () => signals.next(max(pause, 1ms)),
@@ -217,6 +221,14 @@ fn Daemon.reload(edit self) {
     last Clock.now returned now and changes.may_replace(old @mosque, @mosque, now)
   }
 
+  began = Clock.now()
+  @replace_timetable() catch e {
+    if @refusal is not none { @note_refusal("{e}", began) }
+    fail e
+  }
+}
+
+fn Daemon.replace_timetable(edit self) {
   proposed = mosque.read_timetable(@places.timetable, @mosque.rules, @mosque.zone)
   changes.check_new_timetable(@mosque, proposed, Clock.now())
   proposed.save(@places.saved_timetable()) catch e {
@@ -227,20 +239,37 @@ fn Daemon.reload(edit self) {
 
   @mosque.timetable = proposed
   @is_timetable_saved = true
-  @refused_at_start = none
+  @refusal = none
   @printed_on = none
 }
 
-fn Daemon.reload_at_start(edit self) {
+fn Daemon.reload_at_start(edit self, now: Moment) {
   {
     // A file that hasn't changed is already in force, so a full disk is no reason to warn.
     if io.read_text(@places.timetable) != @mosque.timetable.text { @reload() }
   } catch e {
-    Log.line("running on the previous timetable: {e}")
-    @refused_at_start = "{e}"
+    @note_refusal("{e}", now)
   }
 
   @keep_timetable_saved()
+}
+
+// A file that was refused at the start is tried once in each minute, until it passes.
+fn Daemon.retry_timetable(edit self, now: Moment) {
+  claim if old @refusal is none { identical(self, old self) }
+
+  refusal = @refusal else return
+  if refusal.minute == now.round_down(1m) { return }
+  @reload() catch _ { return }  // It has noted the reason.
+  Log.line("the timetable was read again, and is now in force")
+}
+
+fn Daemon.note_refusal(edit self, reason: Str, tried_at: Moment) {
+  if @refusal?.reason != reason {
+    Log.line("running on the previous timetable: {system.unquoted_line(reason)}")
+  }
+
+  @refusal = Refusal { reason, minute: tried_at.round_down(1m) }
 }
 
 // The building still has to run if the disk is full, so the loop tries this until it works.
@@ -287,8 +316,8 @@ fn log_request(summary: Str, call: Call) {
 fn Daemon.day_ahead(self, now: Moment) -> Text {
   progress = Progress { now, made: @announcer.made, running: @switches.running() }
   var warnings = ""
-  if @refused_at_start is some(reason) {
-    warnings.add("Warning: running on the previous timetable: {reason}\n")
+  if @refusal is some(refusal) {
+    warnings.add("Warning: running on the previous timetable: {refusal.reason}\n")
   }
 
   for name in @switches.failing {

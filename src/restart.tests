@@ -27,9 +27,21 @@ test "a restart doesn't take up a timetable that drops the prayer under way" {
     start_again_at("2027-03-03T19:36")
     expect commands_run()[2..] == ["relay 1 on", "relay 2 on"]
     expect since.was_logged(reason) and since.output().starts_with("{warning}{reason}\n")
+    expect plan().starts_with("{warning}{reason}\nWednesday")
     expect watch_until("2027-03-03T20:10")
       == ["19:50 Please leave quietly.", "19:55 relay 2 off", "20:05 relay 1 off"]
-    expect plan().starts_with("{warning}{reason}\nWednesday")
+    expect plan().starts_with("Wednesday")
+  })
+}
+
+test "an accepted reload drops the warning at once" {
+  with_example(() => {
+    start_at("2027-03-03T10:00")
+    remove_file("times.csv")
+    main_host().kill()
+    start_again_at("2027-03-03T10:01")
+    write_file("times.csv", scenes.example_timetable)
+    expect plan().starts_with(warning)
     expect run_command("reload").stdout.starts_with("the timetable was read again\n\nWednesday")
     expect plan().starts_with("Wednesday")
   })
@@ -208,6 +220,10 @@ test "whichever write fails, a restart falls back on the timetable that was in f
   })
 }
 
+fn times_of_commands_until(clock: Str) -> Text {
+  watch_until(clock).map(line => "{line[..5]}").join(" ")
+}
+
 test "a file that's refused at a start is taken up once the last prayer that it lacks is over" {
   with_example(() => {
     no_row = "{warning}the new timetable has no row for 2027-03-10"
@@ -217,11 +233,11 @@ test "a file that's refused at a start is taken up once the last prayer that it 
     main_host().send_sigterm()
     start_again_at("2027-03-10T11:00")
     expect plan().starts_with("{no_row}, whose dhuhr starts")
-    wait_until("2027-03-10T14:00")
+    expect times_of_commands_until("2027-03-10T14:00") == "12:30 12:50 12:55 13:20 13:30"
     expect plan().starts_with("{no_row}, whose asr starts")
-    wait_until("2027-03-10T20:19", and_then: 30s)
+    expect times_of_commands_until("2027-03-10T20:19")
+      == "16:00 16:20 16:25 16:50 17:54 17:59 18:24 19:35 19:40 20:05 20:10"
     expect plan().starts_with("{warning}isha still needs lights")
-    expect scenes.times_run(scenes.phones) == 4 and scenes.times_run("relay 2 on") == 4
     expect watch_until("2027-03-10T20:20") == ["20:20 relay 1 off"]
     expect plan().starts_with("Wednesday")
 
