@@ -395,6 +395,86 @@ test "a row is needed from 24 hours before its gathering's start, as staff last 
   })
 }
 
+// Writes the example's timetable without these columns.
+fn drop_columns(names: [Str]) {
+  example = scenes.example_timetable.utf8_lossy()
+  rows = example.lines().map(row => row.split(',').map(cell => "{cell}"))
+  var text = ""
+  for row in rows {
+    var kept = List<Text>()
+    for i, cell in row {
+      if not names.has(rows[0][i]) { kept.push(cell) }
+    }
+
+    text.add("{kept.join(",")}\n")
+  }
+
+  write_file("times.csv", text)
+}
+
+fn no_column(name: Str, date: Str) -> Text {
+  "the new timetable has no column for {name}, which is still to come on {date} "
+    + "(the column can be kept with empty cells)"
+}
+
+test "a timetable that has lost its isha column doesn't take tonight's isha with it" {
+  with_example(() => {
+    reason = no_column("isha", "2027-03-03")
+    start_at("2027-03-03T14:00")
+    expect run_command("delay isha 20:00").exit_code == 0
+    drop_columns(["isha"])
+    expect run_command("reload") == refused(reason)
+    expect plan().contains("20:00  ISHA")
+    main_host().send_sigterm()
+    main_host().start()
+    wait(2m)
+    expect plan().starts_with("Warning: running on the previous timetable: {reason}\n")
+    expect plan().contains("20:00  ISHA")
+
+    drop_columns(["jumuah"])
+    expect run_command("reload") == refused(no_column("jumuah", "2027-03-05"))
+
+    drop_columns(["isha"])
+    rows = scenarios.read_file("times.csv") else panic("it was just written")
+    write_file("times.csv", rows.replace("\n", ",\n").replace("taraweeh,", "taraweeh,isha"))
+    expect run_command("reload").exit_code == 0 and not plan().contains("ISHA")
+  })
+}
+
+test "a column is needed only in its season, and a funeral from staff needs none" {
+  with_example(() => {
+    start_at("2027-03-03T14:00")
+    expect run_command("funeral 15:00").exit_code == 0
+    drop_columns(["eid", "taraweeh"])
+    if each(false, true) {
+      expect run_command("ramadan 2027-02-08").exit_code == 0
+      expect run_command("reload") == refused(no_column("taraweeh", "2027-03-03"))
+    } else {
+      expect run_command("reload").stdout.contains("15:00  FUNERAL-1")
+    }
+  })
+}
+
+test "a column isn't needed once its last gathering is over" {
+  with_example(() => {
+    start_at("2027-03-06T14:00")
+    drop_columns(["jumuah"])
+    expect run_command("reload").exit_code == 0
+  })
+}
+
+test "a column is needed until the time that staff last gave, however far ahead that is" {
+  with_example(() => {
+    name = each("asr", "funeral")
+    write_file("times.csv", "date,{name}\n2029-12-01,14:00\n")
+    start_at("09:00")
+    expect run_command("delay {name} 16:00 --date 2029-12-01").exit_code == 0
+    if each(false, true) { scenes.set_clock("2029-12-01T15:00") }
+    write_file("times.csv", "date\n2029-12-01\n")
+    expect run_command("reload") == refused(no_column(name, "2029-12-01"))
+  })
+}
+
 test "emptying a prayer's cell calls it off, though people may be gathering" {
   with_example(() => {
     start_at("2027-03-03T19:20")
