@@ -651,6 +651,17 @@ spec fn has_rows_for_the_day_ahead(before: Mosque, after: Mosque, now: Moment) -
   }
 }
 
+// Each gathering from the timetable that has yet to start, on any date, still has its column.
+spec fn has_columns_for_what_is_to_come(before: Mosque, after: Mosque, now: Moment) -> Bool {
+  every gathering: Gathering {
+    if is_held(before, gathering)
+        and before.timetable.start(gathering.id.date, gathering.id.name) is not none
+        and now <= gathering.start {
+      after.timetable.columns.has(gathering.id.name)
+    }
+  }
+}
+
 // It's a funeral that's new or has moved, and another is at its time, listed under any date.
 spec fn is_newly_doubled(before: Mosque, after: Mosque, gathering: Gathering) -> Bool {
   gathering.kind == rules.funeral
@@ -677,6 +688,7 @@ spec fn doubles_no_funeral(before: Mosque, after: Mosque) -> Bool {
 pub spec fn may_replace(before: Mosque, after: Mosque, now: Moment) -> Bool {
   spares_prayers(before, after, now)
     and has_rows_for_the_day_ahead(before, after, now)
+    and has_columns_for_what_is_to_come(before, after, now)
     and doubles_no_funeral(before, after)
 }
 

@@ -13,6 +13,8 @@ import ./rules { Rules }
 pub type Timetable {
   // The file, as it was when it was read.
   pub readonly text: Text,
+  // The names in its header, including those whose cells are all empty.
+  pub readonly columns: List<Text>,
   // When each gathering starts, by its date and then its name.
   pub readonly days: Map<Date, Map<Text, Moment>>,
 }
@@ -58,7 +60,7 @@ pub fn Timetable.parse(text: Str, rules: Rules, local: Zone) -> Timetable {
     days[date] = starts
   }
 
-  Timetable { text, days }
+  Timetable { text, columns: reader.names, days }
 }
 
 fn parse_row(reader: csv.Reader, local: Zone) -> (Date, Map<Text, Moment>) {
