@@ -85,6 +85,9 @@ None.
 - Before that, changing or emptying its cell takes effect at once, even if people are gathering.
 - A reload is refused if it has no row for the date of a timetabled gathering that's held and starts
   within 24 hours, counting any delay. A funeral that staff added needs no row.
+- It's also refused if it lacks the column of a timetabled gathering that's held and has yet to
+  start, on any date, counting any delay. One that's out of season needs no column, and nor does a
+  funeral that staff added. The refusal names one column, and any other reason is given first.
 - A reload may leave a delayed prayer out of order, since only the file's own rows are checked.
 - While the warning about the previous timetable stands, the file is tried as each minute begins,
   before that minute's commands. A refused reload updates the reason, but never adds the warning.

@@ -651,14 +651,16 @@ spec fn has_rows_for_the_day_ahead(before: Mosque, after: Mosque, now: Moment) -
   }
 }
 
-// Each gathering from the timetable that has yet to start, on any date, still has its column.
+// It's a gathering from the timetable, on any date, that's held and has yet to start.
+spec fn is_to_come(mosque: Mosque, gathering: Gathering, now: Moment) -> Bool {
+  is_held(mosque, gathering)
+    and mosque.timetable.start(gathering.id.date, gathering.id.name) is not none
+    and now <= gathering.start
+}
+
 spec fn has_columns_for_what_is_to_come(before: Mosque, after: Mosque, now: Moment) -> Bool {
   every gathering: Gathering {
-    if is_held(before, gathering)
-        and before.timetable.start(gathering.id.date, gathering.id.name) is not none
-        and now <= gathering.start {
-      after.timetable.columns.has(gathering.id.name)
-    }
+    if is_to_come(before, gathering, now) { after.timetable.columns.has(gathering.id.name) }
   }
 }
 
@@ -701,6 +703,7 @@ pub fn check_new_timetable(mosque: Mosque, proposed: Timetable, now: Moment) {
   check_prayers_under_way(mosque, after, now)
   check_rows(mosque, after, now)
   check_funerals(mosque, after)
+  check_columns(mosque, after, now)
 }
 
 fn check_prayers_under_way(mosque: Mosque, after: Mosque, now: Moment) {
@@ -740,6 +743,27 @@ fn check_rows(mosque: Mosque, after: Mosque, now: Moment) {
         and not after.timetable.days.has(id.date) {
       missing = "the new timetable has no row for {id.date}"
       fail Problem("{missing}, whose {id.name} starts within 24 hours")
+    }
+  }
+}
+
+// Empty cells are deliberate, but a missing column is probably a slip in a spreadsheet.
+fn check_columns(mosque: Mosque, after: Mosque, now: Moment) {
+  claim succeeds == has_columns_for_what_is_to_come(mosque, after, now)
+
+  columns = after.timetable.columns
+  for date, starts in mosque.timetable.days {
+    invariant every held: Gathering {
+      if is_to_come(mosque, held, now) { _rest.has(held.id.date) or columns.has(held.id.name) }
+    }
+
+    if starts.all((name, _) => columns.has(name)) { continue }
+    for gathering in gatherings.on_date(mosque, date) {
+      name = gathering.id.name
+      if starts.has(name) and now <= gathering.start and not columns.has(name) {
+        missing = "the new timetable has no column for {name}, which is still to come on {date}"
+        fail Problem("{missing} (the column can be kept with empty cells)")
+      }
     }
   }
 }

@@ -9,6 +9,15 @@ with scenarios
 
 fn plan() -> Text { run_command("day").stdout }
 
+// Writes this timetable, with the example's other columns left empty.
+fn write_with_every_column(timetable: Str) {
+  (header, some(rows)) = timetable.cut('\n') else panic("it has a header")
+  all = scenes.example_timetable.cut('\n').0.utf8_lossy()
+  others = all.split(',').filter(name => not header.contains(name))
+  padded = rows.replace("\n", "{",".repeat(others.size)}\n")
+  write_file("times.csv", "{header},{others.join(",")}\n{padded}")
+}
+
 test "a delay moves the commands that are still to come" {
   with_example(() => {
     start_at("12:20")
@@ -147,7 +156,7 @@ test "a time from staff stands when the timetable changes, even if it was the ti
   with_example(() => {
     start_at("14:00")
     expect run_command("delay isha 19:30").stdout.starts_with("isha on 2027-03-01 is now at 19:30")
-    write_file("times.csv", "date,isha\n2027-03-01,19:15\n2027-03-02,\n")
+    write_with_every_column("date,isha\n2027-03-01,19:15\n2027-03-02,\n")
     expect run_command("reload").stdout.contains("19:30  ISHA")
   })
 }
@@ -345,7 +354,7 @@ test "a prayer is under way for a reload from its quiet time before to its quiet
     no_tails = scenes.example_rules.replace(`"after": 20`, `"after": 0`)
     write_file("rules.json", no_tails.replace(`"after": 10`, `"after": 0`))
     start_at(clock)
-    write_file("times.csv", "date,dhuhr\n2027-03-01,13:30\n2027-03-02,\n")
+    write_with_every_column("date,dhuhr\n2027-03-01,13:30\n2027-03-02,\n")
     expect run_command("reload").exit_code == exit_code
   })
 }
@@ -353,7 +362,7 @@ test "a prayer is under way for a reload from its quiet time before to its quiet
 test "next month's timetable doesn't put the lights out on people who are leaving" {
   with_example(() => {
     start_at("19:50")
-    write_file("times.csv", "date,isha\n2027-03-02,\n2027-04-01,21:00\n")
+    write_with_every_column("date,isha\n2027-03-02,\n2027-04-01,21:00\n")
     expect run_command("reload")
       == refused("isha still needs lights, and the new timetable moves or removes it")
     wait(1s)
@@ -489,7 +498,7 @@ test "a timetable that catches up with a delay is taken up during that prayer" {
   with_example(() => {
     start_at("19:59")
     expect run_command("delay isha 20:00").exit_code == 0
-    write_file("times.csv", "date,isha\n2027-03-01,20:00\n2027-03-02,\n")
+    write_with_every_column("date,isha\n2027-03-01,20:00\n2027-03-02,\n")
     expect run_command("reload").stdout.contains("20:00  ISHA")
   })
 }
@@ -500,7 +509,7 @@ test "a new timetable is taken up, and repeats nothing that was announced" {
     daemon = start_command(scenes.serve_line)
     wait(1s)
     expect run_command("delay asr 16:40").exit_code == 0
-    write_file("times.csv", "date,dhuhr,asr\n2027-03-01,13:05,16:20\n2027-03-02,,\n")
+    write_with_every_column("date,dhuhr,asr\n2027-03-01,13:05,16:20\n2027-03-02,,\n")
     if each(true, false) {
       daemon.signal(:hup)
     } else {
