@@ -1,0 +1,45 @@
+// What a restart keeps of staff's changes.
+import server/scenarios { main_host, run_command, set_disk_fault, wait }
+import ./scenes { start_at, wait_until, watch_until, with_example }
+
+with scenarios
+
+fn plan() -> Text { run_command("day").stdout }
+
+fn accept(request: Str) {
+  expect (request, run_command(request).stderr) == (request, "")
+}
+
+type Stop = cleanly | kill | power_cut
+
+fn stop(how: Stop) {
+  match how {
+    :cleanly => main_host().send_sigterm()
+    :kill => main_host().kill()
+    :power_cut => main_host().power_loss()
+  }
+}
+
+fn start_again() {
+  main_host().start()
+  wait(1s)
+}
+
+test "a delay that a failing disk refused doesn't come into force at a restart" {
+  with_example(() => {
+    start_at("2027-03-03T13:59")
+    accept("delay asr 16:30")
+    wait_until("2027-03-03T14:00", and_then: 1s)
+    set_disk_fault(:error_after(1))
+    expect run_command("delay isha 21:00").exit_code == 1
+    wait(1s)
+    set_disk_fault(:ok)
+    how = each(Stop.all)
+    if how != :cleanly { wait_until("2027-03-03T14:02") }
+    stop(how)
+    start_again()
+    expect plan().contains("19:30  ISHA") and plan().contains("16:30  ASR")
+    wait_until("2027-03-03T19:56")
+    expect watch_until("2027-03-03T20:10").last() == "20:05 relay 1 off"
+  })
+}
