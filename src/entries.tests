@@ -1,6 +1,6 @@
 // What a restart keeps of staff's changes.
-import server/scenarios { main_host, run_command, set_disk_fault, wait }
-import ./scenes { start_at, wait_until, watch_until, with_example }
+import server/scenarios { main_host, run_command, set_disk_fault, wait, write_file }
+import ./scenes { edit_timetable, start_at, wait_until, watch_until, with_example }
 
 with scenarios
 
@@ -41,5 +41,36 @@ test "a delay that a failing disk refused doesn't come into force at a restart" 
     expect plan().contains("19:30  ISHA") and plan().contains("16:30  ASR")
     wait_until("2027-03-03T19:56")
     expect watch_until("2027-03-03T20:10").last() == "20:05 relay 1 off"
+  })
+}
+
+fn plan_for(date: Str) -> Text { run_command("day --date {date}").stdout }
+
+test "whatever a failing disk refused, a restart after it recovers keeps the plan in force" {
+  with_example(() => {
+    request = each(
+      "delay isha 21:00",
+      "funeral 15:30",
+      "funeral --after asr",
+      "cancel funeral-1",
+      "ramadan 2027-03-06",
+      "shawwal 2027-03-04",
+      "reload",
+    )
+    start_at("2027-03-03T14:00")
+    accept("funeral 15:00")
+    accept("ramadan 2027-02-03")
+    edit_timetable("17:52,19:30", "17:55,19:30")
+    before = plan_for("2027-03-03")
+    set_disk_fault(each(:full, :error_after(0), :error_after(1)))
+    expect run_command(request).stderr.contains("couldn't be saved")
+    wait(each(1s, 150s))
+    set_disk_fault(:ok)
+    how = each(Stop.all)
+    if how != :cleanly { wait(1m) }
+    stop(how)
+    write_file("times.csv", "")  // So the start goes by the state folder alone.
+    start_again()
+    expect plan_for("2027-03-03") == before
   })
 }
