@@ -23,6 +23,8 @@ None.
 14. One request plays its announcement once at most, and a refused one plays nothing, then or later.
 15. The daemon never stays on the previous timetable for over a minute while a reload would accept
     the file, and never takes up a file that a reload would refuse.
+16. No restart brings in a refused change once the disk has worked for a minute with the daemon
+    running, or after a clean stop on a working disk.
 
 ## Other rules
 - Equipment that's already on for a gathering when it's delayed stays on, however long the delay.

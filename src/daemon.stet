@@ -34,8 +34,10 @@ type Daemon {
   printed_on: Date? = none,
   // Why the timetable's file was last refused, if it hasn't been accepted since the start.
   refusal: Refusal? = none,
-  // Whether the state folder is known to have the timetable that's in force.
+  // Whether the state folder is known to have what's in force. That isn't known at a start, since
+  // the last daemon may have left a file that was never synced.
   is_timetable_saved: Bool = false,
+  are_entries_saved: Bool = false,
 }
   // No entries come into force without having been saved.
   claim every method {
@@ -110,6 +112,7 @@ fn Daemon.run(edit self, edit staff: Control, signals: SignalQueue) {
     now = Clock.now()
     @follow_plan(now)
     @keep_timetable_saved()
+    @keep_entries_saved()
     if @printed_on != @mosque.date_at(now) { @print_day_ahead(now) }
 
     pause = min(time_to_next_minute(woke), @switches.time_to_retry())
@@ -127,6 +130,9 @@ fn Daemon.run(edit self, edit staff: Control, signals: SignalQueue) {
     while staff.next_call() is some(call) { staff.reply(call.connection, @answer(call)) }
   }
 
+  // The disk may have recovered since the loop last tried.
+  @keep_timetable_saved()
+  @keep_entries_saved()
   @commands.stop_all()
 }
 
@@ -286,6 +292,20 @@ fn Daemon.keep_timetable_saved(edit self) {
   @is_timetable_saved = true
 }
 
+// The file may hold a change that was refused, so the loop tries this until it works.
+fn Daemon.keep_entries_saved(edit self) {
+  claim before Entries.save(saved) { identical(saved, old @mosque.entries) }
+  claim identical(@mosque, old @mosque)
+
+  if @are_entries_saved { return }
+  @mosque.entries.save(@places.entries()) catch e {
+    Log.line("couldn't save the changes that are in force: {e}")
+    return
+  }
+
+  @are_entries_saved = true
+}
+
 fn Daemon.apply(edit self, take change: Change, call: Call) -> Text {
   claim if succeeds {
     identical(@mosque, Mosque { ..old @mosque, entries: (old change).entries })
@@ -293,11 +313,13 @@ fn Daemon.apply(edit self, take change: Change, call: Call) -> Text {
 
   change.entries.save(@places.entries()) catch e {
     // A save can fail after it has replaced the file, and a restart would then find the change.
-    @mosque.entries.save(@places.entries()) catch again { Log.line("{again}") }
+    @are_entries_saved = false
+    @keep_entries_saved()
     fail Problem("the change couldn't be saved, so it isn't in force: {e}")
   }
 
   @mosque.entries = change.entries
+  @are_entries_saved = true
   @printed_on = none
   @report(change.summary, call)
 }
