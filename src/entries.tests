@@ -1,6 +1,8 @@
 // What a restart keeps of staff's changes.
 import server/scenarios { main_host, run_command, set_disk_fault, wait, write_file }
-import ./scenes { edit_timetable, start_at, wait_until, watch_until, with_example }
+import ./scenes {
+  commands_run, edit_timetable, serve_line, start_at, wait_until, watch_until, with_example,
+}
 
 with scenarios
 
@@ -72,5 +74,44 @@ test "whatever a failing disk refused, a restart after it recovers keeps the pla
     write_file("times.csv", "")  // So the start goes by the state folder alone.
     start_again()
     expect plan_for("2027-03-03") == before
+  })
+}
+
+fn saved(file: Str) -> Text { scenarios.read_file(file) else panic("the daemon wrote it") }
+
+// Returns the plans that show all six.
+fn make_six_changes() -> Text {
+  accept("delay isha 21:00")
+  accept("funeral 14:00")
+  accept("funeral --after asr")
+  accept("cancel funeral-1")
+  accept("ramadan 2027-02-08")
+  accept("shawwal 2027-03-09")
+  plan_for("2027-03-03") + plan_for("2027-03-09")
+}
+
+fn expect_no_start(file: Str, damaged: Str) {
+  (sound, commands) = (saved(file), commands_run())
+  write_file(file, damaged)
+  since = scenarios.checkpoint()
+  start_again()
+  expect (damaged, since.exit_codes()) == (damaged, [1])
+  expect since.was_logged("miqat: {file}: ")
+  expect saved(file) == damaged and commands_run() == commands
+  write_file(file, sound)
+}
+
+test "a damaged name in the saved changes stops the daemon from starting, until it's put right" {
+  with_example(() => {
+    file = "state/entries.json"
+    start_at("2027-03-03T10:00")
+    before = make_six_changes()
+    stop(:cleanly)
+    for name in ["moves", "funerals", "ramadans", "eid", "after", "is_canceled"] {
+      expect_no_start(file, saved(file).replace("\"{name}\":", "\"x{name[1..]}\":"))
+    }
+
+    start_again()
+    expect plan_for("2027-03-03") + plan_for("2027-03-09") == before
   })
 }
