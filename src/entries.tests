@@ -115,3 +115,74 @@ test "a damaged name in the saved changes stops the daemon from starting, until 
     expect plan_for("2027-03-03") + plan_for("2027-03-09") == before
   })
 }
+
+type Damage = misspelled | removed
+
+// Returns each way to damage one field at any depth, with the field's name.
+fn with_damage(tree: json.Tree, damage: Damage) -> List<(Text, json.Tree)> {
+  var found = List<(Text, json.Tree)>()
+  if tree is :list(items) {
+    for i, item in items {
+      for (name, damaged) in with_damage(item, damage) {
+        found.push((name, :list(items[..i] + [damaged] + items[i + 1..])))
+      }
+    }
+  }
+
+  :object(fields) = tree else return found
+  for i, field in fields.names {
+    var whole = copy tree
+    for (name, damaged) in with_damage(fields.values[i], damage) {
+      _ = whole.put(field, damaged)
+      found.push((name, whole))
+    }
+
+    _ = whole.remove(field)
+    if damage == :misspelled { _ = whole.put("x{field[1..]}", fields.values[i]) }
+    found.push((field, whole))
+  }
+
+  found
+}
+
+// A sound file can lack these, since they may have no value, or an earlier version had none.
+const not_always_written: List<Text> = ["after", "eid", "is_given"]
+
+test "no field of any saved file can be misspelled, nor be missing if it's always written" {
+  with_example(() => {
+    start_at("2027-03-03T10:00")
+    _ = make_six_changes()
+    scenes.set_clock("2027-03-03T21:19")
+    accept("ramadan 2027-02-01")  // Taraweeh has begun, so it keeps its season.
+    accept("shawwal 2027-03-02")
+    scenes.set_clock("2027-03-04T05:35")
+    wait(1m)
+    stop(:cleanly)
+    expect saved("state/entries.json").contains("ramadan_evenings")
+    expect saved("state/announced.json").contains("silence-phones")
+
+    file = "state/{each("entries", "announced", "timetable")}.json"
+    damage = each(Damage.all)
+    for (name, damaged) in with_damage(json.parse(saved(file)).tree(), damage) {
+      if damage == :removed and not_always_written.has(name) { continue }
+      expect_no_start(file, damaged.json())
+    }
+  })
+}
+
+test "the saved changes of each earlier version still open" {
+  with_example(() => {
+    fields: List<Text> = [
+      `"moves":[[{"date":"2027-03-03","name":"isha"},[{"from":"2027-03-03T19:30:00.000Z",`
+        + `"to":"2027-03-03T21:00:00.000Z","entered":"2027-03-03T09:38:11.352099Z"}]]]`,
+      `"funerals":{"2027-03-03":`
+        + `[{"name":"funeral-1","start":"2027-03-03T14:00:00.000Z","is_canceled":false}]}`,
+      `"ramadans":[{"first_day":"2027-02-08"}],"kept_seasons":[]`,
+    ]
+    version = each(1..=3)
+    write_file("state/entries.json", "\{{fields[..version].join(",")}}")
+    start_at("2027-03-03T10:00")
+    lines = ["21:00  ISHA, moved from 19:30", "14:00  FUNERAL-1", "in Ramadan"]
+    expect lines[..version].all(line => plan().contains(line))
+  })
+}
