@@ -25,6 +25,8 @@ None.
     the file, and never takes up a file that a reload would refuse.
 16. No restart brings in a refused change once the disk has worked for a minute with the daemon
     running, or after a clean stop on a working disk.
+17. Short of damage that leaves another valid value, a restart keeps every accepted change, or the
+    daemon doesn't start and says why.
 
 ## Other rules
 - Equipment that's already on for a gathering when it's delayed stays on, however long the delay.
@@ -99,4 +101,5 @@ None.
   means the first.
 - Nothing runs for a date that the timetable lacks, apart from funerals.
 - The daemon won't start if a file in its state folder is damaged. That includes its copy of the
-  timetable, a time that's days from its date, and a Ramadan that isn't 28 to 30 days long.
+  timetable, a field that it doesn't know, a missing one that it has always written, a time that's
+  days from its date, and a Ramadan that isn't 28 to 30 days long.

@@ -35,7 +35,7 @@ pub fn Announcer.load(file: Path) -> Announcer {
     return Announcer { file, made: Set() }
   }
 
-  record = json.decode<Record>(saved) catch e { fail Problem("{e}").in_file(file) }
+  record = json.decode_strict<Record>(saved) catch e { fail Problem("{e}").in_file(file) }
   Announcer { file, made: record.made }
 }
 

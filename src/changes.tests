@@ -273,7 +273,8 @@ test "a reload finds two funerals at one time across midnight, after a delay and
 test "two funerals that were already at one time don't stop a reload" {
   with_example(() => {
     write_file("times.csv", "date,funeral\n2027-03-01,14:00\n")
-    added = `{"funerals":{"2027-03-01":[{"name":"funeral-1","start":"2027-03-01T14:00:00Z"}]}}`
+    added = `{"moves":[],"ramadans":[],"kept_seasons":[],"funerals":{"2027-03-01":`
+      + `[{"name":"funeral-1","start":"2027-03-01T14:00:00Z","is_canceled":false}]}}`
     write_file("state/entries.json", added)
     start_at("09:00")
     edit_timetable("14:00\n", "14:00\n2027-03-02,14:00\n")

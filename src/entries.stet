@@ -8,6 +8,9 @@ import ./months { Ramadan, Season }
 import ./problems { Problem }
 import ./rules
 
+// The first versions saved only delays, and then funerals too. They wrote none of these fields.
+const later_fields: List<Text> = ["ramadans", "kept_seasons", "is_given", "after"]
+
 pub type Entries {
   pub readonly moves: Map<Id, List<Move>> = Map(),
   pub readonly funerals: Map<Date, List<Funeral>> = Map(),
@@ -156,7 +159,33 @@ pub fn Entries.load(file: Path) -> Entries {
   claim every io.read(_) failed problem { problem.reason is :missing or fails }
 
   saved = io.read(file) catch io.Error { reason: :missing, .. } { return Entries {} }
-  json.decode<Entries>(saved) catch e { fail Problem("{e}").in_file(file) }
+  decode(saved) catch e { fail Problem("{e}").in_file(file) }
+}
+
+fn decode(saved: [u8]) -> Entries {
+  decoded = json.decode_strict<Entries>(saved)
+  check_nothing_is_missing(saved)
+  decoded
+}
+
+// The reader gives a missing field its default, which would drop what staff had entered.
+fn check_nothing_is_missing(saved: [u8]) {
+  whole = json.parse(saved)
+  check_has(whole.root(), ["moves"])
+  if later_fields.any(name => saved.contains("\"{name}\":")) {
+    check_has(whole.root(), ["funerals", "ramadans", "kept_seasons"])
+  }
+
+  funerals = whole.root().get("funerals") else return
+  for date in funerals.entries() {
+    for funeral in date.value.items() { check_has(funeral, ["is_canceled"]) }
+  }
+}
+
+fn check_has(object: json.Node, names: [Str]) {
+  for name in names {
+    if not object.at(name).has_value() { fail object.at(name).error("is needed") }
+  }
 }
 
 pub fn Entries.save(self, file: Path) {

@@ -16,7 +16,10 @@ type Stop = cleanly | kill | power_cut
 
 fn stop(how: Stop) {
   match how {
-    :cleanly => main_host().send_sigterm()
+    :cleanly => {
+      main_host().send_sigterm()
+      expect main_host().take_service_exit_codes() == [0]
+    }
     :kill => main_host().kill()
     :power_cut => main_host().power_loss()
   }
@@ -95,7 +98,7 @@ fn expect_no_start(file: Str, damaged: Str) {
   write_file(file, damaged)
   since = scenarios.checkpoint()
   start_again()
-  expect (damaged, since.exit_codes()) == (damaged, [1])
+  expect (damaged, main_host().take_service_exit_codes()) == (damaged, [1])
   expect since.was_logged("miqat: {file}: ")
   expect saved(file) == damaged and commands_run() == commands
   write_file(file, sound)
@@ -145,8 +148,9 @@ fn with_damage(tree: json.Tree, damage: Damage) -> List<(Text, json.Tree)> {
   found
 }
 
-// A sound file can lack these, since they may have no value, or an earlier version had none.
-const not_always_written: List<Text> = ["after", "eid", "is_given"]
+// A sound file can lack these, since they may have no value, or an earlier version had none. The
+// date is the name of that day's list of funerals.
+const not_always_written: List<Text> = ["after", "eid", "is_given", "2027-03-03"]
 
 test "no field of any saved file can be misspelled, nor be missing if it's always written" {
   with_example(() => {

@@ -128,6 +128,6 @@ pub fn Timetable.load_saved(file: Path, rules: Rules, local: Zone) -> Timetable?
   claim every io.read(_) failed problem { problem.reason is :missing or fails }
 
   encoded = io.read(file) catch io.Error { reason: :missing, .. } { return none }
-  saved = json.decode<Saved>(encoded) catch e { fail Problem("{e}").in_file(file) }
+  saved = json.decode_strict<Saved>(encoded) catch e { fail Problem("{e}").in_file(file) }
   Timetable.parse(saved.text, rules, local) catch _ { return none }
 }

@@ -34,10 +34,11 @@ record.parent.mkdir()
 record.write_text(json.dumps({"made": made}))
 
 after_isha = {
-    date: [{"name": "funeral-1", "start": f"{date}T20:15:00Z", "after": "isha"}]
+    date: [{"name": "funeral-1", "start": f"{date}T20:15:00Z", "is_canceled": False, "after": "isha"}]
     for date in dates[:-1]
 }
-pathlib.Path("state/entries.json").write_text(json.dumps({"funerals": after_isha}))
+entries = {"moves": [], "funerals": after_isha, "ramadans": [], "kept_seasons": []}
+pathlib.Path("state/entries.json").write_text(json.dumps(entries))
 
 began = time.monotonic()
 words = [PROGRAM, "serve", "rules.json", "times.csv", "--state", "state"]
