@@ -1,16 +1,12 @@
 // What a restart keeps of staff's changes.
 import server/scenarios { main_host, run_command, set_disk_fault, wait, write_file }
 import ./scenes {
-  commands_run, edit_timetable, serve_line, start_at, wait_until, watch_until, with_example,
+  accept, commands_run, edit_timetable, plan_for, serve_line, start_at, wait_until, watch_until, with_example,
 }
 
 with scenarios
 
 fn plan() -> Text { run_command("day").stdout }
-
-fn accept(request: Str) {
-  expect (request, run_command(request).stderr) == (request, "")
-}
 
 type Stop = cleanly | kill | power_cut
 
@@ -48,8 +44,6 @@ test "a delay that a failing disk refused doesn't come into force at a restart" 
     expect watch_until("2027-03-03T20:10").last() == "20:05 relay 1 off"
   })
 }
-
-fn plan_for(date: Str) -> Text { run_command("day --date {date}").stdout }
 
 test "whatever a failing disk refused, a restart after it recovers keeps the plan in force" {
   with_example(() => {

@@ -4,7 +4,7 @@
 import exec { Script }
 import time
 import zone
-import server/scenarios { CommandResult, checkpoint, main_host, move_clock, wait }
+import server/scenarios { CommandResult, checkpoint, main_host, move_clock, run_command, wait }
 import ./main
 
 pub const example_rules: [u8] = embed "../example/rules.json"
@@ -77,4 +77,10 @@ pub fn watch_until(clock: Str) -> List<Text> {
 
 pub fn refused(message: Str) -> CommandResult {
   CommandResult { exit_code: 1, stderr: "miqat: {message}\n" }
+}
+
+pub fn plan_for(date: Str) -> Text { run_command("day --date {date}").stdout }
+
+pub fn accept(request: Str) {
+  expect (request, run_command(request).stderr) == (request, "")
 }

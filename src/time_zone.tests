@@ -1,0 +1,142 @@
+// What becomes of staff's times when the rules' time zone is corrected.
+import server/scenarios { main_host, run_command, wait, write_file }
+import ./scenes {
+  accept, commands_run, phones, plan_for, start_at, times_run, watch_until, with_example,
+}
+
+with scenarios
+
+fn set_zone(name: Str) {
+  write_file("rules.json", scenes.example_rules.replace("Europe/London", name))
+}
+
+fn restart_in(zone_name: Str) {
+  main_host().send_sigterm()
+  set_zone(zone_name)
+  main_host().start()
+  wait(1s)
+}
+
+// The plan's gatherings, without their protected periods.
+fn gatherings_on(date: Str) -> List<Text> {
+  plan = plan_for(date)
+  plan.lines()
+    .filter(line => line.contains(", protected"))
+    .map(line => "{line.cut_text(", protected").0.trim()}")
+}
+
+const summer_timetable = "date,dhuhr,asr,maghrib,isha\n2027-03-29,13:30,17:30,19:32,21:00\n"
+
+fn expect_summer_times(funeral_on_the_28th: Str) {
+  expect gatherings_on("2027-03-29") == [
+    "13:30  DHUHR",
+    "14:00  FUNERAL-1",
+    "18:45  ASR, moved from 17:30",
+    "19:32  MAGHRIB",
+    "21:15  ISHA, moved from 21:00",
+    "21:35  FUNERAL-2, after isha",
+  ]
+  expect gatherings_on("2027-03-30") == ["00:10  FUNERAL-3"]
+  expect gatherings_on("2027-03-28") == ["{funeral_on_the_28th}  FUNERAL-1"]
+}
+
+test "staff's times keep their date and clock time when the zone is corrected" {
+  with_example(() => {
+    set_zone("UTC")
+    write_file("times.csv", summer_timetable)
+    start_at("2027-03-03T10:00")
+    accept("funeral 14:00 --date 2027-03-29")
+    accept("delay asr 18:45 --date 2027-03-29")
+    accept("delay isha 21:15 --date 2027-03-29")
+    accept("funeral --after isha --date 2027-03-29")
+    accept("funeral 24:10 --date 2027-03-29")
+    accept("funeral 01:30 --date 2027-03-28")
+    for _ in 0..2 {
+      restart_in("Europe/London")
+      expect_summer_times("02:00")
+    }
+
+    accept("funeral 15:00")
+    restart_in("UTC")
+    expect_summer_times("01:30")
+  })
+}
+
+// The same requests under UTC, as the last version that saved no clock times wrote them.
+const without_clock_times: [u8] = embed "../test/entries_without_clock_times.json"
+
+test "an earlier version's times count as entered in the zone of the first start on them" {
+  with_example(() => {
+    set_zone("UTC")
+    write_file("times.csv", summer_timetable)
+    write_file("state/entries.json", without_clock_times)
+    start_at("2027-03-03T10:00")
+    expect_summer_times("01:30")
+    restart_in("Europe/London")
+    expect_summer_times("02:00")
+  })
+}
+
+test "a time that the new zone's clocks show twice means the first" {
+  with_example(() => {
+    set_zone("UTC")
+    start_at("2027-10-31T00:20")
+    accept("funeral 01:30")
+    restart_in("Europe/London")
+    expect watch_until("2027-10-31T01:40").filter(line => line.contains("rows"))
+      == ["00:29 Please form rows for the funeral prayer."]
+  })
+}
+
+test "giving the time that a skipped one had become makes that its clock time" {
+  with_example(() => {
+    set_zone("UTC")
+    start_at("2027-03-28T00:00")
+    accept("funeral 00:30")
+    accept("delay funeral-1 01:30")
+    restart_in("Europe/London")
+    accept("delay funeral-1 02:00")
+    restart_in("UTC")
+    expect gatherings_on("2027-03-28") == ["02:00  FUNERAL-1, moved from 00:30"]
+  })
+}
+
+test "a restart leaves a funeral that followed into the repeated hour where it was" {
+  with_example(() => {
+    write_file("times.csv", "date,isha\n2027-10-30,25:50\n")
+    start_at("2027-10-30T12:00")
+    accept("funeral --after isha")
+    scenes.edit_timetable("25:50", "")
+    accept("reload")
+    restart_in("Europe/London")
+    scenes.set_clock("2027-10-31T00:00")
+    expect watch_until("2027-10-31T01:20").filter(line => line.contains("rows"))
+      == ["01:09 Please form rows for the funeral prayer."]
+  })
+}
+
+test "a corrected zone repeats no announcement, and leaves the lights on for those who wait" {
+  with_example(() => {
+    set_zone("UTC")
+    write_file("times.csv", summer_timetable)
+    start_at("2027-03-29T20:56")
+    accept("delay isha 23:45")
+    seen = commands_run().size
+    restart_in("Europe/London")
+    expect commands_run()[seen..] == ["relay 1 on", "relay 2 on"]
+    expect watch_until("2027-03-29T23:25")
+      == ["23:05 Please leave quietly.", "23:10 relay 2 off", "23:20 relay 1 off"]
+    expect times_run(phones) == 1
+  })
+}
+
+test "a time at the end of the calendar doesn't stop a start in another zone" {
+  with_example(() => {
+    start_at("2027-03-03T10:00")
+    accept("funeral 23:50 --date 9999-12-31")
+    for name in ["Pacific/Pago_Pago", "Pacific/Pago_Pago", "Pacific/Kiritimati", "UTC"] {
+      restart_in(name)
+      accept("day")
+    }
+  })
+}
