@@ -1,4 +1,5 @@
 // What becomes of staff's times when the rules' time zone is corrected.
+import io
 import server/scenarios { main_host, run_command, wait, write_file }
 import ./scenes {
   accept, commands_run, phones, plan_for, start_at, times_run, watch_until, with_example,
@@ -138,5 +139,71 @@ test "a time at the end of the calendar doesn't stop a start in another zone" {
       restart_in(name)
       accept("day")
     }
+  })
+}
+
+table Place | zone_name: Str {
+  utc       | "UTC"
+  london    | "Europe/London"
+  paris     | "Europe/Paris"
+  kathmandu | "Asia/Kathmandu"
+  far_west  | "Pacific/Pago_Pago"
+  far_east  | "Pacific/Kiritimati"
+}
+
+// Europe's clocks change in these nights.
+table Night | date: Str    | next_date: Str {
+  spring    | "2027-03-27" | "2027-03-28"
+  autumn    | "2027-10-30" | "2027-10-31"
+}
+
+type Places = List<Place> where 1 <= it.size <= 3
+type QuartersAfterMidnight = Int where 0 <= it <= 14
+
+// That time, or else the first after it that the place's clocks show.
+table first_shown(place: Place, night: Night, quarters: Int) -> Int {
+  :london | :spring | 4..=7  => 8
+  :paris  | :spring | 8..=11 => 12
+  _       | _       | _      => quarters
+}
+
+type Entry = funeral | delayed_funeral | undone_delay | delayed_isha
+
+fn enter(entry: Entry, quarters: Int, night: Night) {
+  clock = "{24 + quarters / 4}:{(quarters % 4 * 15).zero_pad(2)}"
+  requests: List<Text> = match entry {
+    :funeral => ["funeral {clock}"]
+    :delayed_funeral => ["funeral {clock}", "delay funeral-1 30:00"]
+    :undone_delay => ["funeral {clock}", "delay funeral-1 30:00", "delay funeral-1 {clock}"]
+    :delayed_isha => ["funeral --after isha", "delay isha {clock}"]
+  }
+
+  for request in requests { accept("{request} --date {night.date}") }
+}
+
+test "through any zones, the plan is as if staff had entered their times in the last" (
+  night: Night,
+  quarters: QuartersAfterMidnight,
+  entry: Entry,
+  first: Place,
+  later: Places,
+) {
+  last = later.last() else panic("there's at least one")
+  entered = first_shown(first, night, quarters)
+  with_example(() => {
+    set_zone(first.zone_name)
+    write_file("times.csv", "date,isha\n{night.date},21:00\n")
+    start_at("2027-03-03T10:00")
+    enter(entry, entered, night)
+    for place in later {
+      restart_in(place.zone_name)
+      accept("ramadan 2027-02-08")  // This saves them again.
+    }
+
+    kept = plan_for(night.date) + plan_for(night.next_date)
+    main_host().run_function(() => io.remove("state/entries.json"))
+    restart_in(last.zone_name)
+    enter(entry, first_shown(last, night, entered), night)
+    expect kept == plan_for(night.date) + plan_for(night.next_date)
   })
 }
