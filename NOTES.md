@@ -27,6 +27,7 @@ None.
     running, or after a clean stop on a working disk.
 17. Short of damage that leaves another valid value, a restart keeps every accepted change, or the
     daemon doesn't start and says why.
+18. A time that staff entered stays at that clock time, in any zone whose clocks show it.
 
 ## Other rules
 - Equipment that's already on for a gathering when it's delayed stays on, however long the delay.
@@ -99,6 +100,9 @@ None.
   file or no previous timetable, the daemon runs with no warning, and tries to save it each minute.
 - A timetable is refused if the clocks skip one of its times. A time that the clocks show twice
   means the first.
+- A change of time zone is never refused for staff's times. Two funerals in an hour that the new
+  zone skips end up at one time, and each is announced.
+- A delay that held equipment on still does in a new zone, from the clock time that it came on.
 - Nothing runs for a date that the timetable lacks, apart from funerals.
 - The daemon won't start if a file in its state folder is damaged. That includes its copy of the
   timetable, a field that it doesn't know, a missing one that it has always written, a time that's

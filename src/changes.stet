@@ -99,7 +99,7 @@ pub fn delay(mosque: Mosque, request: Delay, now: Moment) -> Change {
       and find(mosque, day, request.gathering) returns moved
       and moved.start != given {
     result.entries.moves.get(moved.id)?.last()
-      == Move { from: moved.start, to: given, entered: now }
+      == Move(mosque.zone, from: moved.start, to: given, entered: now, is_given: true)
   }
 
   // One funeral prayer isn't listed as two, which would each be announced.
@@ -144,8 +144,11 @@ pub fn delay(mosque: Mosque, request: Delay, now: Moment) -> Change {
   // The timetable's own time is recorded too, so that it stands if the timetable changes.
   var changed = mosque.entries
   proof gatherings.stays_near_its_date(mosque, gathering)
-  if gathering.start != start or changed.given_time(gathering.id) != start {
-    changed.add_move(gathering.id, Move { from: gathering.start, to: start, entered: now })
+  move = Move(mosque.zone, from: gathering.start, to: start, entered: now, is_given: true)
+  if gathering.start != start
+      or changed.given_time(gathering.id) != start
+      or changed.given_clock(gathering.id) != move.to_clock {
+    changed.add_move(gathering.id, move)
   }
 
   prove changes_only_times(mosque.entries, changed)
@@ -183,7 +186,7 @@ fn settle(mosque: Mosque, change: Change, named: Id, now: Moment) -> Change {
 
     id = shift.was.id
     check_shift(mosque, shift, now)
-    move = Move { from: shift.was.start, to: shift.to, entered: now, is_given: false }
+    move = Move(mosque.zone, from: shift.was.start, to: shift.to, entered: now, is_given: false)
     after.entries.add_move(id, move)
     summary.add("\n{id.name} on {id.date} is now at {mosque.clock_on(id.date, shift.to)}")
   }
@@ -417,12 +420,13 @@ fn add_funeral_at(mosque: Mosque, clock: ClockTime, given: Date?, now: Moment) -
   }
 
   var changed = mosque.entries
-  name = changed.add_funeral(date, start)
+  name = changed.add_funeral(mosque.zone, date, start)
   spec after = Mosque { ..mosque, entries: changed }
+  spec entry = entries.Funeral(mosque.zone, name, start, none)
   prove every held: Gathering {
     if is_held(mosque, held) { is_held(after, held) }
   } by {
-    gatherings.ignores_a_clock_time(mosque, after, date, entries.Funeral { name, start }, held)
+    gatherings.ignores_a_clock_time(mosque, after, date, entry, held)
   }
 
   Change { entries: changed, summary: "{name} on {date} is at {clock}" }
@@ -481,7 +485,7 @@ fn add_funeral_after(mosque: Mosque, prayer: Text, given: Date?, now: Moment) ->
   }
 
   var changed = mosque.entries
-  name = changed.add_funeral(date, start, prayer)
+  name = changed.add_funeral(mosque.zone, date, start, prayer)
   summary = "{name} on {date} is at {at}, after {prayer}"
   settle(mosque, Change { entries: changed, summary }, Id { date, name }, now)
 }

@@ -558,7 +558,9 @@ test "a request with no date never passes over the nearest funeral of that name"
   example = rules.Rules.parse(scenes.example_rules)
   timetable = Timetable.parse("date\n", example, example.zone())
   var mosque = Mosque { rules: example, zone: example.zone(), timetable }
-  for i, date in dates { _ = mosque.entries.add_funeral(date, starts[i]) }
+  for i, date in dates {
+    _ = mosque.entries.add_funeral(example.zone(), date, starts[i])
+  }
 
   // If it isn't refused, this is the one that the README says is meant.
   usual = match asked {

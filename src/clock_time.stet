@@ -53,3 +53,35 @@ pub fn ClockTime.on(self, date: Date, local: Zone) -> Moment {
   if not is_near(date, found) { fail Problem("the time zone is more than a day from UTC") }
   found
 }
+
+// What the mosque's clocks show at some moment, which outlasts a change of time zone. `is_repeat`
+// means that they've gone back, and are showing it again. Staff can't enter such a time, but a
+// follower can have one.
+pub data Reading { shown: LocalTime, is_repeat: Bool }
+
+pub fn Reading.new(local: Zone, moment: Moment) -> Reading {
+  shown = local.to_local(moment)
+  Reading { shown, is_repeat: local.to_moment(shown) is :ambiguous(_, again) and moment >= again }
+}
+
+// If this zone's clocks ever show this time, they show it at `moment`, and that's the first time
+// unless it's a repeat. The zone library says nothing of the calendar's first and last years.
+pub spec fn Reading.may_mean(self, local: Zone, moment: Moment) -> Bool {
+  opaque
+  every other: Moment {
+    if 0 < @shown.date.year < 9999 and local.shows(other, @shown) {
+      local.shows(moment, @shown) and (@is_repeat or moment <= other)
+    }
+  }
+}
+
+// If the clocks skip this time, it means the first that they show afterwards.
+pub fn Reading.moment_in(self, local: Zone) -> Moment {
+  claim @may_mean(local, result)
+
+  match local.to_moment(@shown) {
+    :unique(moment) => moment
+    :ambiguous(first, again) => if @is_repeat { again } else { first }
+    :skipped(before, _) => local.next_change(before) else panic("the clocks are about to change")
+  }
+}

@@ -5,6 +5,7 @@ import sockets { SignalQueue }
 import system
 import tasks
 import time { Date }
+import zone { Zone }
 import ./announcer { Announcer }
 import ./changes { Change }
 import ./commands { Commands }
@@ -35,7 +36,7 @@ type Daemon {
   // Why the timetable's file was last refused, if it hasn't been accepted since the start.
   refusal: Refusal? = none,
   // Whether the state folder is known to have what's in force. That isn't known at a start, since
-  // the last daemon may have left a file that was never synced.
+  // the last daemon may have left a file that was never synced, or that has no clock times.
   is_timetable_saved: Bool = false,
   are_entries_saved: Bool = false,
 }
@@ -80,7 +81,7 @@ pub fn serve(places: Places) {
       rules: approved,
       zone: local,
       timetable: in_force,
-      entries: Entries.load(places.entries()),
+      entries: load_entries(places.entries(), local),
     },
     switches: Switches.new(),
     announcer: Announcer.load("{places.state}/announced.json"),
@@ -92,6 +93,12 @@ pub fn serve(places: Places) {
   sockets.receive_signals([:term, :int, :hup], signals => {
     tasks.cancel_when(() => daemon.run(edit staff, signals), () => output.copy_to_log())
   })
+}
+
+// The time zone may have been corrected since they were saved.
+fn load_entries(file: Path, local: Zone) -> Entries {
+  saved = Entries.load(file, local)
+  saved.in_zone(local) catch problem { fail problem.in_file(file) }
 }
 
 fn Daemon.run(edit self, edit staff: Control, signals: SignalQueue) {

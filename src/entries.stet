@@ -2,21 +2,21 @@
 import io
 import json { Json }
 import time { Date }
-import ./clock_time { is_near, is_within_following }
+import zone { Zone }
+import ./clock_time { Reading, is_near, is_within_following }
 import ./gatherings { Id }
 import ./months { Ramadan, Season }
+import ./old_entries
 import ./problems { Problem }
 import ./rules
 
-// The first versions saved only delays, and then funerals too. They wrote none of these fields.
-const later_fields: List<Text> = ["ramadans", "kept_seasons", "is_given", "after"]
-
+// No saved field has a default, since a damaged file that had lost it would then be read as sound.
 pub type Entries {
-  pub readonly moves: Map<Id, List<Move>> = Map(),
-  pub readonly funerals: Map<Date, List<Funeral>> = Map(),
-  pub ramadans: List<Ramadan> = [],
+  pub readonly moves: Map<Id, List<Move>>,
+  pub readonly funerals: Map<Date, List<Funeral>>,
+  pub ramadans: List<Ramadan>,
   // The seasons of gatherings that had already begun when a month's start was changed.
-  pub kept_seasons: Set<(Id, Season)> = Set(),
+  pub kept_seasons: Set<(Id, Season)>,
 }
   claim every id, listed in @moves {
     every move in listed { move.fits(id.date) }
@@ -27,7 +27,31 @@ pub type Entries {
 
 // A change to a gathering's start, and when it was entered. One that staff didn't give came from
 // following: it holds equipment on as a delay does, but gives the gathering no time of its own.
-pub data Move { from: Moment, to: Moment, entered: Moment, is_given: Bool = true }
+pub data Move {
+  from: Moment,
+  to: Moment,
+  entered: Moment,
+  is_given: Bool,
+  from_clock: Reading,
+  to_clock: Reading,
+}
+
+pub fn Move.new(local: Zone, from: Moment, to: Moment, entered: Moment, is_given: Bool) -> Move {
+  Move {
+    from,
+    to,
+    entered,
+    is_given,
+    from_clock: Reading(local, from),
+    to_clock: Reading(local, to),
+  }
+}
+
+// `entered` keeps its distance from the old start, so the same equipment is held on.
+fn Move.in_zone(self, local: Zone) -> Move {
+  from = @from_clock.moment_in(local)
+  Move { ..self, from, to: @to_clock.moment_in(local), entered: from + (@entered - @from) }
+}
 
 pub fn Move.fits(self, date: Date) -> Bool {
   is_within_following(date, @from)
@@ -37,7 +61,15 @@ pub fn Move.fits(self, date: Date) -> Bool {
 // A canceled funeral stays listed, so that its name and its announcements aren't taken for
 // another's. If it's `after` a prayer, `start` is the time that staff were first told, and counts
 // only if that prayer is no longer held.
-pub data Funeral { name: Text, start: Moment, is_canceled: Bool = false, after: Text? = none }
+pub data Funeral { name: Text, start: Moment, is_canceled: Bool, after: Text?, clock: Reading }
+
+pub fn Funeral.new(local: Zone, name: Text, start: Moment, after: Text?) -> Funeral {
+  Funeral { name, start, is_canceled: false, after, clock: Reading(local, start) }
+}
+
+fn Funeral.in_zone(self, local: Zone) -> Funeral {
+  Funeral { ..self, start: @clock.moment_in(local) }
+}
 
 pub fn Funeral.fits(self, date: Date) -> Bool {
   if @after is none { is_near(date, @start) } else { is_within_following(date, @start) }
@@ -45,7 +77,91 @@ pub fn Funeral.fits(self, date: Date) -> Bool {
 
 Entries is Json { is_saved = true }
 
-pub fn Entries.new() -> Entries { Entries {} }
+pub fn Entries.new() -> Entries {
+  Entries { moves: Map(), funerals: Map(), ramadans: [], kept_seasons: Set() }
+}
+
+// Fails if a time is days from the date that it's listed under.
+pub fn Entries.checked(
+  take moves: Map<Id, List<Move>>,
+  take funerals: Map<Date, List<Funeral>>,
+  take ramadans: List<Ramadan>,
+  take kept_seasons: Set<(Id, Season)>,
+) -> Entries {
+  claim if succeeds {
+    identical(result.moves, old moves)
+      and identical(result.funerals, old funerals)
+      and result.ramadans == old ramadans
+      and identical(result.kept_seasons, old kept_seasons)
+  }
+
+  for id, listed in moves {
+    if not listed.all(move => move.fits(id.date)) {
+      fail Problem("a time for {id.name} is days from {id.date}")
+    }
+  }
+
+  for date, listed in funerals {
+    if not listed.all(funeral => funeral.fits(date)) {
+      fail Problem("a time for a funeral is days from {date}")
+    }
+  }
+
+  Entries { moves, funerals, ramadans, kept_seasons }
+}
+
+spec fn are_same_moves(before: [Move], after: [Move], local: Zone) -> Bool {
+  after.size == before.size and every i, move in after {
+    move == Move { ..before[i], from: move.from, to: move.to, entered: move.entered }
+      and move.from_clock.may_mean(local, move.from)
+      and move.to_clock.may_mean(local, move.to)
+  }
+}
+
+spec fn are_same_funerals(before: [Funeral], after: [Funeral], local: Zone) -> Bool {
+  after.size == before.size and every i, funeral in after {
+    funeral == Funeral { ..before[i], start: funeral.start }
+      and funeral.clock.may_mean(local, funeral.start)
+  }
+}
+
+// Puts each time at the moment when this zone's clocks show it.
+pub fn Entries.in_zone(self, local: Zone) -> Entries {
+  claim if succeeds {
+    every id, was in @moves {
+      result.moves.get(id) is some(listed) and are_same_moves(was, listed, local)
+    }
+  }
+
+  claim if succeeds {
+    every date, was in @funerals {
+      result.funerals.get(date) is some(listed) and are_same_funerals(was, listed, local)
+    }
+  }
+
+  claim if succeeds {
+    result.ramadans == @ramadans and identical(result.kept_seasons, @kept_seasons)
+  }
+
+  var moves = Map<Id, List<Move>>(), funerals = Map<Date, List<Funeral>>()
+  for id, listed in @moves {
+    invariant every each, was in @moves {
+      _rest.has(each) or (moves.get(each) is some(done) and are_same_moves(was, done, local))
+    }
+
+    moves[id] = listed.map(move => move.in_zone(local))
+  }
+
+  for date, listed in @funerals {
+    invariant every day, was in @funerals {
+      _rest.has(day) or (funerals.get(day) is some(done) and are_same_funerals(was, done, local))
+    }
+
+    funerals[date] = listed.map(funeral => funeral.in_zone(local))
+  }
+
+  Entries.checked(moves, funerals, @ramadans, @kept_seasons)
+}
 
 // Nothing that staff entered is lost. Each gathering's times are only added to, and each funeral
 // keeps its place, its name and its first time, and stays canceled if it was.
@@ -67,6 +183,11 @@ pub fn Entries.given_time(self, id: Id) -> Moment? {
   claim if result is some(given) { is_near(id.date, given) }
 
   (try @moves.get(id)).last_where(move => move.is_given)?.to
+}
+
+// That time as staff gave it, which the clocks may since have come to skip.
+pub fn Entries.given_clock(self, id: Id) -> Reading? {
+  (try @moves.get(id)).last_where(move => move.is_given)?.to_clock
 }
 
 pub fn Entries.add_move(edit self, id: Id, move: Move) {
@@ -95,10 +216,17 @@ pub fn Entries.funeral_after(self, date: Date, prayer: Str) -> read Funeral? {
 }
 
 // Returns the funeral's name.
-pub fn Entries.add_funeral(edit self, date: Date, start: Moment, after: Text? = none) -> Text {
+pub fn Entries.add_funeral(
+  edit self,
+  local: Zone,
+  date: Date,
+  start: Moment,
+  after: Text? = none,
+) -> Text {
   proved require if after is none { is_near(date, start) } else { is_within_following(date, start) }
   claim @funerals.get(date)
-    == ((old @funerals).get(date) else []) + [Funeral { name: result, start, after }]
+    == ((old @funerals).get(date) else [])
+      + [Funeral { name: result, start, is_canceled: false, after, clock: Reading(local, start) }]
   claim every other: Date {
     other == date or @funerals.get(other) == (old @funerals).get(other)
   }
@@ -107,7 +235,7 @@ pub fn Entries.add_funeral(edit self, date: Date, start: Moment, after: Text? = 
 
   edit listed = @funerals.get_or_insert(date, [])
   name = "{rules.funeral}-{listed.size + 1}"
-  listed.push(Funeral { name, start, after })
+  listed.push(Funeral(local, name, start, after))
   name
 }
 
@@ -148,7 +276,8 @@ pub fn Entries.seasons_of(self, id: Id) -> List<Season> {
   Season.all.filter(season => season.has(id.date, @ramadans) or @kept_seasons.has((id, season)))
 }
 
-pub fn Entries.load(file: Path) -> Entries {
+// An earlier version's times count as entered in the zone `local`.
+pub fn Entries.load(file: Path, local: Zone) -> Entries {
   // What was saved is read back whole, and nothing but a missing file counts as empty.
   claim every io.read(_) returned bytes {
     every written: Entries {
@@ -158,33 +287,15 @@ pub fn Entries.load(file: Path) -> Entries {
 
   claim every io.read(_) failed problem { problem.reason is :missing or fails }
 
-  saved = io.read(file) catch io.Error { reason: :missing, .. } { return Entries {} }
-  decode(saved) catch e { fail Problem("{e}").in_file(file) }
+  saved = io.read(file) catch io.Error { reason: :missing, .. } { return Entries() }
+  decode(saved, local) catch e { fail Problem("{e}").in_file(file) }
 }
 
-fn decode(saved: [u8]) -> Entries {
-  decoded = json.decode_strict<Entries>(saved)
-  check_nothing_is_missing(saved)
-  decoded
-}
-
-// The reader gives a missing field its default, which would drop what staff had entered.
-fn check_nothing_is_missing(saved: [u8]) {
-  whole = json.parse(saved)
-  check_has(whole.root(), ["moves"])
-  if later_fields.any(name => saved.contains("\"{name}\":")) {
-    check_has(whole.root(), ["funerals", "ramadans", "kept_seasons"])
-  }
-
-  funerals = whole.root().get("funerals") else return
-  for date in funerals.entries() {
-    for funeral in date.value.items() { check_has(funeral, ["is_canceled"]) }
-  }
-}
-
-fn check_has(object: json.Node, names: [Str]) {
-  for name in names {
-    if not object.at(name).has_value() { fail object.at(name).error("is needed") }
+fn decode(saved: [u8], local: Zone) -> Entries {
+  json.decode_strict<Entries>(saved) catch e {
+    has_clock_times = saved.contains(`"shown":`) or saved.contains(`"is_repeat":`)
+    if has_clock_times { fail e }
+    old_entries.decode(saved, local)
   }
 }
 

@@ -1,7 +1,8 @@
 // What a restart keeps of staff's changes.
 import server/scenarios { main_host, run_command, set_disk_fault, wait, write_file }
 import ./scenes {
-  accept, commands_run, edit_timetable, plan_for, serve_line, start_at, wait_until, watch_until, with_example,
+  accept, commands_run, edit_timetable, plan_for, serve_line, start_at, wait_until, watch_until,
+  with_example,
 }
 
 with scenarios
@@ -142,9 +143,15 @@ fn with_damage(tree: json.Tree, damage: Damage) -> List<(Text, json.Tree)> {
   found
 }
 
-// A sound file can lack these, since they may have no value, or an earlier version had none. The
-// date is the name of that day's list of funerals.
-const not_always_written: List<Text> = ["after", "eid", "is_given", "2027-03-03"]
+// A sound file can lack the `optional` names. A date is the name of that day's list of funerals.
+fn expect_each_damage_noticed(file: Str, optional: [Str]) {
+  for damage in Damage.all {
+    for (name, damaged) in with_damage(json.parse(saved(file)).tree(), damage) {
+      if damage == :removed and optional.has(name) { continue }
+      expect_no_start(file, damaged.json())
+    }
+  }
+}
 
 test "no field of any saved file can be misspelled, nor be missing if it's always written" {
   with_example(() => {
@@ -160,10 +167,20 @@ test "no field of any saved file can be misspelled, nor be missing if it's alway
     expect saved("state/announced.json").contains("silence-phones")
 
     file = "state/{each("entries", "announced", "timetable")}.json"
-    damage = each(Damage.all)
-    for (name, damaged) in with_damage(json.parse(saved(file)).tree(), damage) {
-      if damage == :removed and not_always_written.has(name) { continue }
-      expect_no_start(file, damaged.json())
+    expect_each_damage_noticed(file, optional: ["after", "eid", "2027-03-03"])
+  })
+}
+
+test "nor can one of the last version's file, which has no clock times" {
+  with_example(() => {
+    file = "state/entries.json"
+    start_at("2027-03-03T10:00")
+    stop(:cleanly)
+    write_file(file, scenes.entries_without_clock_times)
+    expect_each_damage_noticed(file, optional: ["after", "is_given", "2027-03-28", "2027-03-29"])
+    expect_no_start(file, saved(file).replace(`"ramadans":[]`, `"ramadans":null`))
+    for clock in ["14:00", "18:45"] {
+      expect_no_start(file, saved(file).replace("29T{clock}", "09T{clock}"))
     }
   })
 }

@@ -12,6 +12,9 @@ pub const example_timetable: [u8] = embed "../example/timetable.csv"
 pub const phones = "Please silence your phones."
 pub const serve_line = "serve rules.json times.csv --state state"
 
+// The requests of time_zone.tests' first test, as an earlier version saved them under UTC.
+pub const entries_without_clock_times: [u8] = embed "../test/entries_without_clock_times.json"
+
 with scenarios
 
 pub fn with_example(scene: fn()) {

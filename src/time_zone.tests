@@ -63,14 +63,11 @@ test "staff's times keep their date and clock time when the zone is corrected" {
   })
 }
 
-// The same requests under UTC, as the last version that saved no clock times wrote them.
-const without_clock_times: [u8] = embed "../test/entries_without_clock_times.json"
-
 test "an earlier version's times count as entered in the zone of the first start on them" {
   with_example(() => {
     set_zone("UTC")
     write_file("times.csv", summer_timetable)
-    write_file("state/entries.json", without_clock_times)
+    write_file("state/entries.json", scenes.entries_without_clock_times)
     start_at("2027-03-03T10:00")
     expect_summer_times("01:30")
     restart_in("Europe/London")
