@@ -13,6 +13,9 @@ today = datetime.datetime.now(datetime.timezone.utc).date()
 dates = [str(today + datetime.timedelta(days=n)) for n in range(-50 * 365, 5)]
 prayers = ["fajr", "dhuhr", "asr", "maghrib", "isha"]
 
+# This isn't under way during the run, which would be another reason to refuse a reload.
+funeral_time = "14:00" if time.gmtime().tm_hour < 12 else "10:00"
+
 # Whatever the time is, this is due for some prayer.
 call = {"command": ["touch", "heard"], "when": {"before": 1440}, "max_wait": 1440, "routine": False}
 kinds = {name: {"lasts": 10} for name in prayers + ["funeral"]}
@@ -54,7 +57,7 @@ try:
 
     # A new funeral on every date is the most that a reload can have to check.
     began = time.monotonic()
-    rows = rows.replace("\n", ",14:00\n")
+    rows = rows.replace("\n", f",{funeral_time}\n")
     pathlib.Path("times.csv").write_text(f"{header},funeral\n{rows}")
     assert "FUNERAL" in subprocess.check_output([PROGRAM, "reload"], text=True)
     print(f"reloaded after {time.monotonic() - began:.1f} s")
@@ -95,5 +98,22 @@ try:
     assert daemon.stdout.readline().startswith("Warning: running on the previous timetable")
     assert "FUNERAL" in subprocess.check_output([PROGRAM, "day"], text=True)
     print(f"started on the previous timetable after {time.monotonic() - began:.1f} s")
+
+    # Every past date has to be looked at, before one is found that still needs the column.
+    began = time.monotonic()
+    pathlib.Path("times.csv").write_text(f"{header}\n{rows}".replace(f",{funeral_time}\n", "\n"))
+    reply = subprocess.run([PROGRAM, "reload"], capture_output=True, text=True)
+    assert reply.returncode == 1 and "no column for funeral" in reply.stderr, reply
+    print(f"refused a lost column after {time.monotonic() - began:.1f} s")
+
+    daemon.terminate()
+    assert daemon.wait(20) == 0
+    pathlib.Path("rules.json").write_text(json.dumps({**rules, "time_zone": "Asia/Kathmandu"}))
+    began = time.monotonic()
+    daemon = subprocess.Popen(words, stdout=subprocess.PIPE, text=True)
+    daemon.stdout.readline()
+    last = subprocess.check_output([PROGRAM, "day", "--date", dates[-1]], text=True)
+    assert "21:00  ISHA, moved from 20:00" in last, last
+    print(f"started in another time zone after {time.monotonic() - began:.1f} s")
 finally:
     daemon.kill()
