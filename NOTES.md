@@ -1,11 +1,14 @@
 # Notes
 
 ## Open questions
-None.
+- **Should two funerals that a change of time zone puts at one time become one prayer?** Funerals at
+  01:15 and 01:30 are both at 02:00 if the new zone skips that hour. They stay two, and each is
+  announced once, so that each has its own time again in a zone that shows it. Staff can cancel one.
 
 ## Rules that must always hold
 1. Every prayer time is one that the mosque entered, in its timetable or through its staff, or comes
-   from one by the mosque's own lengths and gaps alone.
+   from one by the mosque's own lengths and gaps alone. If a corrected time zone skips one of
+   staff's, it's the first minute after the skip.
 2. Ramadan begins only on a date that staff confirmed.
 3. A routine announcement never begins within a protected prayer period, even if staff ask for it.
 4. Equipment stays on while any gathering needs it.
@@ -100,8 +103,6 @@ None.
   file or no previous timetable, the daemon runs with no warning, and tries to save it each minute.
 - A timetable is refused if the clocks skip one of its times. A time that the clocks show twice
   means the first.
-- A change of time zone is never refused for staff's times. Two funerals in an hour that the new
-  zone skips end up at one time, and each is announced.
 - A delay that held equipment on still does in a new zone, from the clock time that it came on.
 - Nothing runs for a date that the timetable lacks, apart from funerals.
 - The daemon won't start if a file in its state folder is damaged. That includes its copy of the

@@ -1,5 +1,8 @@
 # Reviews
 
+Since these were written, bugs 1, 3 and 4 have been fixed, and so have two of the gaps: a file
+that's refused at a start, and one that lacks a column. The other findings stay as they are.
+
 ## 2027-01-08, at 1eb4f30
 
 Tried on the built program: timetables that were cut short, doubled, piped in, replaced or reached
