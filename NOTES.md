@@ -1,36 +1,28 @@
 # Notes
 
-## Open questions
-- **Should two funerals that a change of time zone puts at one time become one prayer?** Funerals at
-  01:15 and 01:30 are both at 02:00 if the new zone skips that hour. They stay two, and each is
-  announced once, so that each has its own time again in a zone that shows it. Staff can cancel one.
+There are no open questions.
 
 ## Rules that must always hold
 1. Every prayer time is one that the mosque entered, in its timetable or through its staff, or comes
-   from one by the mosque's own lengths and gaps alone. If a corrected time zone skips one of
-   staff's, it's the first minute after the skip.
+   from one by the mosque's own lengths and gaps alone. One that staff entered stays at that clock
+   time in any zone whose clocks show it, and otherwise is the first minute after the skip.
 2. Ramadan begins only on a date that staff confirmed.
 3. A routine announcement never begins within a protected prayer period, even if staff ask for it.
-4. Equipment stays on while any gathering needs it.
-5. Equipment isn't switched off for a short gap between two gatherings.
-6. No announcement is made twice for one gathering, whatever happens to its time or to the daemon.
-7. A change that staff were told was accepted is never lost.
-8. With the rules unchanged, a restart never puts in force a timetable that a reload would refuse
-   at that moment.
-9. Once staff are told that a reload was accepted, no restart goes back to an older timetable.
-10. No accepted delay puts a day's prayers out of order.
-11. A gathering never starts before the prayer that it follows has ended.
-12. Once a gathering's protected period has begun, no delay, funeral or cancel moves it without
+4. Equipment stays on while any gathering needs it, and through a short gap between two gatherings.
+5. No announcement is made twice for one gathering, whatever happens to its time or to the daemon.
+6. One request plays its announcement once at most, and a refused one plays nothing, then or later.
+7. Two announcements never play at once.
+8. No accepted delay puts a day's prayers out of order.
+9. A gathering never starts before the prayer that it follows has ended.
+10. Once a gathering's protected period has begun, no delay, funeral or cancel moves it without
     naming it.
-13. Two announcements never play at once.
-14. One request plays its announcement once at most, and a refused one plays nothing, then or later.
-15. The daemon never stays on the previous timetable for over a minute while a reload would accept
-    the file, and never takes up a file that a reload would refuse.
-16. No restart brings in a refused change once the disk has worked for a minute with the daemon
+11. A change or a reload that staff were told was accepted is never lost. Short of damage that
+    leaves another valid value, a restart keeps it, or the daemon doesn't start and says why.
+12. No restart brings in a refused change once the disk has worked for a minute with the daemon
     running, or after a clean stop on a working disk.
-17. Short of damage that leaves another valid value, a restart keeps every accepted change, or the
-    daemon doesn't start and says why.
-18. A time that staff entered stays at that clock time, in any zone whose clocks show it.
+13. The daemon never takes up a timetable that a reload would refuse at that moment, even by
+    restarting with the same rules. Nor does it stay on the previous timetable for over a minute
+    while a reload would accept the file.
 
 ## Other rules
 - Equipment that's already on for a gathering when it's delayed stays on, however long the delay.
@@ -103,6 +95,8 @@
   file or no previous timetable, the daemon runs with no warning, and tries to save it each minute.
 - A timetable is refused if the clocks skip one of its times. A time that the clocks show twice
   means the first.
+- Two funerals that a change of time zone puts at one time stay two, and each is announced once.
+  Each has its own time again in a zone that shows it.
 - A delay that held equipment on still does in a new zone, from the clock time that it came on.
 - Nothing runs for a date that the timetable lacks, apart from funerals.
 - The daemon won't start if a file in its state folder is damaged. That includes its copy of the
