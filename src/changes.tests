@@ -1,13 +1,12 @@
 import tasks
-import server/scenarios { main_host, start_command, run_command, set_disk_fault, wait, write_file }
+import server/scenarios { main_host, run_command, set_disk_fault, start_command, wait, write_file }
 import ./samples
 import ./scenes {
-  commands_run, edit_timetable, phones, refused, start_at, times_run, watch_until, with_example,
+  accept, commands_run, edit_timetable, phones, plan, plan_for, refused, start_at, times_run,
+  watch_until, with_example,
 }
 
 with scenarios
-
-fn plan() -> Text { run_command("day").stdout }
 
 // Writes this timetable, with the example's other columns left empty.
 fn write_with_every_column(timetable: Str) {
@@ -32,7 +31,7 @@ test "a long delay at the last minute repeats nothing, and leaves nobody in the 
   with_example(() => {
     start_at("12:56")
     expect commands_run() == ["relay 1 on", "relay 2 on", phones]
-    expect run_command("delay dhuhr 13:10").exit_code == 0
+    accept("delay dhuhr 13:10")
     expect run_command("delay dhuhr 14:30").stdout
       .contains("14:25  (silence-phones for dhuhr was already made)")
     main_host().power_loss()
@@ -46,7 +45,7 @@ test "a long delay at the last minute repeats nothing, and leaves nobody in the 
 test "a prayer that's delayed onto another's announcement is protected from it" {
   with_example(() => {
     start_at("19:15")
-    expect run_command("delay maghrib 19:20").exit_code == 0
+    accept("delay maghrib 19:20")
     wait(1s)
     expect times_run(phones) == 1  // This one is maghrib's. Isha's would be at 19:25.
     expect watch_until("19:45").is_empty()
@@ -105,11 +104,11 @@ test "a delay on a 12-hour clock doesn't leave the real fajr dark" {
 test "a delay may join another prayer but not pass it, by the times in force" {
   with_example(() => {
     start_at("2027-03-03T05:00")
-    expect run_command("delay maghrib 19:30").exit_code == 0
+    accept("delay maghrib 19:30")
     expect run_command("delay maghrib 19:31")
       == refused("maghrib can't be after isha, which is at 19:30")
-    expect run_command("delay isha 20:00").exit_code == 0
-    expect run_command("delay maghrib 19:31").exit_code == 0
+    accept("delay isha 20:00")
+    accept("delay maghrib 19:31")
     expect run_command("delay isha 19:30")
       == refused("isha can't be before maghrib, which is at 19:31")
   })
@@ -125,14 +124,14 @@ test "a jumuah that's out of order is refused, but it may come before dhuhr" {
     edit_timetable(",01:15", ",16:20")
     expect run_command(command) == refused("times.csv: line 6: asr is before jumuah {hint}")
     edit_timetable(",16:20", "13:00,12:45")
-    expect run_command(command).exit_code == 0
+    accept(command)
   })
 }
 
 test "a delay that was saved out of order stands" {
   with_example(() => {
     start_at("05:00")
-    expect run_command("delay fajr 06:40").exit_code == 0
+    accept("delay fajr 06:40")
     main_host().send_sigterm()
     saved = scenarios.read_file("state/entries.json") else panic("it was accepted")
     write_file("state/entries.json", saved.replace("T06:40", "T17:40"))
@@ -147,8 +146,10 @@ test "going back to the timetable's time undoes a delay" {
   with_example(() => {
     start_at("14:00")
     before = plan()
-    expect run_command("delay isha 20:00").exit_code == 0 and plan() != before
-    expect run_command("delay isha 19:30").exit_code == 0 and plan() == before
+    accept("delay isha 20:00")
+    expect plan() != before
+    accept("delay isha 19:30")
+    expect plan() == before
   })
 }
 
@@ -188,10 +189,11 @@ test "a funeral extends the runs, and only its own call is made in a protected p
 test "a funeral can be moved or canceled, and its name isn't used again" {
   with_example(() => {
     start_at("09:00")
-    expect run_command("funeral 14:00").exit_code == 0
+    accept("funeral 14:00")
     expect run_command("delay funeral-1 13:30").stdout
       .contains("13:30  FUNERAL-1, moved from 14:00")
-    expect run_command("cancel funeral-1").exit_code == 0 and not plan().contains("FUNERAL")
+    accept("cancel funeral-1")
+    expect not plan().contains("FUNERAL")
     expect run_command("funeral 14:00").stdout.contains("14:00  FUNERAL-2, protected")
     expect run_command("cancel isha") == refused("staff have added no isha on 2027-03-01")
   })
@@ -200,7 +202,7 @@ test "a funeral can be moved or canceled, and its name isn't used again" {
 test "a funeral that's entered on both sides of midnight is one prayer, and is called once" {
   with_example(() => {
     start_at("23:58")
-    expect run_command("funeral 24:10").exit_code == 0
+    accept("funeral 24:10")
     wait(4m)
     expect run_command("funeral 00:10").stdout
       .starts_with("funeral-1 on 2027-03-01 is already at 24:10\n")
@@ -212,8 +214,8 @@ test "a funeral that's entered on both sides of midnight is one prayer, and is c
 test "just after midnight, the name of last evening's funeral doesn't change today's" {
   with_example(() => {
     start_at("23:58")
-    expect run_command("funeral 24:10").exit_code == 0
-    expect run_command("funeral 14:00 --date 2027-03-02").exit_code == 0
+    accept("funeral 24:10")
+    accept("funeral 14:00 --date 2027-03-02")
     wait(4m)
     expect plan().contains("00:10  FUNERAL-1")
     expect run_command(each("cancel funeral-1", "delay funeral-1 00:20")) == refused(
@@ -226,8 +228,8 @@ test "just after midnight, the name of last evening's funeral doesn't change tod
 test "moving a funeral to another's time doesn't repeat that prayer's announcements" {
   with_example(() => {
     start_at("13:54")
-    expect run_command("funeral 14:00").exit_code == 0
-    expect run_command("funeral 15:00").exit_code == 0
+    accept("funeral 14:00")
+    accept("funeral 15:00")
     expect watch_until("13:56") == ["13:55 {phones}"]
     expect run_command("delay funeral-2 14:00") == refused(
       "funeral-1 on 2027-03-01 is at that time, "
@@ -241,7 +243,7 @@ test "moving a funeral to another's time doesn't repeat that prayer's announceme
 test "a funeral that's entered by staff and then in the timetable is announced once" {
   with_example(() => {
     start_at("2027-03-03T09:00")
-    expect run_command("funeral 14:00").exit_code == 0
+    accept("funeral 14:00")
     write_file("times.csv", scenes.example_timetable.replace("\n", ",\n"))
     edit_timetable("taraweeh,", "taraweeh,funeral")
     edit_timetable("17:52,19:30,20:00,", "17:52,19:30,20:00,14:00")
@@ -249,8 +251,8 @@ test "a funeral that's entered by staff and then in the timetable is announced o
       "the new timetable's funeral on 2027-03-03 is at the time of another, "
         + "so cancel funeral-1 on 2027-03-03 to hold them together"
     )
-    expect run_command("cancel funeral-1").exit_code == 0
-    expect run_command("reload").exit_code == 0
+    accept("cancel funeral-1")
+    accept("reload")
     expect plan().count("funeral-call") == 1 and plan().contains("13:59  announce funeral-call")
   })
 }
@@ -259,14 +261,14 @@ test "a reload finds two funerals at one time across midnight, after a delay and
   with_example(() => {
     write_file("times.csv", "date\n")
     start_at("09:00")
-    expect run_command("funeral 23:00 --date 2027-04-01").exit_code == 0
-    expect run_command("delay funeral-1 24:10 --date 2027-04-01").exit_code == 0
+    accept("funeral 23:00 --date 2027-04-01")
+    accept("delay funeral-1 24:10 --date 2027-04-01")
     write_file("times.csv", "date,funeral\n2027-04-02,00:10\n")
     expect run_command("reload").stderr.contains("so cancel funeral-1 on 2027-04-01")
     write_file("times.csv", "date,funeral\n2027-04-01,24:20\n2027-04-02,00:20\n")
     expect run_command("reload").stderr.contains("so empty the cell on 2027-04-02")
     write_file("times.csv", "date,funeral\n2027-04-01,23:00\n")
-    expect run_command("reload").exit_code == 0
+    accept("reload")
   })
 }
 
@@ -285,7 +287,7 @@ test "two funerals that were already at one time don't stop a reload" {
 test "a saved time that's days from its date stops the daemon from starting" {
   with_example(() => {
     start_at("09:00")
-    expect run_command(each("funeral 20:00", "delay isha 20:00")).exit_code == 0
+    accept(each("funeral 20:00", "delay isha 20:00"))
     main_host().send_sigterm()
     saved = scenarios.read_file("state/entries.json") else panic("it was accepted")
     write_file("state/entries.json", saved.replace("03-01T20:00", "03-09T20:00"))
@@ -308,7 +310,7 @@ test "Ramadan's gatherings and rules wait for staff to confirm it" {
   with_example(() => {
     start_at("18:00")
     expect not plan().contains("TARAWEEH") and not plan().contains("iftar")
-    expect run_command("ramadan 2027-03-02").exit_code == 0
+    accept("ramadan 2027-03-02")
     main_host().power_loss()
     main_host().start()
     after = plan()
@@ -316,25 +318,25 @@ test "Ramadan's gatherings and rules wait for staff to confirm it" {
     expect tonight.contains("20:00  TARAWEEH") and tonight.contains("21:35  lights off")
     expect not tonight.contains("iftar") and tonight.contains("the eve of Ramadan")
     expect tomorrow.contains("17:20  ventilation on")
-    expect run_command("day --date 2027-03-02").stdout.contains("18:03  announce iftar")
+    expect plan_for("2027-03-02").contains("18:03  announce iftar")
   })
 }
 
 test "confirming Shawwal drops that night's taraweeh, and chooses the day of Eid" {
   with_example(() => {
     start_at("2027-03-08T19:00")
-    expect run_command("ramadan 2027-02-08").exit_code == 0
+    accept("ramadan 2027-02-08")
     expect plan().contains("TARAWEEH") and not plan().contains("EID")
-    expect run_command("shawwal 2027-03-09").exit_code == 0
+    accept("shawwal 2027-03-09")
     expect not plan().contains("TARAWEEH") and plan().contains("08:00  EID")
-    expect not run_command("day --date 2027-03-10").stdout.contains("EID")
+    expect not plan_for("2027-03-10").contains("EID")
   })
 }
 
 test "news of the moon during taraweeh leaves it lit and protected" {
   with_example(() => {
     start_at("2027-03-08T20:45")
-    expect run_command("ramadan 2027-02-08").exit_code == 0
+    accept("ramadan 2027-02-08")
     after = run_command("shawwal 2027-03-09").stdout
     expect after.contains("TARAWEEH began at 20:15") and after.contains("21:50  lights off")
   })
@@ -344,7 +346,7 @@ test "news of the moon spares taraweeh from the first minute of its quiet time" 
   with_example(() => {
     (clock, is_kept) = each(("20:12", false), ("20:13", true))
     start_at("2027-03-08T{clock}")
-    expect run_command("ramadan 2027-02-08").exit_code == 0
+    accept("ramadan 2027-02-08")
     expect run_command("shawwal 2027-03-09").stdout.contains("20:15  TARAWEEH") == is_kept
   })
 }
@@ -369,7 +371,7 @@ test "next month's timetable doesn't put the lights out on people who are leavin
     wait(1s)
     expect times_run("relay 1 off") == 0
     expect watch_until("20:05") == ["19:55 relay 2 off", "20:05 relay 1 off"]
-    expect run_command("reload").exit_code == 0
+    accept("reload")
   })
 }
 
@@ -388,7 +390,7 @@ test "a timetable that's loaded early doesn't put the lights out on people who a
 
     expect watch_until("2027-03-03T20:10").filter(line => line.ends_with("off"))
       == ["19:55 relay 2 off", "20:05 relay 1 off"]
-    expect run_command("reload").exit_code == 0
+    accept("reload")
   })
 }
 
@@ -397,8 +399,8 @@ test "a row is needed from 24 hours before its gathering's start, as staff last 
     (clock, exit_code) = each(("02T00:29", 0), ("02T00:30", 1), ("03T00:10", 1), ("03T01:05", 0))
     write_file("times.csv", "date,isha\n2027-03-02,19:30\n")
     start_at("2027-03-01T09:00")
-    expect run_command("delay isha 24:30 --date 2027-03-02").exit_code == 0
-    expect run_command("funeral 14:00 --date 2027-03-02").exit_code == 0  // This needs no row.
+    accept("delay isha 24:30 --date 2027-03-02")
+    accept("funeral 14:00 --date 2027-03-02")  // This needs no row.
     scenes.set_clock("2027-03-{clock}")
     write_file("times.csv", "date,isha\n2027-03-03,19:30\n")
     expect run_command("reload").exit_code == exit_code
@@ -431,7 +433,7 @@ test "a timetable that has lost its isha column doesn't take tonight's isha with
   with_example(() => {
     reason = no_column("isha", "2027-03-03")
     start_at("2027-03-03T14:00")
-    expect run_command("delay isha 20:00").exit_code == 0
+    accept("delay isha 20:00")
     drop_columns(["isha"])
     expect run_command("reload") == refused(reason)
     expect plan().contains("20:00  ISHA")
@@ -447,17 +449,18 @@ test "a timetable that has lost its isha column doesn't take tonight's isha with
     drop_columns(["isha"])
     rows = scenarios.read_file("times.csv") else panic("it was just written")
     write_file("times.csv", rows.replace("\n", ",\n").replace("taraweeh,", "taraweeh,isha"))
-    expect run_command("reload").exit_code == 0 and not plan().contains("ISHA")
+    accept("reload")
+    expect not plan().contains("ISHA")
   })
 }
 
 test "a column is needed only in its season, and a funeral from staff needs none" {
   with_example(() => {
     start_at("2027-03-03T14:00")
-    expect run_command("funeral 15:00").exit_code == 0
+    accept("funeral 15:00")
     drop_columns(["eid", "taraweeh"])
     if each(false, true) {
-      expect run_command("ramadan 2027-02-08").exit_code == 0
+      accept("ramadan 2027-02-08")
       expect run_command("reload") == refused(no_column("taraweeh", "2027-03-03"))
     } else {
       expect run_command("reload").stdout.contains("15:00  FUNERAL-1")
@@ -469,7 +472,7 @@ test "a column isn't needed once its last gathering is over" {
   with_example(() => {
     start_at("2027-03-06T14:00")
     drop_columns(["jumuah"])
-    expect run_command("reload").exit_code == 0
+    accept("reload")
   })
 }
 
@@ -478,7 +481,7 @@ test "a column is needed until the time that staff last gave, however far ahead 
     name = each("asr", "funeral")
     write_file("times.csv", "date,{name}\n2029-12-01,14:00\n")
     start_at("09:00")
-    expect run_command("delay {name} 16:00 --date 2029-12-01").exit_code == 0
+    accept("delay {name} 16:00 --date 2029-12-01")
     if each(false, true) { scenes.set_clock("2029-12-01T15:00") }
     write_file("times.csv", "date\n2029-12-01\n")
     expect run_command("reload") == refused(no_column(name, "2029-12-01"))
@@ -489,7 +492,7 @@ test "emptying a prayer's cell calls it off, though people may be gathering" {
   with_example(() => {
     start_at("2027-03-03T19:20")
     edit_timetable("17:52,19:30", "17:52,")
-    expect run_command("reload").exit_code == 0
+    accept("reload")
     wait(1s)
     expect commands_run() == ["relay 1 on", "relay 2 on", "relay 1 off", "relay 2 off"]
   })
@@ -498,7 +501,7 @@ test "emptying a prayer's cell calls it off, though people may be gathering" {
 test "a timetable that catches up with a delay is taken up during that prayer" {
   with_example(() => {
     start_at("19:59")
-    expect run_command("delay isha 20:00").exit_code == 0
+    accept("delay isha 20:00")
     write_with_every_column("date,isha\n2027-03-01,20:00\n2027-03-02,\n")
     expect run_command("reload").stdout.contains("20:00  ISHA")
   })
@@ -509,13 +512,9 @@ test "a new timetable is taken up, and repeats nothing that was announced" {
     scenes.set_clock("12:56")
     daemon = start_command(scenes.serve_line)
     wait(1s)
-    expect run_command("delay asr 16:40").exit_code == 0
+    accept("delay asr 16:40")
     write_with_every_column("date,dhuhr,asr\n2027-03-01,13:05,16:20\n2027-03-02,,\n")
-    if each(true, false) {
-      daemon.signal(:hup)
-    } else {
-      expect run_command("reload").exit_code == 0
-    }
+    if each(true, false) { daemon.signal(:hup) } else { accept("reload") }
 
     wait(1s)
     expect plan().contains("13:05  DHUHR") and plan().contains("16:40  ASR")

@@ -1,5 +1,5 @@
 import server/scenarios { main_host, run_command }
-import ./scenes { commands_run, start_at, with_example }
+import ./scenes { accept, commands_run, plan, plan_for, start_at, with_example }
 
 with scenarios
 
@@ -21,14 +21,14 @@ test "day prints what's left to do" {
   with_example(() => {
     expect run_command("day").stderr.starts_with("miqat: can't reach the daemon")
     start_at("13:05")
-    expect run_command("day").stdout.starts_with("""
+    expect plan().starts_with("""
       Monday 1 March 2027
         13:05  lights still on
         13:05  ventilation still on
         13:05  DHUHR began at 13:00, protected 12:58 to 13:13
         13:20  ventilation off
       """)
-    expect run_command("day --date 2027-03-05").stdout.contains("11:45  lights on")
+    expect plan_for("2027-03-05").contains("11:45  lights on")
   })
 }
 
@@ -46,11 +46,11 @@ test "a request with no final newline is answered once the caller has finished" 
     start_at("2027-03-03T09:00")
     expect send_raw([`{"request":"funeral","time":"14:00"}`], then_finishes: true)
       .starts_with(`{"ok":"funeral-1 on 2027-03-03 is at 14:00`)
-    before = run_command("day").stdout
+    before = plan()
     expect before.contains("14:00  FUNERAL-1")
     expect send_raw([`{"request":"fun`], then_finishes: true).starts_with(`{"refused":`)
     expect send_raw([], then_finishes: true) == ""
-    expect run_command("day").stdout == before
+    expect plan() == before
   })
 }
 
@@ -112,7 +112,7 @@ test "whatever a caller sends, finishing gets the reply that a newline does" (
 test "the first and last dates don't stop the daemon" {
   with_example(() => {
     start_at("09:00")
-    expect run_command("day --date {each("0000-01-01", "9999-12-30")}").exit_code == 0
+    accept("day --date {each("0000-01-01", "9999-12-30")}")
     expect run_command("day --date 9999-12-31")
       == scenes.refused("that day ends after the year 9999")
   })

@@ -1,7 +1,8 @@
 import exec { Script }
 import server/scenarios { checkpoint, main_host, run_command, wait }
 import ./scenes {
-  commands_run, refused, serve_line, set_clock, start_at, times_run, watch_until, with_example,
+  commands_run, plan, refused, serve_line, set_clock, start_at, times_run, watch_until,
+  with_example,
 }
 
 fn relays_until(clock: Str) -> List<Text> {
@@ -58,9 +59,9 @@ test "the day ahead warns of equipment that isn't responding" with scenarios {
   with_example(() => {
     Exec.register_once("echo", Script { code: 1 }, ["1", "on"])
     start_at("13:05")
-    expect run_command("day").stdout.starts_with("Warning: the command for lights is failing.\n")
+    expect plan().starts_with("Warning: the command for lights is failing.\n")
     wait(20s)
-    expect run_command("day").stdout.starts_with("Monday")
+    expect plan().starts_with("Monday")
   })
 }
 

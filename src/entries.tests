@@ -1,13 +1,11 @@
 // What a restart keeps of staff's changes.
 import server/scenarios { main_host, run_command, set_disk_fault, wait, write_file }
 import ./scenes {
-  accept, commands_run, edit_timetable, plan_for, serve_line, start_at, wait_until, watch_until,
+  accept, commands_run, edit_timetable, plan, plan_for, start_at, wait_until, watch_until,
   with_example,
 }
 
 with scenarios
-
-fn plan() -> Text { run_command("day").stdout }
 
 type Stop = cleanly | kill | power_cut
 

@@ -4,7 +4,7 @@ import time { Date }
 import zone
 import server/scenarios { main_host, run_command, wait, write_file }
 import ./evening_model { Kind, Message, Model, Month, Prayer, Relay }
-import ./scenes { commands_run, start_at, watch_until, with_example }
+import ./scenes { commands_run, plan, start_at, watch_until, with_example }
 
 with scenarios
 
@@ -236,7 +236,7 @@ fn Play.act(edit self, action: Action) {
 }
 
 fn Play.check_warning(self) {
-  expect run_command("day").stdout.starts_with("Warning: running on the previous timetable: ")
+  expect plan().starts_with("Warning: running on the previous timetable: ")
     == @is_on_previous_timetable
 }
 

@@ -2,15 +2,15 @@
 // 13:00, isha at 19:30 and taraweeh at 20:00.
 import tasks
 import server/scenarios { main_host, run_command, wait, write_file }
-import ./scenes { edit_timetable, refused, start_at, times_run, watch_until, with_example }
+import ./scenes {
+  accept, edit_timetable, plan, plan_for, refused, start_at, times_run, watch_until, with_example,
+}
 
 with scenarios
 
-fn plan() -> Text { run_command("day").stdout }
-
 fn start_in_ramadan(clock: Str) {
   start_at("2027-03-03T{clock}")
-  expect run_command("ramadan 2027-02-08").exit_code == 0
+  accept("ramadan 2027-02-08")
 }
 
 fn edit_rules(from: Str, to: Str) {
@@ -19,24 +19,17 @@ fn edit_rules(from: Str, to: Str) {
   write_file("rules.json", text.replace(from, to))
 }
 
-// The lines that come before the plan in the reply to a request that has to be accepted.
-fn accepted(line: Str) -> List<Text> {
-  answer = run_command(line)
-  expect (line, answer.stderr, answer.exit_code) == (line, "", 0)
-  answer.stdout.cut_text("\n\n").0.lines().map(each => "{each}")
-}
-
 test "taraweeh follows a delayed isha, and comes back with it" {
   with_example(() => {
     start_in_ramadan("09:00")
     before = plan()
-    expect accepted("delay isha 19:40") == ["isha on 2027-03-03 is now at 19:40"]
+    expect accept("delay isha 19:40") == ["isha on 2027-03-03 is now at 19:40"]
     expect plan().contains("20:00  TARAWEEH, protected") and not plan().contains("after isha")
-    expect accepted("delay isha 20:20")
+    expect accept("delay isha 20:20")
       == ["isha on 2027-03-03 is now at 20:20", "taraweeh on 2027-03-03 is now at 20:40"]
     expect plan().contains("20:40  TARAWEEH, after isha, protected 20:38 to 21:55\n")
     expect plan().contains("22:05  ventilation off") and plan().contains("22:15  lights off")
-    expect accepted("delay isha 19:30")[1..] == ["taraweeh on 2027-03-03 is now at 20:00"]
+    expect accept("delay isha 19:30")[1..] == ["taraweeh on 2027-03-03 is now at 20:00"]
     expect plan() == before
   })
 }
@@ -44,13 +37,13 @@ test "taraweeh follows a delayed isha, and comes back with it" {
 test "a follower that's delayed has its own time, and goes on following" {
   with_example(() => {
     start_in_ramadan("09:00")
-    _ = accepted("delay isha 20:20")
+    accept("delay isha 20:20")
     expect run_command("delay taraweeh {each("19:59", "20:39")}")
       == refused("taraweeh waits for isha, so it can't be earlier than 20:40")
-    _ = accepted("delay taraweeh 20:40")
-    _ = accepted("delay isha 20:21")
+    accept("delay taraweeh 20:40")
+    accept("delay isha 20:21")
     expect plan().contains("20:41  TARAWEEH, after isha, protected")
-    expect accepted("delay isha 19:30")[1..] == ["taraweeh on 2027-03-03 is now at 20:40"]
+    expect accept("delay isha 19:30")[1..] == ["taraweeh on 2027-03-03 is now at 20:40"]
     expect plan().contains("20:40  TARAWEEH, moved from 20:00, protected")
   })
 }
@@ -58,19 +51,19 @@ test "a follower that's delayed has its own time, and goes on following" {
 test "a follower needs its cell and its season, and with no isha it has its own time" {
   with_example(() => {
     start_at("2027-03-03T09:00")
-    expect accepted("delay isha 20:20").size == 1 and not plan().contains("TARAWEEH")
+    expect accept("delay isha 20:20").size == 1 and not plan().contains("TARAWEEH")
     expect run_command("ramadan 2027-02-08").stdout.contains("20:40  TARAWEEH, after isha")
     edit_timetable("17:52,19:30,20:00", "17:52,,20:00")
     expect run_command("reload").stdout.contains("20:00  TARAWEEH, protected")
     edit_timetable("17:52,,20:00", "17:52,19:30,")
-    expect accepted("reload").size == 1 and not plan().contains("TARAWEEH")
+    expect accept("reload").size == 1 and not plan().contains("TARAWEEH")
   })
 }
 
 test "a reload can't move a follower that's under way by dropping its prayer" {
   with_example(() => {
     start_in_ramadan("09:00")
-    _ = accepted("delay isha 20:20")
+    accept("delay isha 20:20")
     edit_timetable("17:52,19:30", "17:52,")
     scenes.set_clock("2027-03-03T21:00")
     expect run_command("reload")
@@ -78,7 +71,7 @@ test "a reload can't move a follower that's under way by dropping its prayer" {
     scenes.set_clock("2027-03-03T22:14")
     expect run_command("reload").stderr.contains("taraweeh still needs lights")
     scenes.set_clock("2027-03-03T22:15")
-    _ = accepted("reload")
+    accept("reload")
   })
 }
 
@@ -101,7 +94,7 @@ test "a follower that's moved keeps its equipment on, and isn't announced again"
     )
     start_in_ramadan("19:20")
     expect gallery_until("19:31") == ["19:25 gallery call", "19:30 gallery on"]
-    expect accepted("delay isha 21:00")[1..] == ["taraweeh on 2027-03-03 is now at 21:20"]
+    expect accept("delay isha 21:00")[1..] == ["taraweeh on 2027-03-03 is now at 21:20"]
     expect gallery_until("20:00").is_empty()
     if each(false, true) { restart() }
 
@@ -127,24 +120,24 @@ test "a delay can't move a follower whose protected period has begun" {
     expect run_command("delay isha 20:05") == refused(
       "that would move taraweeh on 2027-03-03 to 20:25, but its protected period has begun"
     )
-    expect plan() == before and run_command("day --date 2027-03-03").stdout.contains("19:30  ISHA")
-    _ = accepted("delay taraweeh 20:30")
-    expect accepted("delay isha 20:05").size == 1 and plan().contains("20:30  TARAWEEH")
+    expect plan() == before and plan_for("2027-03-03").contains("19:30  ISHA")
+    accept("delay taraweeh 20:30")
+    expect accept("delay isha 20:05").size == 1 and plan().contains("20:30  TARAWEEH")
   })
 }
 
 test "a delay can move a follower until its protected period begins" {
   with_example(() => {
     start_in_ramadan("19:57")
-    expect accepted("delay isha 20:05")[1..] == ["taraweeh on 2027-03-03 is now at 20:25"]
+    expect accept("delay isha 20:05")[1..] == ["taraweeh on 2027-03-03 is now at 20:25"]
   })
 }
 
 test "a follower that's moved past midnight is listed as it would be entered" {
   with_example(() => {
     start_in_ramadan("09:00")
-    expect accepted("delay isha 23:50")[1..] == ["taraweeh on 2027-03-03 is now at 24:10"]
-    expect accepted("delay isha 47:59 --date 2027-03-03")[1..]
+    expect accept("delay isha 23:50")[1..] == ["taraweeh on 2027-03-03 is now at 24:10"]
+    expect accept("delay isha 47:59 --date 2027-03-03")[1..]
       == ["taraweeh on 2027-03-03 is now at 48:19"]
   })
 }
@@ -152,8 +145,8 @@ test "a follower that's moved past midnight is listed as it would be entered" {
 test "a follower that was moved and came back has no time of its own" {
   with_example(() => {
     start_in_ramadan("09:00")
-    _ = accepted("delay isha 20:20")
-    _ = accepted("delay isha 19:30")
+    accept("delay isha 20:20")
+    accept("delay isha 19:30")
     edit_timetable("17:52,19:30,20:00", "17:52,19:30,19:55")
     expect run_command("reload").stdout.contains("19:55  TARAWEEH, protected")
   })
@@ -185,16 +178,16 @@ test "preview refuses rules in which the wrong gathering follows or is followed"
 test "a funeral follows its prayer through a restart, and is called once" {
   with_example(() => {
     start_in_ramadan("09:00")
-    expect accepted("funeral --after dhuhr") == ["funeral-1 on 2027-03-03 is at 13:15, after dhuhr"]
+    expect accept("funeral --after dhuhr") == ["funeral-1 on 2027-03-03 is at 13:15, after dhuhr"]
     before = plan()
-    expect accepted("funeral --after dhuhr")
+    expect accept("funeral --after dhuhr")
       == ["funeral-1 on 2027-03-03 is already at 13:15, after dhuhr"]
-    expect accepted("funeral 13:15") == ["funeral-1 on 2027-03-03 is already at 13:15"]
+    expect accept("funeral 13:15") == ["funeral-1 on 2027-03-03 is already at 13:15"]
     expect plan() == before
-    _ = accepted("delay dhuhr 13:20")
+    accept("delay dhuhr 13:20")
     expect plan().contains("13:35  FUNERAL-1, after dhuhr, protected 13:33 to 13:50\n")
     restart()
-    expect accepted("delay dhuhr 13:00")[1..] == ["funeral-1 on 2027-03-03 is now at 13:15"]
+    expect accept("delay dhuhr 13:00")[1..] == ["funeral-1 on 2027-03-03 is now at 13:15"]
     scenes.set_clock("2027-03-03T12:50")
     expect watch_until("2027-03-03T13:50").filter(line => line.contains("funeral"))
       == ["13:14 Please form rows for the funeral prayer."]
@@ -204,32 +197,32 @@ test "a funeral follows its prayer through a restart, and is called once" {
 test "a funeral after isha goes first, and taraweeh waits for it" {
   with_example(() => {
     start_in_ramadan("09:00")
-    expect accepted("funeral --after isha") == [
+    expect accept("funeral --after isha") == [
       "funeral-1 on 2027-03-03 is at 19:50, after isha",
       "taraweeh on 2027-03-03 is now at 20:05",
     ]
     expect run_command("delay funeral-1 19:49")
       == refused("funeral-1 waits for isha, so it can't be earlier than 19:50")
-    expect accepted("delay funeral-1 20:00")[1..] == ["taraweeh on 2027-03-03 is now at 20:15"]
+    expect accept("delay funeral-1 20:00")[1..] == ["taraweeh on 2027-03-03 is now at 20:15"]
     expect plan().contains("20:00  FUNERAL-1, moved from 19:50, protected")
     expect plan().contains("20:15  TARAWEEH, after isha, protected")
     expect run_command("delay taraweeh 20:10")
       == refused("taraweeh waits for funeral-1, so it can't be earlier than 20:15")
-    expect accepted("delay isha 20:00")[1..]
+    expect accept("delay isha 20:00")[1..]
       == ["funeral-1 on 2027-03-03 is now at 20:20", "taraweeh on 2027-03-03 is now at 20:35"]
-    expect accepted("cancel funeral-1")[1..] == ["taraweeh on 2027-03-03 is now at 20:20"]
-    expect accepted("funeral --after isha")[0] == "funeral-2 on 2027-03-03 is at 20:20, after isha"
+    expect accept("cancel funeral-1")[1..] == ["taraweeh on 2027-03-03 is now at 20:20"]
+    expect accept("funeral --after isha")[0] == "funeral-2 on 2027-03-03 is at 20:20, after isha"
   })
 }
 
 test "nothing waits for a funeral that has a clock time, or whose prayer is gone" {
   with_example(() => {
     start_in_ramadan("09:00")
-    expect accepted("funeral 19:55").size == 1 and plan().contains("20:00  TARAWEEH, protected")
-    _ = accepted("funeral --after isha")
-    _ = accepted("delay funeral-2 20:10")
+    expect accept("funeral 19:55").size == 1 and plan().contains("20:00  TARAWEEH, protected")
+    accept("funeral --after isha")
+    accept("delay funeral-2 20:10")
     edit_timetable("17:52,19:30", "17:52,")
-    _ = accepted("reload")
+    accept("reload")
     expect plan().contains("20:00  TARAWEEH, protected") and plan().contains("20:10  FUNERAL-2")
   })
 }
@@ -237,7 +230,7 @@ test "nothing waits for a funeral that has a clock time, or whose prayer is gone
 test "a cancel can't move taraweeh into the past, or once it's protected" {
   with_example(() => {
     start_in_ramadan("09:00")
-    _ = accepted("funeral --after isha")
+    accept("funeral --after isha")
     scenes.set_clock("2027-03-03T20:01")
     before = plan()
     moving = "that would move taraweeh on 2027-03-03 to"
@@ -257,7 +250,7 @@ test "a funeral follows by its own gap, and can't move a gathering that has begu
       "that would move taraweeh on 2027-03-03 to 20:20, but its protected period has begun"
     )
     expect not plan().contains("FUNERAL")
-    expect accepted("funeral --after fajr --date 2027-03-04")
+    expect accept("funeral --after fajr --date 2027-03-04")
       == ["funeral-1 on 2027-03-04 is at 06:15, after fajr"]
   })
 }
@@ -271,7 +264,7 @@ test "a funeral's prayer has to be held and be the nearest, and its time can't h
       .starts_with("miqat: there's no dhuhr on 2027-03-05")
     expect run_command("funeral --after dhuhr")
       == refused("a funeral after dhuhr on 2027-03-03 would be at 13:15, which has passed")
-    expect accepted("funeral --after jumuah --date 2027-03-05")
+    expect accept("funeral --after jumuah --date 2027-03-05")
       == ["funeral-1 on 2027-03-05 is at 13:30, after jumuah"]
     scenes.set_clock("2027-03-03T23:00")
     expect run_command("funeral --after fajr")
@@ -283,8 +276,8 @@ test "a funeral's prayer has to be held and be the nearest, and its time can't h
 test "a funeral stops following a prayer that new rules give a season" {
   with_example(() => {
     start_in_ramadan("09:00")
-    _ = accepted("funeral --after dhuhr")
-    _ = accepted("delay dhuhr 13:20")
+    accept("funeral --after dhuhr")
+    accept("delay dhuhr 13:20")
     edit_rules(`"dhuhr": {`, `"dhuhr": { "season": "ramadan_days",`)
     restart()
     expect plan().contains("13:15  FUNERAL-1, protected")
@@ -295,8 +288,8 @@ test "a funeral stops following a prayer that new rules give a season" {
 test "neither a delay nor a reload moves a funeral to the time of another" {
   with_example(() => {
     start_in_ramadan("09:00")
-    _ = accepted("funeral 13:35")
-    expect accepted("funeral --after dhuhr") == ["funeral-2 on 2027-03-03 is at 13:15, after dhuhr"]
+    accept("funeral 13:35")
+    expect accept("funeral --after dhuhr") == ["funeral-2 on 2027-03-03 is at 13:15, after dhuhr"]
     cure = "so cancel funeral-1 on 2027-03-03 to hold them together"
     expect run_command("delay dhuhr 13:20")
       == refused("that would move funeral-2 on 2027-03-03 to the time of another funeral, {cure}")
@@ -313,7 +306,7 @@ test "neither a delay nor a reload moves a funeral to the time of another" {
 test "a funeral isn't added after a prayer at the time of another" {
   with_example(() => {
     start_in_ramadan("09:00")
-    _ = accepted("funeral 13:15")
+    accept("funeral 13:15")
     expect run_command("funeral --after dhuhr") == refused(
       "funeral-1 on 2027-03-03 is already at that time, "
         + "so cancel funeral-1 on 2027-03-03 first if it's to follow dhuhr"
@@ -325,11 +318,11 @@ test "a funeral isn't moved onto the timetable's, or onto another by losing its 
   with_example(() => {
     write_file("times.csv", "date,isha,funeral\n2027-03-09,23:30,\n2027-03-10,,00:10\n")
     start_in_ramadan("09:00")
-    _ = accepted("funeral --after isha --date 2027-03-09")
+    accept("funeral --after isha --date 2027-03-09")
     expect run_command("delay isha 23:50 --date 2027-03-09").stderr
       .ends_with("so cancel funeral-1 on 2027-03-09 to hold them together\n")
-    _ = accepted("delay isha 23:40 --date 2027-03-09")
-    expect accepted("funeral 23:50 --date 2027-03-09") == ["funeral-2 on 2027-03-09 is at 23:50"]
+    accept("delay isha 23:40 --date 2027-03-09")
+    expect accept("funeral 23:50 --date 2027-03-09") == ["funeral-2 on 2027-03-09 is at 23:50"]
     write_file("times.csv", "date\n")
     expect run_command("reload").stderr.contains("so cancel funeral-2 on 2027-03-09")
   })
@@ -338,12 +331,12 @@ test "a funeral isn't moved onto the timetable's, or onto another by losing its 
 test "a funeral that's under way doesn't stop a reload that leaves it at its time" {
   with_example(() => {
     start_in_ramadan("09:00")
-    _ = accepted("funeral --after dhuhr")
+    accept("funeral --after dhuhr")
     scenes.set_clock("2027-03-03T13:35")
     edit_timetable("03-03,05:40,,13:00", "03-03,05:40,,13:01")
     expect run_command("reload").stderr.contains("funeral-1 still needs lights")
     edit_timetable("13:01", "")
-    _ = accepted("reload")
+    accept("reload")
   })
 }
 
@@ -351,7 +344,7 @@ test "a funeral that follows past the last date doesn't stop the daemon from sta
   with_example(() => {
     write_file("times.csv", "date,isha\n9999-12-31,23:50\n")
     start_in_ramadan("09:00")
-    _ = accepted("funeral --after isha --date 9999-12-31")
+    accept("funeral --after isha --date 9999-12-31")
     restart()
     expect plan().starts_with("Wednesday")
   })
@@ -375,7 +368,7 @@ test "what was saved before gatherings could follow keeps its meaning" {
       + `[{"name":"funeral-1","start":"2027-03-03T13:15:00Z","is_canceled":false}]}}`
     write_file("state/entries.json", saved)
     start_in_ramadan("09:00")
-    expect accepted("delay dhuhr 13:20").size == 1
+    expect accept("delay dhuhr 13:20").size == 1
     expect plan().contains("13:15  FUNERAL-1, protected")
     expect plan().contains("20:30  TARAWEEH, moved from 20:00")
   })

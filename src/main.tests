@@ -1,9 +1,9 @@
 import server/scenarios { run_command, write_file }
-import ./scenes { refused, with_example }
+import ./scenes { accept, refused, with_example }
 
 test "preview says which file is wrong" with scenarios {
   with_example(() => {
-    expect run_command("preview rules.json times.csv").exit_code == 0
+    accept("preview rules.json times.csv")
     expect run_command("preview x times.csv") == refused(`"x": no such file or folder`)
     write_file("times.csv", "fajr\n")
     expect run_command("preview rules.json times.csv")

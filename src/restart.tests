@@ -3,15 +3,13 @@ import exec { Script }
 import io
 import server/scenarios { checkpoint, main_host, run_command, set_disk_fault, wait, write_file }
 import ./scenes {
-  commands_run, edit_timetable, refused, serve_line, start_again_at, start_at, wait_until,
-  watch_until, with_example,
+  accept, commands_run, edit_timetable, plan, plan_for, refused, serve_line, start_again_at,
+  start_at, wait_until, watch_until, with_example,
 }
 
 with scenarios
 
 const warning = "Warning: running on the previous timetable: "
-
-fn plan() -> Text { run_command("day").stdout }
 
 fn remove_file(path: Path) { main_host().run_function(() => io.remove(path)) }
 
@@ -52,7 +50,7 @@ test "after a power cut, a mistyped or missing timetable leaves the last one in 
     reason = "times.csv: line 5: fajr must be a 24-hour time, such as 06:15 or 19:30"
     start_at("2027-03-03T12:00")
     edit_timetable("03-04,05:40", "03-04,05:50")
-    expect run_command("reload").exit_code == 0
+    accept("reload")
     edit_timetable("05:50", "5.50")
     for clock in ["04:00", "04:10"] {
       main_host().power_loss()
@@ -92,7 +90,7 @@ test "the warning comes first in each plan of the day ahead, until a later start
     lines = plan().lines().map(line => "{line}")
     expect lines[0].starts_with(warning) and lines[1].contains("lights is failing")
     expect run_command("funeral 24:30").stdout.contains("\n\n{warning}")
-    expect run_command("day --date 2027-03-02").stdout.starts_with("Tuesday")
+    expect plan_for("2027-03-02").starts_with("Tuesday")
     expect run_command("reload").exit_code == 1
     since = checkpoint()
     wait(3m)
@@ -144,7 +142,7 @@ test "a damaged copy of the timetable stops the daemon from starting" {
 test "removing a damaged copy lets the daemon start, with what staff had entered" {
   with_example(() => {
     start_at("14:00")
-    expect run_command("delay isha 20:00").exit_code == 0
+    accept("delay isha 20:00")
     main_host().kill()
     write_file("state/timetable.json", `{"text":"date,fajr`)
     expect run_command(serve_line).exit_code == 1

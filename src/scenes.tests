@@ -82,8 +82,12 @@ pub fn refused(message: Str) -> CommandResult {
   CommandResult { exit_code: 1, stderr: "miqat: {message}\n" }
 }
 
+pub fn plan() -> Text { run_command("day").stdout }
 pub fn plan_for(date: Str) -> Text { run_command("day --date {date}").stdout }
 
-pub fn accept(request: Str) {
-  expect (request, run_command(request).stderr) == (request, "")
+// Makes a request that has to be accepted, and returns the reply's lines that come before the plan.
+pub fn accept(request: Str) -> ignorable List<Text> {
+  answer = run_command(request)
+  expect (request, answer.stderr, answer.exit_code) == (request, "", 0)
+  answer.stdout.cut_text("\n\n").0.lines().map(line => "{line}")
 }

@@ -1,6 +1,6 @@
 // What becomes of staff's times when the rules' time zone is corrected.
 import io
-import server/scenarios { main_host, run_command, wait, write_file }
+import server/scenarios { main_host, wait, write_file }
 import ./scenes {
   accept, commands_run, phones, plan_for, start_at, times_run, watch_until, with_example,
 }
