@@ -1,7 +1,7 @@
 import exec { Script }
-import server/scenarios { checkpoint, main_host, run_command, set_disk_fault, wait, write_file }
+import server/scenarios { checkpoint, run_command, set_disk_fault, wait, write_file }
 import ./scenes {
-  example_rules, phones, refused, serve_line, set_clock, start_at, times_run, watch_until,
+  edit_file, phones, refused, restart, serve_line, set_clock, start_at, times_run, watch_until,
   with_example,
 }
 
@@ -23,7 +23,7 @@ test "an announcement waits for the prayer before it, and is told its gathering"
 
 test "one that's queued behind a long announcement doesn't begin during the prayer" {
   with_example(() => {
-    write_file("rules.json", example_rules.replace(`{ "after": 5 }`, `{ "before": 5 }`))
+    edit_file("rules.json", `{ "after": 5 }`, `{ "before": 5 }`)
     length = each(2m, 4m)
     Exec.register("echo", Script { steps: [:sleep(length)] }, [phones])
     start_at("19:24")
@@ -46,9 +46,7 @@ test "whatever fails, an announcement is made at most once" {
     start_at("12:54")
     wait(57s)
     simulate(() => wait(5s))
-    main_host().power_loss()
-    main_host().start()
-    wait(90s)
+    restart(:power_cut, and_then: 90s)
     expect times_run(phones) <= 1
   })
 }

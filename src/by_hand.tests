@@ -7,7 +7,7 @@ import server/scenarios {
   write_file,
 }
 import ./scenes {
-  commands_run, example_rules, phones, refused, serve_line, set_clock, start_at, wait_until,
+  commands_run, edit_file, phones, refused, restart, serve_line, set_clock, start_at, wait_until,
   with_example,
 }
 
@@ -111,7 +111,7 @@ test "a routine one is refused in a protected period, or on its very edge" {
 
 test "one that never ends is stopped at its timeout" {
   with_example(() => {
-    write_file("rules.json", example_rules.replace(`"max_wait": 15`, `"timeout_seconds": 5`))
+    edit_file("rules.json", `"max_wait": 15`, `"timeout_seconds": 5`)
     make_last(quietly, 24h)
     start_at("2027-03-03T10:00")
     since = checkpoint()
@@ -146,8 +146,7 @@ test "a restart doesn't play it again" {
     make_last(quietly, each(0s, 90s))
     start_at("2027-03-03T10:00")
     play("leave-quietly")
-    main_host().kill()
-    main_host().start()
+    restart(:kill)
     wait_until("2027-03-03T12:54", 59s)
     expect heard() == [quietly]
     wait(2s)

@@ -1,9 +1,9 @@
 import tasks
-import server/scenarios { main_host, run_command, set_disk_fault, start_command, wait, write_file }
+import server/scenarios { run_command, set_disk_fault, start_command, wait, write_file }
 import ./samples
 import ./scenes {
-  accept, commands_run, edit_timetable, phones, plan, plan_for, refused, start_at, times_run,
-  watch_until, with_example,
+  accept, commands_run, edit_file, phones, plan, plan_for, refused, restart, start_again, start_at,
+  stop, text_of, times_run, watch_until, with_example,
 }
 
 with scenarios
@@ -11,7 +11,7 @@ with scenarios
 // Writes this timetable, with the example's other columns left empty.
 fn write_with_every_column(timetable: Str) {
   (header, some(rows)) = timetable.cut('\n') else panic("it has a header")
-  all = scenes.example_timetable.cut('\n').0.utf8_lossy()
+  all = samples.example_timetable.cut('\n').0.utf8_lossy()
   others = all.split(',').filter(name => not header.contains(name))
   padded = rows.replace("\n", "{",".repeat(others.size)}\n")
   write_file("times.csv", "{header},{others.join(",")}\n{padded}")
@@ -34,9 +34,7 @@ test "a long delay at the last minute repeats nothing, and leaves nobody in the 
     accept("delay dhuhr 13:10")
     expect run_command("delay dhuhr 14:30").stdout
       .contains("14:25  (silence-phones for dhuhr was already made)")
-    main_host().power_loss()
-    main_host().start()
-    wait(1s)
+    restart(:power_cut)
     expect commands_run()[3..] == ["relay 1 on", "relay 2 on"]
     expect watch_until("14:55") == ["14:50 relay 2 off"]
   })
@@ -119,11 +117,11 @@ test "a jumuah that's out of order is refused, but it may come before dhuhr" {
     start_at("2027-03-03T09:00")
     command = each("preview rules.json times.csv", "reload")
     hint = "(1 pm is 13:00, and midnight is 24:00)"
-    edit_timetable(",12:45", ",01:15")
+    edit_file("times.csv", ",12:45", ",01:15")
     expect run_command(command) == refused("times.csv: line 6: jumuah is before fajr {hint}")
-    edit_timetable(",01:15", ",16:20")
+    edit_file("times.csv", ",01:15", ",16:20")
     expect run_command(command) == refused("times.csv: line 6: asr is before jumuah {hint}")
-    edit_timetable(",16:20", "13:00,12:45")
+    edit_file("times.csv", ",16:20", "13:00,12:45")
     accept(command)
   })
 }
@@ -132,10 +130,10 @@ test "a delay that was saved out of order stands" {
   with_example(() => {
     start_at("05:00")
     accept("delay fajr 06:40")
-    main_host().send_sigterm()
-    saved = scenarios.read_file("state/entries.json") else panic("it was accepted")
+    stop(:cleanly)
+    saved = text_of("state/entries.json")
     write_file("state/entries.json", saved.replace("T06:40", "T17:40"))
-    main_host().start()
+    start_again(and_then: 0s)
     expect run_command("reload").stdout.contains("17:40  FAJR")
     expect run_command("delay isha 20:00").stdout.contains("17:40  FAJR")
     expect run_command("delay fajr 05:45").stdout.contains("05:45  FAJR")
@@ -166,8 +164,7 @@ test "whatever fails, a delay that was accepted is kept" {
   with_example(() => {
     start_at("14:00")
     answer = simulate(() => run_command("delay isha 20:00"))
-    main_host().power_loss()
-    main_host().start()
+    restart(:power_cut, and_then: 0s)
     after = plan()
     expect after.contains("20:00  ISHA")
       or (answer.exit_code != 0 and after.contains("19:30  ISHA"))
@@ -244,9 +241,9 @@ test "a funeral that's entered by staff and then in the timetable is announced o
   with_example(() => {
     start_at("2027-03-03T09:00")
     accept("funeral 14:00")
-    write_file("times.csv", scenes.example_timetable.replace("\n", ",\n"))
-    edit_timetable("taraweeh,", "taraweeh,funeral")
-    edit_timetable("17:52,19:30,20:00,", "17:52,19:30,20:00,14:00")
+    write_file("times.csv", samples.example_timetable.replace("\n", ",\n"))
+    edit_file("times.csv", "taraweeh,", "taraweeh,funeral")
+    edit_file("times.csv", "17:52,19:30,20:00,", "17:52,19:30,20:00,14:00")
     expect run_command("reload") == refused(
       "the new timetable's funeral on 2027-03-03 is at the time of another, "
         + "so cancel funeral-1 on 2027-03-03 to hold them together"
@@ -279,7 +276,7 @@ test "two funerals that were already at one time don't stop a reload" {
       + `[{"name":"funeral-1","start":"2027-03-01T14:00:00Z","is_canceled":false}]}}`
     write_file("state/entries.json", added)
     start_at("09:00")
-    edit_timetable("14:00\n", "14:00\n2027-03-02,14:00\n")
+    edit_file("times.csv", "14:00\n", "14:00\n2027-03-02,14:00\n")
     expect run_command("reload").stdout.count("14:00  FUNERAL") == 2
   })
 }
@@ -288,8 +285,8 @@ test "a saved time that's days from its date stops the daemon from starting" {
   with_example(() => {
     start_at("09:00")
     accept(each("funeral 20:00", "delay isha 20:00"))
-    main_host().send_sigterm()
-    saved = scenarios.read_file("state/entries.json") else panic("it was accepted")
+    stop(:cleanly)
+    saved = text_of("state/entries.json")
     write_file("state/entries.json", saved.replace("03-01T20:00", "03-09T20:00"))
     expect run_command(scenes.serve_line).stderr.starts_with("miqat: state/entries.json: ")
   })
@@ -311,8 +308,7 @@ test "Ramadan's gatherings and rules wait for staff to confirm it" {
     start_at("18:00")
     expect not plan().contains("TARAWEEH") and not plan().contains("iftar")
     accept("ramadan 2027-03-02")
-    main_host().power_loss()
-    main_host().start()
+    restart(:power_cut, and_then: 0s)
     after = plan()
     (tonight, some(tomorrow)) = after.cut_text("2 March 2027, in Ramadan") else panic("no heading")
     expect tonight.contains("20:00  TARAWEEH") and tonight.contains("21:35  lights off")
@@ -354,8 +350,8 @@ test "news of the moon spares taraweeh from the first minute of its quiet time" 
 test "a prayer is under way for a reload from its quiet time before to its quiet time after" {
   with_example(() => {
     (clock, exit_code) = each(("12:57", 0), ("12:58", 1), ("13:12", 1), ("13:13", 0))
-    no_tails = scenes.example_rules.replace(`"after": 20`, `"after": 0`)
-    write_file("rules.json", no_tails.replace(`"after": 10`, `"after": 0`))
+    edit_file("rules.json", `"after": 20`, `"after": 0`)
+    edit_file("rules.json", `"after": 10`, `"after": 0`)
     start_at(clock)
     write_with_every_column("date,dhuhr\n2027-03-01,13:30\n2027-03-02,\n")
     expect run_command("reload").exit_code == exit_code
@@ -379,12 +375,11 @@ test "a timetable that's loaded early doesn't put the lights out on people who a
   with_example(() => {
     reason = "the new timetable has no row for 2027-03-03, whose isha starts within 24 hours"
     start_at("2027-03-03T19:20")
-    rows = scenes.example_timetable.utf8_lossy()
+    rows = samples.example_timetable.utf8_lossy()
     write_file("times.csv", rows.lines().filter(row => row >= "2027-03-04").join("\n"))
     expect run_command("reload") == refused(reason)
     if each(false, true) {
-      main_host().power_loss()
-      main_host().start()
+      restart(:power_cut, and_then: 0s)
       expect plan().starts_with("Warning: running on the previous timetable: {reason}\n")
     }
 
@@ -409,7 +404,7 @@ test "a row is needed from 24 hours before its gathering's start, as staff last 
 
 // Writes the example's timetable without these columns.
 fn drop_columns(names: [Str]) {
-  example = scenes.example_timetable.utf8_lossy()
+  example = samples.example_timetable.utf8_lossy()
   rows = example.lines().map(row => row.split(',').map(cell => "{cell}"))
   var text = ""
   for row in rows {
@@ -437,9 +432,7 @@ test "a timetable that has lost its isha column doesn't take tonight's isha with
     drop_columns(["isha"])
     expect run_command("reload") == refused(reason)
     expect plan().contains("20:00  ISHA")
-    main_host().send_sigterm()
-    main_host().start()
-    wait(2m)
+    restart(:cleanly, and_then: 2m)
     expect plan().starts_with("Warning: running on the previous timetable: {reason}\n")
     expect plan().contains("20:00  ISHA")
 
@@ -447,7 +440,7 @@ test "a timetable that has lost its isha column doesn't take tonight's isha with
     expect run_command("reload") == refused(no_column("jumuah", "2027-03-05"))
 
     drop_columns(["isha"])
-    rows = scenarios.read_file("times.csv") else panic("it was just written")
+    rows = text_of("times.csv")
     write_file("times.csv", rows.replace("\n", ",\n").replace("taraweeh,", "taraweeh,isha"))
     accept("reload")
     expect not plan().contains("ISHA")
@@ -491,7 +484,7 @@ test "a column is needed until the time that staff last gave, however far ahead 
 test "emptying a prayer's cell calls it off, though people may be gathering" {
   with_example(() => {
     start_at("2027-03-03T19:20")
-    edit_timetable("17:52,19:30", "17:52,")
+    edit_file("times.csv", "17:52,19:30", "17:52,")
     accept("reload")
     wait(1s)
     expect commands_run() == ["relay 1 on", "relay 2 on", "relay 1 off", "relay 2 off"]
@@ -554,7 +547,7 @@ test "a request with no date never passes over the nearest funeral of that name"
   now = midnight + 1m * minute
   dates = [samples.today, time.date(midnight)]
   starts = [midnight + 1m * first, midnight + 1m * second]
-  example = rules.Rules.parse(scenes.example_rules)
+  example = rules.Rules.parse(samples.example_rules)
   timetable = Timetable.parse("date\n", example, example.zone())
   var mosque = Mosque { rules: example, zone: example.zone(), timetable }
   for i, date in dates {

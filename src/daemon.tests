@@ -1,7 +1,7 @@
 import exec { Script }
-import server/scenarios { checkpoint, main_host, run_command, wait }
+import server/scenarios { checkpoint, run_command, wait }
 import ./scenes {
-  commands_run, plan, refused, serve_line, set_clock, start_at, times_run, watch_until,
+  commands_run, plan, refused, restart, serve_line, set_clock, start_at, times_run, watch_until,
   with_example,
 }
 
@@ -26,9 +26,7 @@ test "the lights stay on from maghrib to isha, and the ventilation rests" with s
 test "a restart during a prayer switches nothing off" with scenarios {
   with_example(() => {
     start_at("13:05")
-    main_host().send_sigterm()
-    main_host().start()
-    wait(1s)
+    restart(:cleanly)
     expect commands_run() == ["relay 1 on", "relay 2 on", "relay 1 on", "relay 2 on"]
   })
 }

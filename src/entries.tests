@@ -1,29 +1,11 @@
 // What a restart keeps of staff's changes.
 import server/scenarios { main_host, run_command, set_disk_fault, wait, write_file }
 import ./scenes {
-  accept, commands_run, edit_timetable, plan, plan_for, start_at, wait_until, watch_until,
-  with_example,
+  Stop, accept, commands_run, edit_file, plan, plan_for, restart, start_again, start_at, stop,
+  text_of, wait_until, watch_until, with_example,
 }
 
 with scenarios
-
-type Stop = cleanly | kill | power_cut
-
-fn stop(how: Stop) {
-  match how {
-    :cleanly => {
-      main_host().send_sigterm()
-      expect main_host().take_service_exit_codes() == [0]
-    }
-    :kill => main_host().kill()
-    :power_cut => main_host().power_loss()
-  }
-}
-
-fn start_again() {
-  main_host().start()
-  wait(1s)
-}
 
 test "a delay that a failing disk refused doesn't come into force at a restart" {
   with_example(() => {
@@ -36,8 +18,7 @@ test "a delay that a failing disk refused doesn't come into force at a restart" 
     set_disk_fault(:ok)
     how = each(Stop.all)
     if how != :cleanly { wait_until("2027-03-03T14:02") }
-    stop(how)
-    start_again()
+    restart(how)
     expect plan().contains("19:30  ISHA") and plan().contains("16:30  ASR")
     wait_until("2027-03-03T19:56")
     expect watch_until("2027-03-03T20:10").last() == "20:05 relay 1 off"
@@ -58,7 +39,7 @@ test "whatever a failing disk refused, a restart after it recovers keeps the pla
     start_at("2027-03-03T14:00")
     accept("funeral 15:00")
     accept("ramadan 2027-02-03")
-    edit_timetable("17:52,19:30", "17:55,19:30")
+    edit_file("times.csv", "17:52,19:30", "17:55,19:30")
     before = plan_for("2027-03-03")
     set_disk_fault(each(:full, :error_after(0), :error_after(1)))
     expect run_command(request).stderr.contains("couldn't be saved")
@@ -73,8 +54,6 @@ test "whatever a failing disk refused, a restart after it recovers keeps the pla
   })
 }
 
-fn saved(file: Str) -> Text { scenarios.read_file(file) else panic("the daemon wrote it") }
-
 // Returns the plans that show all six.
 fn make_six_changes() -> Text {
   accept("delay isha 21:00")
@@ -87,13 +66,13 @@ fn make_six_changes() -> Text {
 }
 
 fn expect_no_start(file: Str, damaged: Str) {
-  (sound, commands) = (saved(file), commands_run())
+  (sound, commands) = (text_of(file), commands_run())
   write_file(file, damaged)
   since = scenarios.checkpoint()
   start_again()
   expect (damaged, main_host().take_service_exit_codes()) == (damaged, [1])
   expect since.was_logged("miqat: {file}: ")
-  expect saved(file) == damaged and commands_run() == commands
+  expect text_of(file) == damaged and commands_run() == commands
   write_file(file, sound)
 }
 
@@ -104,7 +83,7 @@ test "a damaged name in the saved changes stops the daemon from starting, until 
     before = make_six_changes()
     stop(:cleanly)
     for name in ["moves", "funerals", "ramadans", "eid", "after", "is_canceled"] {
-      expect_no_start(file, saved(file).replace("\"{name}\":", "\"x{name[1..]}\":"))
+      expect_no_start(file, text_of(file).replace("\"{name}\":", "\"x{name[1..]}\":"))
     }
 
     start_again()
@@ -144,7 +123,7 @@ fn with_damage(tree: json.Tree, damage: Damage) -> List<(Text, json.Tree)> {
 // A sound file can lack the `optional` names. A date is the name of that day's list of funerals.
 fn expect_each_damage_noticed(file: Str, optional: [Str]) {
   for damage in Damage.all {
-    for (name, damaged) in with_damage(json.parse(saved(file)).tree(), damage) {
+    for (name, damaged) in with_damage(json.parse(text_of(file)).tree(), damage) {
       if damage == :removed and optional.has(name) { continue }
       expect_no_start(file, damaged.json())
     }
@@ -161,8 +140,8 @@ test "no field of any saved file can be misspelled, nor be missing if it's alway
     scenes.set_clock("2027-03-04T05:35")
     wait(1m)
     stop(:cleanly)
-    expect saved("state/entries.json").contains("ramadan_evenings")
-    expect saved("state/announced.json").contains("silence-phones")
+    expect text_of("state/entries.json").contains("ramadan_evenings")
+    expect text_of("state/announced.json").contains("silence-phones")
 
     file = "state/{each("entries", "announced", "timetable")}.json"
     expect_each_damage_noticed(file, optional: ["after", "eid", "2027-03-03"])
@@ -176,9 +155,9 @@ test "nor can one of the last version's file, which has no clock times" {
     stop(:cleanly)
     write_file(file, scenes.entries_without_clock_times)
     expect_each_damage_noticed(file, optional: ["after", "is_given", "2027-03-28", "2027-03-29"])
-    expect_no_start(file, saved(file).replace(`"ramadans":[]`, `"ramadans":null`))
+    expect_no_start(file, text_of(file).replace(`"ramadans":[]`, `"ramadans":null`))
     for clock in ["14:00", "18:45"] {
-      expect_no_start(file, saved(file).replace("29T{clock}", "09T{clock}"))
+      expect_no_start(file, text_of(file).replace("29T{clock}", "09T{clock}"))
     }
   })
 }

@@ -2,9 +2,9 @@
 // each minute, the commands that it has run have to be just those that the model expects.
 import time { Date }
 import zone
-import server/scenarios { main_host, run_command, wait, write_file }
+import server/scenarios { run_command, wait, write_file }
 import ./evening_model { Kind, Message, Model, Month, Prayer, Relay }
-import ./scenes { commands_run, plan, start_at, watch_until, with_example }
+import ./scenes { commands_run, plan, restart, start_at, watch_until, with_example }
 
 with scenarios
 
@@ -224,8 +224,7 @@ fn Play.act(edit self, action: Action) {
       @by_hand = message
     }
     :power_cut => {
-      main_host().power_loss()
-      main_host().start()
+      restart(:power_cut, and_then: 0s)
       @is_on_previous_timetable = not @take_up_file()
     }
   }

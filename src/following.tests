@@ -1,9 +1,10 @@
 // Each scene is on Wednesday 3 March 2027, in Ramadan, when the example's timetable has dhuhr at
 // 13:00, isha at 19:30 and taraweeh at 20:00.
 import tasks
-import server/scenarios { main_host, run_command, wait, write_file }
+import server/scenarios { run_command, write_file }
 import ./scenes {
-  accept, edit_timetable, plan, plan_for, refused, start_at, times_run, watch_until, with_example,
+  accept, edit_file, plan, plan_for, refused, restart, start_at, times_run, watch_until,
+  with_example,
 }
 
 with scenarios
@@ -11,12 +12,6 @@ with scenarios
 fn start_in_ramadan(clock: Str) {
   start_at("2027-03-03T{clock}")
   accept("ramadan 2027-02-08")
-}
-
-fn edit_rules(from: Str, to: Str) {
-  text = scenarios.read_file("rules.json") else panic("the scene has one")
-  expect text.count(from) == 1
-  write_file("rules.json", text.replace(from, to))
 }
 
 test "taraweeh follows a delayed isha, and comes back with it" {
@@ -53,9 +48,9 @@ test "a follower needs its cell and its season, and with no isha it has its own 
     start_at("2027-03-03T09:00")
     expect accept("delay isha 20:20").size == 1 and not plan().contains("TARAWEEH")
     expect run_command("ramadan 2027-02-08").stdout.contains("20:40  TARAWEEH, after isha")
-    edit_timetable("17:52,19:30,20:00", "17:52,,20:00")
+    edit_file("times.csv", "17:52,19:30,20:00", "17:52,,20:00")
     expect run_command("reload").stdout.contains("20:00  TARAWEEH, protected")
-    edit_timetable("17:52,,20:00", "17:52,19:30,")
+    edit_file("times.csv", "17:52,,20:00", "17:52,19:30,")
     expect accept("reload").size == 1 and not plan().contains("TARAWEEH")
   })
 }
@@ -64,7 +59,7 @@ test "a reload can't move a follower that's under way by dropping its prayer" {
   with_example(() => {
     start_in_ramadan("09:00")
     accept("delay isha 20:20")
-    edit_timetable("17:52,19:30", "17:52,")
+    edit_file("times.csv", "17:52,19:30", "17:52,")
     scenes.set_clock("2027-03-03T21:00")
     expect run_command("reload")
       == refused("taraweeh is under way, and the new timetable moves or removes it")
@@ -77,7 +72,8 @@ test "a reload can't move a follower that's under way by dropping its prayer" {
 
 test "a follower that's moved keeps its equipment on, and isn't announced again" {
   with_example(() => {
-    edit_rules(
+    edit_file(
+      "rules.json",
       `"equipment": {`,
       """
         "equipment": \{ "gallery": \{
@@ -85,7 +81,8 @@ test "a follower that's moved keeps its equipment on, and isn't announced again"
           "needs": [\{ "for": ["taraweeh"], "before": 30 }] },
         """,
     )
-    edit_rules(
+    edit_file(
+      "rules.json",
       `"announcements": {`,
       """
         "announcements": \{ "upstairs": \{
@@ -96,7 +93,7 @@ test "a follower that's moved keeps its equipment on, and isn't announced again"
     expect gallery_until("19:31") == ["19:25 gallery call", "19:30 gallery on"]
     expect accept("delay isha 21:00")[1..] == ["taraweeh on 2027-03-03 is now at 21:20"]
     expect gallery_until("20:00").is_empty()
-    if each(false, true) { restart() }
+    if each(false, true) { restart(:kill) }
 
     expect gallery_until("22:40") == ["22:35 gallery off"]
     expect times_run("gallery off") == 2 and times_run("gallery call") == 1  // A start sent one.
@@ -105,12 +102,6 @@ test "a follower that's moved keeps its equipment on, and isn't announced again"
 
 fn gallery_until(clock: Str) -> List<Text> {
   watch_until("2027-03-03T{clock}").filter(line => line.contains("gallery"))
-}
-
-fn restart() {
-  main_host().kill()
-  main_host().start()
-  wait(1s)
 }
 
 test "a delay can't move a follower whose protected period has begun" {
@@ -147,7 +138,7 @@ test "a follower that was moved and came back has no time of its own" {
     start_in_ramadan("09:00")
     accept("delay isha 20:20")
     accept("delay isha 19:30")
-    edit_timetable("17:52,19:30,20:00", "17:52,19:30,19:55")
+    edit_file("times.csv", "17:52,19:30,20:00", "17:52,19:30,19:55")
     expect run_command("reload").stdout.contains("19:55  TARAWEEH, protected")
   })
 }
@@ -156,7 +147,7 @@ const preview = "preview rules.json times.csv --date 2027-03-03"
 
 test "preview follows by the gap in the rules" {
   with_example(() => {
-    edit_rules(`"season": "ramadan_evenings"`, `"gap": 20`)
+    edit_file("rules.json", `"season": "ramadan_evenings"`, `"gap": 20`)
     expect run_command(preview).stdout.contains("20:05  TARAWEEH, after isha, protected")
   })
 }
@@ -170,7 +161,7 @@ test "preview refuses rules in which the wrong gathering follows or is followed"
       (`"funeral": {`, `"funeral": { "follows": "dhuhr",`),
       (`"isha": {`, `"isha": { "gap": 5,`),
     )
-    edit_rules(from, to)
+    edit_file("rules.json", from, to)
     expect run_command(preview).exit_code == 1
   })
 }
@@ -186,7 +177,7 @@ test "a funeral follows its prayer through a restart, and is called once" {
     expect plan() == before
     accept("delay dhuhr 13:20")
     expect plan().contains("13:35  FUNERAL-1, after dhuhr, protected 13:33 to 13:50\n")
-    restart()
+    restart(:kill)
     expect accept("delay dhuhr 13:00")[1..] == ["funeral-1 on 2027-03-03 is now at 13:15"]
     scenes.set_clock("2027-03-03T12:50")
     expect watch_until("2027-03-03T13:50").filter(line => line.contains("funeral"))
@@ -221,7 +212,7 @@ test "nothing waits for a funeral that has a clock time, or whose prayer is gone
     expect accept("funeral 19:55").size == 1 and plan().contains("20:00  TARAWEEH, protected")
     accept("funeral --after isha")
     accept("delay funeral-2 20:10")
-    edit_timetable("17:52,19:30", "17:52,")
+    edit_file("times.csv", "17:52,19:30", "17:52,")
     accept("reload")
     expect plan().contains("20:00  TARAWEEH, protected") and plan().contains("20:10  FUNERAL-2")
   })
@@ -244,7 +235,7 @@ test "a cancel can't move taraweeh into the past, or once it's protected" {
 
 test "a funeral follows by its own gap, and can't move a gathering that has begun" {
   with_example(() => {
-    edit_rules(`"funeral": {`, `"funeral": { "gap": 20,`)
+    edit_file("rules.json", `"funeral": {`, `"funeral": { "gap": 20,`)
     start_in_ramadan("19:58")
     expect run_command("funeral --after isha") == refused(
       "that would move taraweeh on 2027-03-03 to 20:20, but its protected period has begun"
@@ -278,8 +269,8 @@ test "a funeral stops following a prayer that new rules give a season" {
     start_in_ramadan("09:00")
     accept("funeral --after dhuhr")
     accept("delay dhuhr 13:20")
-    edit_rules(`"dhuhr": {`, `"dhuhr": { "season": "ramadan_days",`)
-    restart()
+    edit_file("rules.json", `"dhuhr": {`, `"dhuhr": { "season": "ramadan_days",`)
+    restart(:kill)
     expect plan().contains("13:15  FUNERAL-1, protected")
     expect run_command("funeral --after dhuhr").stderr.contains("dhuhr can't be followed")
   })
@@ -293,12 +284,12 @@ test "neither a delay nor a reload moves a funeral to the time of another" {
     cure = "so cancel funeral-1 on 2027-03-03 to hold them together"
     expect run_command("delay dhuhr 13:20")
       == refused("that would move funeral-2 on 2027-03-03 to the time of another funeral, {cure}")
-    edit_timetable("03-03,05:40,,13:00", "03-03,05:40,,13:20")
+    edit_file("times.csv", "03-03,05:40,,13:00", "03-03,05:40,,13:20")
     expect run_command("reload")
       == refused("the new timetable's funeral-2 on 2027-03-03 is at the time of another, {cure}")
-    edit_timetable("13:20", "13:30")
+    edit_file("times.csv", "13:20", "13:30")
     expect run_command("reload").stdout.contains("13:45  FUNERAL-2, after dhuhr")
-    edit_timetable("13:30", "")
+    edit_file("times.csv", "13:30", "")
     expect run_command("reload").stdout.contains("13:15  FUNERAL-2, protected")
   })
 }
@@ -333,9 +324,9 @@ test "a funeral that's under way doesn't stop a reload that leaves it at its tim
     start_in_ramadan("09:00")
     accept("funeral --after dhuhr")
     scenes.set_clock("2027-03-03T13:35")
-    edit_timetable("03-03,05:40,,13:00", "03-03,05:40,,13:01")
+    edit_file("times.csv", "03-03,05:40,,13:00", "03-03,05:40,,13:01")
     expect run_command("reload").stderr.contains("funeral-1 still needs lights")
-    edit_timetable("13:01", "")
+    edit_file("times.csv", "13:01", "")
     accept("reload")
   })
 }
@@ -345,7 +336,7 @@ test "a funeral that follows past the last date doesn't stop the daemon from sta
     write_file("times.csv", "date,isha\n9999-12-31,23:50\n")
     start_in_ramadan("09:00")
     accept("funeral --after isha --date 9999-12-31")
-    restart()
+    restart(:kill)
     expect plan().starts_with("Wednesday")
   })
 }

@@ -2,9 +2,10 @@
 import exec { Script }
 import io
 import server/scenarios { checkpoint, main_host, run_command, set_disk_fault, wait, write_file }
+import ./samples
 import ./scenes {
-  accept, commands_run, edit_timetable, plan, plan_for, refused, serve_line, start_again_at,
-  start_at, wait_until, watch_until, with_example,
+  accept, commands_run, edit_file, plan, plan_for, refused, restart, serve_line, set_zone,
+  start_again, start_at, stop, wait_until, watch_until, with_example,
 }
 
 with scenarios
@@ -17,12 +18,12 @@ test "a restart doesn't take up a timetable that drops the prayer under way" {
   with_example(() => {
     reason = "isha is under way, and the new timetable moves or removes it"
     start_at("2027-03-03T19:35")
-    edit_timetable("17:52,19:30", "17:52,")
+    edit_file("times.csv", "17:52,19:30", "17:52,")
     expect run_command("reload") == refused(reason)
-    if each(true, false) { main_host().send_sigterm() } else { main_host().kill() }
+    stop(each(:cleanly, :kill))
 
     since = checkpoint()
-    start_again_at("2027-03-03T19:36")
+    start_again(at: "2027-03-03T19:36")
     expect commands_run()[2..] == ["relay 1 on", "relay 2 on"]
     expect since.was_logged(reason) and since.output().starts_with("{warning}{reason}\n")
     expect plan().starts_with("{warning}{reason}\nWednesday")
@@ -36,9 +37,8 @@ test "an accepted reload drops the warning at once" {
   with_example(() => {
     start_at("2027-03-03T10:00")
     remove_file("times.csv")
-    main_host().kill()
-    start_again_at("2027-03-03T10:01")
-    write_file("times.csv", scenes.example_timetable)
+    restart(:kill, at: "2027-03-03T10:01")
+    write_file("times.csv", samples.example_timetable)
     expect plan().starts_with(warning)
     expect run_command("reload").stdout.starts_with("the timetable was read again\n\nWednesday")
     expect plan().starts_with("Wednesday")
@@ -49,12 +49,11 @@ test "after a power cut, a mistyped or missing timetable leaves the last one in 
   with_example(() => {
     reason = "times.csv: line 5: fajr must be a 24-hour time, such as 06:15 or 19:30"
     start_at("2027-03-03T12:00")
-    edit_timetable("03-04,05:40", "03-04,05:50")
+    edit_file("times.csv", "03-04,05:40", "03-04,05:50")
     accept("reload")
-    edit_timetable("05:50", "5.50")
+    edit_file("times.csv", "05:50", "5.50")
     for clock in ["04:00", "04:10"] {
-      main_host().power_loss()
-      start_again_at("2027-03-04T{clock}")
+      restart(:power_cut, at: "2027-03-04T{clock}")
       expect plan().starts_with("{warning}{reason}\n")
     }
 
@@ -63,8 +62,7 @@ test "after a power cut, a mistyped or missing timetable leaves the last one in 
     expect run_command("serve rules.json times.csv --state new") == refused(reason)
 
     remove_file("times.csv")
-    main_host().power_loss()
-    start_again_at("2027-03-04T05:25")
+    restart(:power_cut, at: "2027-03-04T05:25")
     expect plan().starts_with(warning + `"times.csv": no such file or folder`)
     expect plan().contains("05:50  FAJR")
   })
@@ -73,9 +71,9 @@ test "after a power cut, a mistyped or missing timetable leaves the last one in 
 test "a timetable that's changed while the daemon is stopped is taken up" {
   with_example(() => {
     start_at("2027-03-03T12:00")
-    main_host().send_sigterm()
-    edit_timetable("17:52,19:30", "17:52,19:45")
-    start_again_at("2027-03-03T12:01")
+    stop(:cleanly)
+    edit_file("times.csv", "17:52,19:30", "17:52,19:45")
+    start_again(at: "2027-03-03T12:01")
     expect plan().starts_with("Wednesday") and plan().contains("19:45  ISHA")
   })
 }
@@ -83,10 +81,10 @@ test "a timetable that's changed while the daemon is stopped is taken up" {
 test "the warning comes first in each plan of the day ahead, until a later start accepts the file" {
   with_example(() => {
     start_at("23:50")
-    main_host().kill()
-    edit_timetable("2027-03-02", "\"2027-03-02\nx\"")
+    stop(:kill)
+    edit_file("times.csv", "2027-03-02", "\"2027-03-02\nx\"")
     Exec.register_once("echo", Script { code: 1 }, ["1", "off"])
-    start_again_at("23:58")
+    start_again(at: "23:58")
     lines = plan().lines().map(line => "{line}")
     expect lines[0].starts_with(warning) and lines[1].contains("lights is failing")
     expect run_command("funeral 24:30").stdout.contains("\n\n{warning}")
@@ -96,9 +94,9 @@ test "the warning comes first in each plan of the day ahead, until a later start
     wait(3m)
     expect since.output().starts_with(warning)  // It's printed again at midnight.
 
-    main_host().kill()
-    write_file("times.csv", scenes.example_timetable)
-    start_again_at("2027-03-02T00:05")
+    stop(:kill)
+    write_file("times.csv", samples.example_timetable)
+    start_again(at: "2027-03-02T00:05")
     expect plan().starts_with("Tuesday")
   })
 }
@@ -106,17 +104,17 @@ test "the warning comes first in each plan of the day ahead, until a later start
 test "with no previous timetable that fits the rules, a start goes by the file alone" {
   with_example(() => {
     start_at("19:35")
-    main_host().kill()
+    stop(:kill)
     if each(true, false) {
       remove_file("state/timetable.json")
     } else {
-      write_file("rules.json", scenes.example_rules.replace(`"taraweeh"`, `"qiyam"`))
+      edit_file("rules.json", `"taraweeh"`, `"qiyam"`)
     }
 
     write_file("times.csv", "isha\n")
     expect run_command(serve_line) == refused("times.csv: there's no column named date")
     write_file("times.csv", "date,isha\n2027-03-01,21:00\n")
-    start_again_at("19:36")
+    start_again(at: "19:36")
     expect plan().starts_with("Monday") and plan().contains("21:00  ISHA")
   })
 }
@@ -124,10 +122,10 @@ test "with no previous timetable that fits the rules, a start goes by the file a
 test "the previous timetable's times follow a corrected time zone" {
   with_example(() => {
     start_at("09:00")
-    main_host().kill()
-    write_file("rules.json", scenes.example_rules.replace("London", "Paris"))
+    stop(:kill)
+    set_zone("Europe/Paris")
     remove_file("times.csv")
-    start_again_at("09:01")
+    start_again(at: "09:01")
     expect plan().contains("13:00  DHUHR")
   })
 }
@@ -143,11 +141,11 @@ test "removing a damaged copy lets the daemon start, with what staff had entered
   with_example(() => {
     start_at("14:00")
     accept("delay isha 20:00")
-    main_host().kill()
+    stop(:kill)
     write_file("state/timetable.json", `{"text":"date,fajr`)
     expect run_command(serve_line).exit_code == 1
     remove_file("state/timetable.json")
-    start_again_at("14:05")
+    start_again(at: "14:05")
     expect plan().starts_with("Monday") and plan().contains("20:00  ISHA")
   })
 }
@@ -157,15 +155,13 @@ test "on a full disk, neither a reload nor a start takes up a new timetable" {
     reason = "the new timetable couldn't be saved"
     start_at("14:00")
     set_disk_fault(:full)
-    main_host().kill()
-    start_again_at("14:01")
+    restart(:kill, at: "14:01")
     expect plan().starts_with("Monday")
 
-    edit_timetable("17:48,19:30", "17:48,19:45")
+    edit_file("times.csv", "17:48,19:30", "17:48,19:45")
     expect run_command("reload").stderr.starts_with("miqat: {reason}")
     expect plan().contains("19:30  ISHA")
-    main_host().power_loss()
-    start_again_at("14:02")
+    restart(:power_cut, at: "14:02")
     expect plan().starts_with(warning + reason) and plan().contains("19:30  ISHA")
   })
 }
@@ -179,8 +175,7 @@ test "a first start on a full disk runs, and saves its timetable once there's ro
     set_disk_fault(:ok)
     wait(1m)
     remove_file("times.csv")
-    main_host().power_loss()
-    start_again_at("19:37")
+    restart(:power_cut, at: "19:37")
     expect plan().starts_with(warning) and plan().contains("ISHA began at 19:30")
   })
 }
@@ -188,11 +183,10 @@ test "a first start on a full disk runs, and saves its timetable once there's ro
 test "whatever fails, a restart never goes back from a reload that was accepted" {
   with_example(() => {
     start_at("14:00")
-    edit_timetable("17:48,19:30", "17:48,19:45")
+    edit_file("times.csv", "17:48,19:30", "17:48,19:45")
     answer = simulate(() => run_command("reload"))
     remove_file("times.csv")
-    main_host().power_loss()
-    main_host().start()
+    restart(:power_cut, and_then: 0s)
     after = plan()
     if answer.exit_code == 0 {
       expect after.contains("19:45  ISHA")
@@ -205,15 +199,14 @@ test "whatever fails, a restart never goes back from a reload that was accepted"
 test "whichever write fails, a restart falls back on the timetable that was in force" {
   with_example(() => {
     start_at("14:00")
-    edit_timetable("17:48,19:30", "17:48,19:45")
+    edit_file("times.csv", "17:48,19:30", "17:48,19:45")
     passing = each(0..8)
     main_host().edit_disk(disk => disk.failing_changes = [passing])
     isha = if run_command("reload").exit_code == 0 { "19:45  ISHA" } else { "19:30  ISHA" }
     main_host().edit_disk(disk => disk.failing_changes = [])
     expect plan().contains(isha)
     remove_file("times.csv")
-    main_host().kill()
-    main_host().start()
+    restart(:kill, and_then: 0s)
     expect plan().contains(isha)
   })
 }
@@ -226,10 +219,9 @@ test "a file that's refused at a start is taken up once the last prayer that it 
   with_example(() => {
     no_row = "{warning}the new timetable has no row for 2027-03-10"
     start_at("2027-03-10T10:00")
-    header = scenes.example_timetable.cut('\n').0.utf8_lossy()
+    header = samples.example_timetable.cut('\n').0.utf8_lossy()
     write_file("times.csv", "{header}\n2027-03-11,05:25,,13:00,,16:30,18:06,19:45,\n")
-    main_host().send_sigterm()
-    start_again_at("2027-03-10T11:00")
+    restart(:cleanly, at: "2027-03-10T11:00")
     expect plan().starts_with("{no_row}, whose dhuhr starts")
     expect times_of_commands_until("2027-03-10T14:00") == "12:30 12:50 12:55 13:20 13:30"
     expect plan().starts_with("{no_row}, whose asr starts")
@@ -241,8 +233,7 @@ test "a file that's refused at a start is taken up once the last prayer that it 
 
     if each(false, true) {
       remove_file("times.csv")
-      main_host().power_loss()
-      start_again_at("2027-03-10T23:00")
+      restart(:power_cut, at: "2027-03-10T23:00")
     }
 
     wait_until("2027-03-11T04:50")
@@ -254,21 +245,21 @@ test "a missing file is logged once and taken up when it's back, but no later ed
   with_example(() => {
     start_at("2027-03-03T10:00")
     remove_file("times.csv")
-    main_host().send_sigterm()
+    stop(:cleanly)
     restarted = checkpoint()
-    start_again_at("2027-03-03T10:00")
+    start_again(at: "2027-03-03T10:00")
     wait(10m)
     expect restarted.log_lines().count(line => line.contains("no such file or folder")) == 1
 
     since = checkpoint()
-    write_file("times.csv", scenes.example_timetable.replace("17:52,19:30", "17:52,19:45"))
+    write_file("times.csv", samples.example_timetable.replace("17:52,19:30", "17:52,19:45"))
     wait(1m)
     expect since.output().starts_with("Wednesday") and since.output().count("19:45  ISHA") == 1
     expect since.was_logged("the timetable was read again, and is now in force")
     expect plan().starts_with("Wednesday") and plan().contains("19:45  ISHA")
 
     wait_until("2027-03-03T10:15")
-    edit_timetable("17:52,19:45", "17:52,20:00")
+    edit_file("times.csv", "17:52,19:45", "17:52,20:00")
     wait_until("2027-03-03T11:00")
     expect plan().contains("19:45  ISHA")
   })
@@ -280,10 +271,7 @@ test "a refused reload changes the warning's reason, but never begins the tries"
     start_at("10:00")
     remove_file("times.csv")
     is_warning = each(false, true)
-    if is_warning {
-      main_host().kill()
-      start_again_at("10:01")
-    }
+    if is_warning { restart(:kill, at: "10:01") }
 
     since = checkpoint()
     write_file("times.csv", "isha\n")
@@ -292,7 +280,7 @@ test "a refused reload changes the warning's reason, but never begins the tries"
     wait(2m)
     expect since.log_lines().count(line => line.contains("previous timetable: {reason}"))
       == if is_warning { 1 } else { 0 }
-    write_file("times.csv", scenes.example_timetable.replace("17:48,19:30", "17:48,19:45"))
+    write_file("times.csv", samples.example_timetable.replace("17:48,19:30", "17:48,19:45"))
     wait(1m)
     expect plan().starts_with("Monday") and plan().contains("19:45  ISHA") == is_warning
   })
@@ -301,11 +289,11 @@ test "a refused reload changes the warning's reason, but never begins the tries"
 test "a file that a start couldn't save is taken up once there's room" {
   with_example(() => {
     start_at("14:00")
-    main_host().kill()
-    edit_timetable("17:48,19:30", "17:48,19:45")
+    stop(:kill)
+    edit_file("times.csv", "17:48,19:30", "17:48,19:45")
     set_disk_fault(:full)
     since = checkpoint()
-    start_again_at("14:01")
+    start_again(at: "14:01")
     wait(3m)
     expect plan().starts_with(warning) and plan().contains("19:30  ISHA")
     expect since.log_lines().count(line => line.contains("new timetable couldn't be saved")) == 1

@@ -1,12 +1,12 @@
-const example: [u8] = embed "../example/rules.json"
+import ./samples { example_rules }
 
 fn refusal(was: Str, now: Str) -> Text {
-  _ = Rules.parse(example.replace(was, now)) catch problem { return problem.message }
+  _ = Rules.parse(example_rules.replace(was, now)) catch problem { return problem.message }
   "accepted"
 }
 
 test "the example's rules are read" {
-  rules = Rules.parse(example)
+  rules = Rules.parse(example_rules)
   expect rules.gatherings["jumuah"].lasts == 40
   expect rules.equipment["lights"].needs[1] == Need { kinds: ["jumuah"], before: 60, after: 30 }
   expect rules.announcements["leave-quietly"].when == :after(5)

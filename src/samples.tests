@@ -1,8 +1,11 @@
-// Values for the tests of planning. They're all on one day, in UTC.
+// The example's files, and values for the tests of planning, which are all on one day, in UTC.
 import time { Date }
 import ./gatherings { Gathering, Id }
 import ./periods { Period }
 import ./rules { Kind }
+
+pub const example_rules: [u8] = embed "../example/rules.json"
+pub const example_timetable: [u8] = embed "../example/timetable.csv"
 
 pub const today = Date { year: 2027, month: 3, day: 1 }
 

@@ -6,9 +6,9 @@ import time
 import zone
 import server/scenarios { CommandResult, checkpoint, main_host, move_clock, run_command, wait }
 import ./main
+import ./rules { Rules }
+import ./samples { example_rules, example_timetable }
 
-pub const example_rules: [u8] = embed "../example/rules.json"
-pub const example_timetable: [u8] = embed "../example/timetable.csv"
 pub const phones = "Please silence your phones."
 pub const serve_line = "serve rules.json times.csv --state state"
 
@@ -47,16 +47,41 @@ pub fn start_at(clock: Str) {
   wait(1s)
 }
 
-pub fn start_again_at(clock: Str) {
-  set_clock(clock)
-  main_host().start()
-  wait(1s)
+pub type Stop = cleanly | kill | power_cut
+
+pub fn stop(how: Stop) {
+  match how {
+    :cleanly => {
+      main_host().send_sigterm()
+      expect main_host().take_service_exit_codes() == [0]
+    }
+    :kill => main_host().kill()
+    :power_cut => main_host().power_loss()
+  }
 }
 
-pub fn edit_timetable(from: Str, to: Str) {
-  text = scenarios.read_file("times.csv") else panic("the scene has one")
-  expect text.count(from) == 1
-  scenarios.write_file("times.csv", text.replace(from, to))
+// The wait lets it run its first commands.
+pub fn start_again(at: Str? = none, and_then: Duration = 1s) {
+  if at is some(clock) { set_clock(clock) }
+  main_host().start()
+  wait(and_then)
+}
+
+pub fn restart(how: Stop, at: Str? = none, and_then: Duration = 1s) {
+  stop(how)
+  start_again(at, and_then)
+}
+
+pub fn text_of(file: Str) -> Text { scenarios.read_file(file) else panic("the scene has it") }
+
+// `from` has to be in the file just once.
+pub fn edit_file(file: Str, from: Str, to: Str) {
+  expect (from, text_of(file).count(from)) == (from, 1)
+  scenarios.write_file(file, text_of(file).replace(from, to))
+}
+
+pub fn set_zone(name: Str) {
+  edit_file("rules.json", Rules.parse(text_of("rules.json")).time_zone, name)
 }
 
 // The arguments of each of the example's commands that has been run.

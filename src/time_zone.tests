@@ -1,22 +1,12 @@
 // What becomes of staff's times when the rules' time zone is corrected.
 import io
-import server/scenarios { main_host, wait, write_file }
+import server/scenarios { main_host, write_file }
 import ./scenes {
-  accept, commands_run, phones, plan_for, start_at, times_run, watch_until, with_example,
+  accept, commands_run, edit_file, phones, plan_for, restart, set_zone, start_at, times_run,
+  watch_until, with_example,
 }
 
 with scenarios
-
-fn set_zone(name: Str) {
-  write_file("rules.json", scenes.example_rules.replace("Europe/London", name))
-}
-
-fn restart_in(zone_name: Str) {
-  main_host().send_sigterm()
-  set_zone(zone_name)
-  main_host().start()
-  wait(1s)
-}
 
 // The plan's gatherings, without their protected periods.
 fn gatherings_on(date: Str) -> List<Text> {
@@ -53,12 +43,14 @@ test "staff's times keep their date and clock time when the zone is corrected" {
     accept("funeral 24:10 --date 2027-03-29")
     accept("funeral 01:30 --date 2027-03-28")
     for _ in 0..2 {
-      restart_in("Europe/London")
+      set_zone("Europe/London")
+      restart(:cleanly)
       expect_summer_times("02:00")
     }
 
     accept("funeral 15:00")
-    restart_in("UTC")
+    set_zone("UTC")
+    restart(:cleanly)
     expect_summer_times("01:30")
   })
 }
@@ -70,7 +62,8 @@ test "an earlier version's times count as entered in the zone of the first start
     write_file("state/entries.json", scenes.entries_without_clock_times)
     start_at("2027-03-03T10:00")
     expect_summer_times("01:30")
-    restart_in("Europe/London")
+    set_zone("Europe/London")
+    restart(:cleanly)
     expect_summer_times("02:00")
   })
 }
@@ -80,7 +73,8 @@ test "a time that the new zone's clocks show twice means the first" {
     set_zone("UTC")
     start_at("2027-10-31T00:20")
     accept("funeral 01:30")
-    restart_in("Europe/London")
+    set_zone("Europe/London")
+    restart(:cleanly)
     expect watch_until("2027-10-31T01:40").filter(line => line.contains("rows"))
       == ["00:29 Please form rows for the funeral prayer."]
   })
@@ -92,9 +86,11 @@ test "giving the time that a skipped one had become makes that its clock time" {
     start_at("2027-03-28T00:00")
     accept("funeral 00:30")
     accept("delay funeral-1 01:30")
-    restart_in("Europe/London")
+    set_zone("Europe/London")
+    restart(:cleanly)
     accept("delay funeral-1 02:00")
-    restart_in("UTC")
+    set_zone("UTC")
+    restart(:cleanly)
     expect gatherings_on("2027-03-28") == ["02:00  FUNERAL-1, moved from 00:30"]
   })
 }
@@ -104,9 +100,10 @@ test "a restart leaves a funeral that followed into the repeated hour where it w
     write_file("times.csv", "date,isha\n2027-10-30,25:50\n")
     start_at("2027-10-30T12:00")
     accept("funeral --after isha")
-    scenes.edit_timetable("25:50", "")
+    edit_file("times.csv", "25:50", "")
     accept("reload")
-    restart_in("Europe/London")
+    set_zone("Europe/London")
+    restart(:cleanly)
     scenes.set_clock("2027-10-31T00:00")
     expect watch_until("2027-10-31T01:20").filter(line => line.contains("rows"))
       == ["01:09 Please form rows for the funeral prayer."]
@@ -120,7 +117,8 @@ test "a corrected zone repeats no announcement, and leaves the lights on for tho
     start_at("2027-03-29T20:56")
     accept("delay isha 23:45")
     seen = commands_run().size
-    restart_in("Europe/London")
+    set_zone("Europe/London")
+    restart(:cleanly)
     expect commands_run()[seen..] == ["relay 1 on", "relay 2 on"]
     expect watch_until("2027-03-29T23:25")
       == ["23:05 Please leave quietly.", "23:10 relay 2 off", "23:20 relay 1 off"]
@@ -133,7 +131,8 @@ test "a time at the end of the calendar doesn't stop a start in another zone" {
     start_at("2027-03-03T10:00")
     accept("funeral 23:50 --date 9999-12-31")
     for name in ["Pacific/Pago_Pago", "Pacific/Pago_Pago", "Pacific/Kiritimati", "UTC"] {
-      restart_in(name)
+      set_zone(name)
+      restart(:cleanly)
       accept("day")
     }
   })
@@ -193,13 +192,15 @@ test "through any zones, the plan is as if staff had entered their times in the 
     start_at("2027-03-03T10:00")
     enter(entry, entered, night)
     for place in later {
-      restart_in(place.zone_name)
+      set_zone(place.zone_name)
+      restart(:cleanly)
       accept("ramadan 2027-02-08")  // This saves them again.
     }
 
     kept = plan_for(night.date) + plan_for(night.next_date)
     main_host().run_function(() => io.remove("state/entries.json"))
-    restart_in(last.zone_name)
+    set_zone(last.zone_name)
+    restart(:cleanly)
     enter(entry, first_shown(last, night, entered), night)
     expect kept == plan_for(night.date) + plan_for(night.next_date)
   })

@@ -1,4 +1,4 @@
-const example_rules: [u8] = embed "../example/rules.json"
+import ./samples { example_rules }
 
 fn parsed(text: Str) -> Timetable {
   example = Rules.parse(example_rules)
