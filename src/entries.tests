@@ -148,7 +148,7 @@ test "no field of any saved file can be misspelled, nor be missing if it's alway
   })
 }
 
-test "nor can one of the last version's file, which has no clock times" {
+test "a misspelled or missing field in an earlier version's entries stops a start" {
   with_example(() => {
     file = "state/entries.json"
     start_at("2027-03-03T10:00")

@@ -311,7 +311,7 @@ test "no prayer is interrupted or left in the dark, and nothing is said twice" (
   play(evening, steps)
 }
 
-test "nor is one when a funeral and taraweeh are already waiting for isha" (
+test "any evening matches the model when a funeral and taraweeh are already waiting for isha" (
   evening: Evening,
   steps: Steps,
 ) {
@@ -324,7 +324,7 @@ test "nor is one when a funeral and taraweeh are already waiting for isha" (
   play(evening, opening + steps)
 }
 
-test "nor is one when the daemon has started on the previous timetable" (
+test "any evening matches the model when the daemon has started on the previous timetable" (
   evening: Evening,
   maghrib_later_by: Soon?,
   steps: Steps,
