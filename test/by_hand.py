@@ -1,14 +1,11 @@
 #!/usr/bin/env python3
 """Asks the built daemon for announcements, whose real processes must never overlap."""
 import concurrent.futures
-import json
 import os
 import pathlib
-import subprocess
-import time
 
-PROGRAM = os.environ["PROGRAM"]
-os.environ["MIQAT_SOCKET"] = "socket"
+from harness import ask, kill, start, stop, wait_for, write_files
+
 heard = pathlib.Path("heard")
 log = pathlib.Path("log")
 
@@ -19,24 +16,8 @@ def playing(script, timeout):
     return {"command": ["sh", "-c", line], "when": {"before": 5}, "timeout_seconds": timeout}
 
 
-def ask(*words):
-    return subprocess.run([PROGRAM, *words], capture_output=True, text=True, timeout=40)
-
-
-def wait_for(condition):
-    deadline = time.monotonic() + 20
-    while not condition():
-        assert time.monotonic() < deadline, (heard.read_text(), log.read_text())
-        time.sleep(0.02)
-
-
 def wait_to_hear(*expected):
-    wait_for(lambda: heard.read_text().splitlines() == list(expected))
-
-
-def start():
-    words = [PROGRAM, "serve", "rules.json", "times.csv", "--state", "state"]
-    return subprocess.Popen(words, stdout=subprocess.DEVNULL, stderr=log.open("a"))
+    wait_for(lambda: heard.read_text().splitlines(), list(expected))
 
 
 rules = {
@@ -48,13 +29,12 @@ rules = {
         "brief": playing('echo "for [${MIQAT_GATHERING-unset}]" >> heard', 300),
     },
 }
-pathlib.Path("rules.json").write_text(json.dumps(rules))
-pathlib.Path("times.csv").write_text("date,isha\n")
+write_files(rules, "date,isha\n")
 heard.touch()
 
-daemon = start()
+daemon = start(stderr=log.open("a"))
 try:
-    wait_for(lambda: ask("day").returncode == 0)
+    wait_for(lambda: ask("day").returncode, 0)
     with concurrent.futures.ThreadPoolExecutor(20) as staff:
         replies = list(staff.map(lambda _: ask("announce", "long"), range(20)))
     told = sorted((reply.returncode, reply.stdout + reply.stderr) for reply in replies)
@@ -63,18 +43,17 @@ try:
     wait_for(lambda: f"user {os.getuid()}: playing long" in log.read_text())
 
     # A killed daemon leaves nothing playing, and the next doesn't play it again.
-    daemon.kill()
-    daemon.wait()
-    daemon = start()
-    wait_for(lambda: ask("announce", "stuck").returncode == 0)
+    kill(daemon)
+    daemon = start(stderr=log.open("a"))
+    wait_for(lambda: ask("announce", "stuck").returncode, 0)
 
     # One that's being stopped keeps the loudspeaker until all of it has gone.
-    wait_for(lambda: ask("announce", "brief").returncode == 0)
+    wait_for(lambda: ask("announce", "brief").returncode, 0)
     wait_to_hear("long", "stuck", "for []")
     wait_for(lambda: "the command to announce stuck took too long" in log.read_text())
 
-    daemon.terminate()
-    assert daemon.wait(20) == 0
+    stop(daemon)
     wait_to_hear("long", "stuck", "for []")
 finally:
     daemon.kill()
+    print(log.read_text())

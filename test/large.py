@@ -7,8 +7,8 @@ import pathlib
 import subprocess
 import time
 
-PROGRAM = os.environ["PROGRAM"]
-os.environ["MIQAT_SOCKET"] = "socket"
+from harness import accept, ask, kill, start, stop, wait_for, write_files
+
 today = datetime.datetime.now(datetime.timezone.utc).date()
 dates = [str(today + datetime.timedelta(days=n)) for n in range(-50 * 365, 5)]
 prayers = ["fajr", "dhuhr", "asr", "maghrib", "isha"]
@@ -21,11 +21,10 @@ call = {"command": ["touch", "heard"], "when": {"before": 1440}, "max_wait": 144
 kinds = {name: {"lasts": 10} for name in prayers + ["funeral"]}
 kinds["taraweeh"] = {"lasts": 60, "follows": "isha"}
 rules = {"time_zone": "UTC", "gatherings": kinds, "announcements": {"call": call}}
-pathlib.Path("rules.json").write_text(json.dumps(rules))
 
 header = f"date,{','.join(prayers)},taraweeh"
 rows = "".join(f"{date},05:00,13:00,16:00,18:00,20:00,20:30\n" for date in dates)
-pathlib.Path("times.csv").write_text(f"{header}\n{rows}")
+write_files(rules, f"{header}\n{rows}")
 
 made = [
     {"gathering": {"date": date, "name": name}, "announcement": "call"}
@@ -44,13 +43,10 @@ entries = {"moves": [], "funerals": after_isha, "ramadans": [], "kept_seasons": 
 pathlib.Path("state/entries.json").write_text(json.dumps(entries))
 
 began = time.monotonic()
-words = [PROGRAM, "serve", "rules.json", "times.csv", "--state", "state"]
-daemon = subprocess.Popen(words, stdout=subprocess.DEVNULL)
+daemon = start()
 try:
-    while not os.path.exists("heard"):
-        assert time.monotonic() < began + 40 and daemon.poll() is None
-        time.sleep(0.05)
-    assert "FAJR" in subprocess.check_output([PROGRAM, "day"], text=True)
+    wait_for(lambda: (os.path.exists("heard"), daemon.poll()), (True, None), seconds=40)
+    assert "FAJR" in accept("day")
     print(f"announced and answered after {time.monotonic() - began:.1f} s")
     now_made = json.loads(record.read_text())["made"]
     assert len(now_made) > len(made) and now_made[: len(made)] == made
@@ -59,7 +55,7 @@ try:
     began = time.monotonic()
     rows = rows.replace("\n", f",{funeral_time}\n")
     pathlib.Path("times.csv").write_text(f"{header},funeral\n{rows}")
-    assert "FUNERAL" in subprocess.check_output([PROGRAM, "reload"], text=True)
+    assert "FUNERAL" in accept("reload")
     print(f"reloaded after {time.monotonic() - began:.1f} s")
 
     # A later isha moves every funeral after it, apart from those that could be under way.
@@ -67,8 +63,8 @@ try:
     lines = rows.splitlines(keepends=True)
     rows = "".join(lines[:-7]).replace(",20:00,", ",20:05,") + "".join(lines[-7:])
     pathlib.Path("times.csv").write_text(f"{header},funeral\n{rows}")
-    subprocess.check_output([PROGRAM, "reload"])
-    first = subprocess.check_output([PROGRAM, "day", "--date", dates[0]], text=True)
+    accept("reload")
+    first = accept("day", "--date", dates[0])
     assert "20:20  FUNERAL-1, after isha" in first and "20:35  TARAWEEH, after isha" in first
     print(f"moved the funerals after {time.monotonic() - began:.1f} s")
 
@@ -78,41 +74,38 @@ try:
         (["funeral", "--after", "isha"], "21:30"),
         (["cancel", "funeral-1"], "21:15"),
     ]:
-        reply = subprocess.check_output([PROGRAM, *request, "--date", dates[-1]], text=True)
+        reply = accept(*request, "--date", dates[-1])
         assert f"taraweeh on {dates[-1]} is now at {moved_to}" in reply, reply
     print(f"made three changes after {time.monotonic() - began:.1f} s")
 
     # The planned ones that are due go first.
     began = time.monotonic()
-    request = [PROGRAM, "announce", "call"]
-    while (reply := subprocess.run(request, capture_output=True, text=True)).returncode != 0:
+    while (reply := ask("announce", "call")).returncode != 0:
         assert "is still playing" in reply.stderr and time.monotonic() < began + 40, reply
     assert reply.stdout == "playing call\n"
     print(f"announced by hand after {time.monotonic() - began:.2f} s")
 
-    daemon.kill()
-    daemon.wait()
+    kill(daemon)
     os.remove("times.csv")
     began = time.monotonic()
-    daemon = subprocess.Popen(words, stdout=subprocess.PIPE, text=True)
+    daemon = start(stdout=subprocess.PIPE)
     assert daemon.stdout.readline().startswith("Warning: running on the previous timetable")
-    assert "FUNERAL" in subprocess.check_output([PROGRAM, "day"], text=True)
+    assert "FUNERAL" in accept("day")
     print(f"started on the previous timetable after {time.monotonic() - began:.1f} s")
 
     # Every past date has to be looked at, before one is found that still needs the column.
     began = time.monotonic()
     pathlib.Path("times.csv").write_text(f"{header}\n{rows}".replace(f",{funeral_time}\n", "\n"))
-    reply = subprocess.run([PROGRAM, "reload"], capture_output=True, text=True)
+    reply = ask("reload")
     assert reply.returncode == 1 and "no column for funeral" in reply.stderr, reply
     print(f"refused a lost column after {time.monotonic() - began:.1f} s")
 
-    daemon.terminate()
-    assert daemon.wait(20) == 0
+    stop(daemon)
     pathlib.Path("rules.json").write_text(json.dumps({**rules, "time_zone": "Asia/Kathmandu"}))
     began = time.monotonic()
-    daemon = subprocess.Popen(words, stdout=subprocess.PIPE, text=True)
+    daemon = start(stdout=subprocess.PIPE)
     daemon.stdout.readline()
-    last = subprocess.check_output([PROGRAM, "day", "--date", dates[-1]], text=True)
+    last = accept("day", "--date", dates[-1])
     assert "21:00  ISHA, moved from 20:00" in last, last
     print(f"started in another time zone after {time.monotonic() - began:.1f} s")
 finally:

@@ -9,8 +9,8 @@ import socket
 import subprocess
 import time
 
-PROGRAM = os.environ["PROGRAM"]
-os.environ["MIQAT_SOCKET"] = "socket"
+from harness import SERVE, accept, ask, kill, start, stop, wait_for, write_files
+
 began = datetime.datetime.now(datetime.timezone.utc)
 today = str(began.date())
 events = pathlib.Path("events")
@@ -33,27 +33,13 @@ def noting(text):
     return ["sh", "-c", f'grep -q "{privileges}" /proc/self/status && echo "{text}" >> "$EVENTS"']
 
 
-def ask(*words):
-    return subprocess.run([PROGRAM, *words], capture_output=True, text=True, timeout=40)
-
-
-def accepted(*words):
-    result = ask(*words)
-    assert result.returncode == 0, result
-    return result.stdout
-
-
 def wait_for_events(*expected):
-    deadline = time.monotonic() + 20
-    while sorted(events.read_text().splitlines()) != sorted(expected):
-        assert time.monotonic() < deadline, events.read_text()
-        time.sleep(0.05)
+    wait_for(lambda: sorted(events.read_text().splitlines()), sorted(expected))
 
 
-def start():
-    # Nobody reads its output, which mustn't stop it.
-    words = [PROGRAM, "serve", "rules.json", "times.csv", "--state", "state"]
-    process = subprocess.Popen(words, stdout=subprocess.PIPE)
+def start_unread():
+    """Nobody reads its output, which mustn't stop it."""
+    process = start(stdout=subprocess.PIPE)
     process.stdout.close()
     return process
 
@@ -72,15 +58,14 @@ rules = {
         },
     },
 }
-pathlib.Path("rules.json").write_text(json.dumps(rules))
-pathlib.Path("times.csv").write_text("date,isha\n")
+write_files(rules, "date,isha\n")
 events.touch()
 
-daemon = start()
+daemon = start_unread()
 try:
     wait_for_events("off")
     assert os.stat("socket").st_mode & 0o777 == 0o660
-    assert "another daemon" in ask("serve", "rules.json", "times.csv", "--state", "state").stderr
+    assert "another daemon" in ask(*SERVE).stderr
     assert ask("serve", "rules.json", "times.csv", "--state", "other").returncode == 1
 
     # A caller who says nothing holds up nobody else.
@@ -94,10 +79,10 @@ try:
     brief.shutdown(socket.SHUT_WR)
     assert list(json.load(brief.makefile())) == ["ok"]
 
-    accepted("funeral", in_minutes(20), "--date", today)
+    accept("funeral", in_minutes(20), "--date", today)
     so_far = ["off", "on", f"funeral-1 at {shown_in_minutes(20)}"]
     wait_for_events(*so_far)
-    accepted("cancel", "funeral-1", "--date", today)
+    accept("cancel", "funeral-1", "--date", today)
     wait_for_events(*so_far, "off")
 
     pathlib.Path("times.csv").write_text(f"date,isha\n{today},{in_minutes(15)}\n")
@@ -106,16 +91,14 @@ try:
     wait_for_events(*so_far)
 
     # After a delay and a crash, the lights are set again, and the announcement isn't repeated.
-    accepted("delay", "isha", in_minutes(25), "--date", today)
-    daemon.kill()
-    daemon.wait()
-    daemon = start()
+    accept("delay", "isha", in_minutes(25), "--date", today)
+    kill(daemon)
+    daemon = start_unread()
     wait_for_events(*so_far, "on")
-    assert "ISHA, moved from" in accepted("day")
+    assert "ISHA, moved from" in accept("day")
     time.sleep(0.5)
 
-    daemon.terminate()
-    assert daemon.wait(20) == 0
+    stop(daemon)
     wait_for_events(*so_far, "on")
 finally:
     daemon.kill()

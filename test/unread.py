@@ -3,17 +3,14 @@
 import concurrent.futures
 import datetime
 import itertools
-import json
 import os
 import pathlib
 import pty
 import subprocess
 import tempfile
 import termios
-import time
 
-PROGRAM = os.environ["PROGRAM"]
-os.environ["MIQAT_SOCKET"] = "socket"
+from harness import accept, start, stop, wait_for, write_files
 
 
 def read():
@@ -57,7 +54,6 @@ def relay(position):
 
 
 def check(output, log):
-    pairing = f"output {output.__name__}, log {log.__name__}"
     folder = pathlib.Path(tempfile.mkdtemp(dir="."))
     lights = {"on": relay("on"), "off": relay("off"), "needs": [{"before": 30}]}
     rules = {
@@ -65,27 +61,17 @@ def check(output, log):
         "gatherings": {"funeral": {"lasts": 10}},
         "equipment": {"lights": lights},
     }
-    (folder / "rules.json").write_text(json.dumps(rules))
-    (folder / "times.csv").write_text("date\n")
+    write_files(rules, "date\n", folder)
     events = folder / "events"
     events.touch()
 
-    def wait_for_events(*expected):
-        deadline = time.monotonic() + 20
-        while tuple(seen := events.read_text().split()) != expected:
-            assert time.monotonic() < deadline, f"{pairing}: {seen}"
-            time.sleep(0.05)
-
-    words = [PROGRAM, "serve", "rules.json", "times.csv", "--state", "state"]
-    daemon = subprocess.Popen(words, cwd=folder, stdout=output(), stderr=log())
+    daemon = start(stdout=output(), stderr=log(), folder=folder)
     try:
-        wait_for_events("off")
+        wait_for(events.read_text, "off\n")
         soon = datetime.datetime.now(datetime.timezone.utc) + datetime.timedelta(minutes=20)
-        request = [PROGRAM, "funeral", f"{soon:%H:%M}", "--date", f"{soon:%F}"]
-        subprocess.run(request, cwd=folder, stdout=subprocess.DEVNULL, check=True)
-        wait_for_events("off", "on")
-        daemon.terminate()
-        assert daemon.wait(20) == 0, pairing
+        accept("funeral", f"{soon:%H:%M}", "--date", f"{soon:%F}", folder=folder)
+        wait_for(events.read_text, "off\non\n")
+        stop(daemon)
     finally:
         daemon.kill()
 
@@ -93,5 +79,9 @@ def check(output, log):
 pairs = list(itertools.product([read, stalled, closed, paused, disk_full], repeat=2))
 with concurrent.futures.ThreadPoolExecutor(len(pairs)) as pool:
     checks = [pool.submit(check, output, log) for output, log in pairs]
-failures = [repr(each.exception()) for each in checks if each.exception()]
+failures = [
+    f"output {output.__name__}, log {log.__name__}: {each.exception()!r}"
+    for (output, log), each in zip(pairs, checks)
+    if each.exception()
+]
 assert not failures, "\n".join(failures)
