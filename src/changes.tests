@@ -584,3 +584,71 @@ fn dates_changed(mosque: Mosque, asked: Asked, day: Int, date: Date?, now: Momen
   mosque.entries.funerals.keys()
     .filter(each => gatherings.on_date(after, each) != gatherings.on_date(mosque, each))
 }
+
+test "a missing row is named before a missing column" {
+  with_example(() => {
+    start_at("2027-03-03T14:00")
+    drop_columns(["isha"])
+    edit_file("times.csv", "2027-03-03,05:40,,13:00,,16:15,17:52,20:00\n", "")
+    expect run_command("reload")
+      == refused("the new timetable has no row for 2027-03-03, whose asr starts within 24 hours")
+    drop_columns(["isha"])
+    expect run_command("reload") == refused(no_column("isha", "2027-03-03"))
+  })
+}
+
+test "a funeral can be canceled twice, and can't then be delayed" {
+  with_example(() => {
+    start_at("2027-03-03T14:00")
+    accept("funeral 15:00")
+    for _ in 0..2 {
+      expect accept("cancel funeral-1") == ["funeral-1 on 2027-03-03 is canceled"]
+    }
+
+    expect run_command("delay funeral-1 15:30")
+      == refused("there's no funeral-1 on 2027-03-03, which has fajr, dhuhr, asr, maghrib, isha")
+  })
+}
+
+test "once a reload has left two prayers out of order, a delay is judged by its own prayer" {
+  with_example(() => {
+    start_at("2027-03-03T14:00")
+    accept("delay maghrib 19:30")
+    edit_file("times.csv", "17:52,19:30", "17:52,19:15")
+    accept("reload")
+    accept("delay asr 16:30")
+    expect run_command("delay maghrib 19:20")
+      == refused("maghrib can't be after isha, which is at 19:15")
+    accept("delay maghrib 19:15")
+  })
+}
+
+test "an undone delay hides a later correction of its cell, until staff give the new time" {
+  with_example(() => {
+    start_at("2027-03-03T14:00")
+    accept("delay isha 20:00")
+    accept("delay isha 19:30")
+    edit_file("times.csv", "17:52,19:30", "17:52,20:30")
+    accept("reload")
+    expect plan().contains("19:30  ISHA, protected") and not plan().contains("moved from")
+    expect run_command("delay isha 19:45")
+      == refused("isha can't be earlier than the timetable's 20:30")
+    accept("delay isha 20:30")
+    expect plan().contains("20:30  ISHA, moved from 19:30")
+  })
+}
+
+test "correcting Ramadan drops Eid, until Shawwal is confirmed again" {
+  with_example(() => {
+    start_at("2027-03-03T14:00")
+    accept("ramadan 2027-02-08")
+    accept("shawwal 2027-03-09")
+    accept("ramadan 2027-02-09")
+    expect plan_for("2027-03-09").starts_with("Tuesday 9 March 2027, in Ramadan\n")
+    expect not plan_for("2027-03-09").contains("EID")
+    expect run_command("shawwal 2027-03-08")
+      == refused("no confirmed Ramadan begins 28 to 30 days before 2027-03-08")
+    accept("shawwal 2027-03-10")
+    expect plan_for("2027-03-10").contains("08:00  EID")
+  })
+}

@@ -3,7 +3,7 @@
 import tasks
 import server/scenarios { run_command, write_file }
 import ./scenes {
-  accept, edit_file, plan, plan_for, refused, restart, start_at, times_run, watch_until,
+  accept, edit_file, phones, plan, plan_for, refused, restart, start_at, times_run, watch_until,
   with_example,
 }
 
@@ -362,5 +362,16 @@ test "what was saved before gatherings could follow keeps its meaning" {
     expect accept("delay dhuhr 13:20").size == 1
     expect plan().contains("13:15  FUNERAL-1, protected")
     expect plan().contains("20:30  TARAWEEH, moved from 20:00")
+  })
+}
+
+test "a funeral can follow its prayer into another, and only its call is made there" {
+  with_example(() => {
+    start_at("2027-03-03T14:00")
+    accept("funeral --after asr")
+    expect accept("delay asr 17:45")[1..] == ["funeral-1 on 2027-03-03 is now at 18:00"]
+    expect plan().contains("17:52  MAGHRIB, protected 17:50 to 18:05")
+    expect watch_until("2027-03-03T18:30").filter(line => not line.contains("relay"))
+      == ["17:40 {phones}", "17:59 Please form rows for the funeral prayer."]
   })
 }

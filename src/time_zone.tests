@@ -205,3 +205,23 @@ test "through any zones, the plan is as if staff had entered their times in the 
     expect kept == plan_for(night.date) + plan_for(night.next_date)
   })
 }
+
+test "two funerals in an hour that the new zone skips stay two" {
+  with_example(() => {
+    set_zone("UTC")
+    start_at("2027-03-03T14:00")
+    accept("funeral 01:15 --date 2027-03-28")
+    accept("funeral 01:30 --date 2027-03-28")
+    set_zone("Europe/London")
+    restart(:cleanly)
+    expect gatherings_on("2027-03-28") == ["02:00  FUNERAL-1", "02:00  FUNERAL-2"]
+    for name in ["funeral-1", "funeral-2"] {
+      expect plan_for("2027-03-28").contains("00:59  announce funeral-call for {name}\n")
+    }
+
+    accept("reload")
+    set_zone("UTC")
+    restart(:cleanly)
+    expect gatherings_on("2027-03-28") == ["01:15  FUNERAL-1", "01:30  FUNERAL-2"]
+  })
+}
