@@ -1,11 +1,13 @@
 // Decides whether a change that staff ask for makes sense, and what it does to their entries.
 import time { Date }
-import ./announcements { Cue, is_cue_for, is_protected }
+import ./announcements { Cue, is_cue_for }
 import ./clock_time { ClockTime, is_within_following }
+import ./double_funerals {
+  call_off, doubled_funeral, doubles_no_funeral, funerals_at, hold_together,
+}
 import ./entries { Entries, Move }
-import ./equipment
 import ./following
-import ./gatherings { Gathering, Id, is_held }
+import ./gatherings { Gathering, Id, has_begun, is_held }
 import ./months
 import ./mosque { Mosque }
 import ./periods { Period }
@@ -13,7 +15,6 @@ import ./prayer_order { comes_before, must_precede }
 import ./problems { Problem }
 import ./requests { Cancel, Delay }
 import ./rules
-import ./timetable { Timetable }
 
 // The entries as they'll be once they're saved, and a line for each thing that changed.
 pub data Change { entries: Entries, summary: Text }
@@ -538,10 +539,6 @@ spec fn changes_only_months(before: Entries, after: Entries, date: Date) -> Bool
     }
 }
 
-spec fn has_begun(gathering: Gathering, now: Moment) -> Bool {
-  gathering.start - 1m * gathering.timing.quiet_before <= now
-}
-
 // Each gathering whose protected period has begun is still held at its time, and loses no season,
 // for as long as any rule could be about it.
 spec fn spares_what_has_begun(before: Mosque, after: Entries, now: Moment) -> Bool {
@@ -629,223 +626,6 @@ fn keep_what_has_begun(edit changed: Entries, before: Mosque, now: Moment) {
   }
 }
 
-// People are praying, or have prayed and still need some piece of equipment.
-spec fn is_under_way(mosque: Mosque, gathering: Gathering, now: Moment) -> Bool {
-  is_protected(gathering, now)
-    or (has_begun(gathering, now) and equipment.has_a_need_left(mosque, gathering, now))
-}
-
-// Nobody's prayer is moved or dropped under them.
-spec fn spares_prayers(before: Mosque, after: Mosque, now: Moment) -> Bool {
-  every gathering: Gathering {
-    if is_held(before, gathering) and is_under_way(before, gathering, now) {
-      is_held(after, gathering)
-    }
-  }
-}
-
-// Each gathering from the timetable that starts within 24 hours still has a row for its date.
-spec fn has_rows_for_the_day_ahead(before: Mosque, after: Mosque, now: Moment) -> Bool {
-  every gathering: Gathering {
-    if is_held(before, gathering)
-        and before.timetable.start(gathering.id.date, gathering.id.name) is not none
-        and now <= gathering.start <= now + 24h {
-      after.timetable.days.has(gathering.id.date)
-    }
-  }
-}
-
-// It's a gathering from the timetable, on any date, that's held and has yet to start.
-spec fn is_to_come(mosque: Mosque, gathering: Gathering, now: Moment) -> Bool {
-  is_held(mosque, gathering)
-    and mosque.timetable.start(gathering.id.date, gathering.id.name) is not none
-    and now <= gathering.start
-}
-
-spec fn has_columns_for_what_is_to_come(before: Mosque, after: Mosque, now: Moment) -> Bool {
-  every gathering: Gathering {
-    if is_to_come(before, gathering, now) { after.timetable.columns.has(gathering.id.name) }
-  }
-}
-
-// It's a funeral that's new or has moved, and another is at its time, listed under any date.
-spec fn is_newly_doubled(before: Mosque, after: Mosque, gathering: Gathering) -> Bool {
-  gathering.kind == rules.funeral
-    and is_held(after, gathering)
-    and not is_held(before, gathering)
-    and any other: Gathering {
-      is_held(after, other)
-        and other.kind == rules.funeral
-        and other.start == gathering.start
-        and other.id != gathering.id
-    }
-}
-
-spec fn doubles_none_on(before: Mosque, after: Mosque, date: Date) -> Bool {
-  every gathering: Gathering {
-    if gathering.id.date == date { not is_newly_doubled(before, after, gathering) }
-  }
-}
-
-spec fn doubles_no_funeral(before: Mosque, after: Mosque) -> Bool {
-  every gathering: Gathering { not is_newly_doubled(before, after, gathering) }
-}
-
-pub spec fn may_replace(before: Mosque, after: Mosque, now: Moment) -> Bool {
-  spares_prayers(before, after, now)
-    and has_rows_for_the_day_ahead(before, after, now)
-    and has_columns_for_what_is_to_come(before, after, now)
-    and doubles_no_funeral(before, after)
-}
-
-// Next month's timetable may be put in place of this one's while people are praying.
-pub fn check_new_timetable(mosque: Mosque, proposed: Timetable, now: Moment) {
-  // It has to keep those rules, and nothing else is refused.
-  claim succeeds == may_replace(mosque, Mosque { ..mosque, timetable: proposed }, now)
-
-  after = Mosque { ..mosque, timetable: proposed }
-  check_prayers_under_way(mosque, after, now)
-  check_rows(mosque, after, now)
-  check_funerals(mosque, after)
-  check_columns(mosque, after, now)
-}
-
-fn check_prayers_under_way(mosque: Mosque, after: Mosque, now: Moment) {
-  claim succeeds == spares_prayers(mosque, after, now)
-
-  for gathering in gatherings.near(mosque, now) {
-    id = gathering.id
-    is_changed = not gatherings.on_date(after, id.date).has(gathering)
-    if not is_changed or now < gathering.protected().from { continue }
-    if now < gathering.protected().to {
-      fail Problem("{id.name} is under way, and the new timetable moves or removes it")
-    }
-
-    if equipment.still_needed_by(mosque, gathering, now) is some(name) {
-      fail Problem("{id.name} still needs {name}, and the new timetable moves or removes it")
-    }
-  }
-}
-
-// An emptied cell is deliberate, but a missing row is probably a timetable that was loaded early.
-fn check_rows(mosque: Mosque, after: Mosque, now: Moment) {
-  claim succeeds == has_rows_for_the_day_ahead(mosque, after, now)
-
-  prove every held: Gathering {
-    if is_held(mosque, held) and now <= held.start <= now + 24h {
-      gatherings.is_in_reach(held, Period { from: now, to: now })
-    }
-  } by {
-    gatherings.stays_near_its_date(mosque, held)
-  }
-
-  for gathering in gatherings.near(mosque, now) {
-    id = gathering.id
-    is_from_timetable = mosque.timetable.start(id.date, id.name) is not none
-    if is_from_timetable
-        and now <= gathering.start <= now + 24h
-        and not after.timetable.days.has(id.date) {
-      missing = "the new timetable has no row for {id.date}"
-      fail Problem("{missing}, whose {id.name} starts within 24 hours")
-    }
-  }
-}
-
-// Empty cells are deliberate, but a missing column is probably a slip in a spreadsheet.
-fn check_columns(mosque: Mosque, after: Mosque, now: Moment) {
-  claim succeeds == has_columns_for_what_is_to_come(mosque, after, now)
-
-  columns = after.timetable.columns
-  for date, starts in mosque.timetable.days {
-    invariant every held: Gathering {
-      if is_to_come(mosque, held, now) { _rest.has(held.id.date) or columns.has(held.id.name) }
-    }
-
-    if starts.all((name, _) => columns.has(name)) { continue }
-    for gathering in gatherings.on_date(mosque, date) {
-      name = gathering.id.name
-      if starts.has(name) and now <= gathering.start and not columns.has(name) {
-        missing = "the new timetable has no column for {name}, which is still to come on {date}"
-        fail Problem("{missing} (the column can be kept with empty cells)")
-      }
-    }
-  }
-}
-
-spec fn has_a_following_funeral(entered: Entries, date: Date) -> Bool {
-  entered.funerals.get(date) is some(listed) and any each in listed { each.after is not none }
-}
-
-fn check_funerals(mosque: Mosque, after: Mosque) {
-  proved require identical(after, Mosque { ..mosque, timetable: after.timetable })
-  claim succeeds == doubles_no_funeral(mosque, after)
-
-  // Only the timetable's own column can have a new one, and only one that follows can be moved.
-  prove every held: Gathering {
-    if is_held(after, held) and held.kind == rules.funeral and not is_held(mosque, held) {
-      after.timetable.start(held.id.date, rules.funeral) is not none
-        or has_a_following_funeral(after.entries, held.id.date)
-    }
-  }
-
-  for date, starts in after.timetable.days {
-    invariant every held: Gathering {
-      if is_newly_doubled(mosque, after, held) {
-        _rest.has(held.id.date) or has_a_following_funeral(after.entries, held.id.date)
-      }
-    }
-
-    if starts.has(rules.funeral) { check_funerals_on(mosque, after, date) }
-  }
-
-  for date, listed in after.entries.funerals {
-    invariant every held: Gathering {
-      if is_newly_doubled(mosque, after, held) {
-        _rest.has(held.id.date) and has_a_following_funeral(after.entries, held.id.date)
-      }
-    }
-
-    if listed.any(each => each.after is not none) { check_funerals_on(mosque, after, date) }
-  }
-}
-
-fn check_funerals_on(mosque: Mosque, after: Mosque, date: Date) {
-  claim succeeds == doubles_none_on(mosque, after, date)
-
-  (moved, other) = doubled_funeral(mosque, after, date) else return
-  taken = "the new timetable's {moved.name} on {date} is at the time of another"
-  fail Problem("{taken}, so {hold_together(moved, other)}")
-}
-
-// Finds a funeral of that date that's new or has moved, and another that's at its time.
-fn doubled_funeral(mosque: Mosque, after: Mosque, date: Date) -> (Id, Id)? {
-  claim (result is none) == doubles_none_on(mosque, after, date)
-
-  earlier = gatherings.on_date(mosque, date)
-  held = gatherings.on_date(after, date)
-  for at, added in held {
-    invariant every done in held[..at] { not is_newly_doubled(mosque, after, done) }
-
-    if added.kind != rules.funeral or earlier.has(added) { continue }
-    other = funerals_at(after, added.start).first_where(each => each.id != added.id) else continue
-    return (added.id, other.id)
-  }
-
-  none
-}
-
-// What to do about a funeral that's `moved` to the time of an `other`.
-fn hold_together(moved: Id, other: Id) -> Text {
-  spare = if other.name == rules.funeral and moved.name != rules.funeral { moved } else { other }
-  "{call_off(spare)} to hold them together"
-}
-
-// Staff can only cancel a funeral that they added.
-fn call_off(id: Id) -> Text {
-  action = if id.name == rules.funeral { "empty the cell" } else { "cancel {id.name}" }
-  "{action} on {id.date}"
-}
-
 fn has_passed(start: Moment, now: Moment) -> Bool { start < now.round_down(1m) }
 
 // With no date, a time is today's. But just after midnight, 24:10 still belongs to last evening.
@@ -893,14 +673,4 @@ fn not_held(mosque: Mosque, date: Date, name: Str) -> Problem {
   all = gatherings.on_date(mosque, date)
   names = if all.is_empty() { "nothing" } else { all.map(each => each.id.name).join(", ") }
   Problem("there's no {name} on {date}, which has {names}")
-}
-
-// They may be listed under any date, since 00:10 is also 24:10 on the day before.
-fn funerals_at(mosque: Mosque, start: Moment) -> List<Gathering> {
-  claim every each: Gathering {
-    result.has(each)
-      == (is_held(mosque, each) and each.kind == rules.funeral and each.start == start)
-  }
-
-  gatherings.near(mosque, start).filter(each => each.kind == rules.funeral and each.start == start)
 }

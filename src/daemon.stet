@@ -13,6 +13,7 @@ import ./control { Call, Control }
 import ./day_ahead { Progress }
 import ./entries { Entries }
 import ./mosque { Mosque }
+import ./new_timetable
 import ./problems { Problem }
 import ./requests { Reply }
 import ./switches { Switches }
@@ -48,9 +49,7 @@ type Daemon {
   // No timetable replaces another without having been checked and saved.
   claim every method {
     identical(@mosque.timetable, old @mosque.timetable)
-      or any changes.check_new_timetable(_, checked) returned _ {
-        identical(checked, @mosque.timetable)
-      }
+      or any new_timetable.check(_, checked) returned _ { identical(checked, @mosque.timetable) }
   }
   claim every method {
     identical(@mosque.timetable, old @mosque.timetable)
@@ -231,7 +230,7 @@ fn Daemon.reload(edit self) {
   }
 
   claim if succeeds {
-    last Clock.now returned now and changes.may_replace(old @mosque, @mosque, now)
+    last Clock.now returned now and new_timetable.may_replace(old @mosque, @mosque, now)
   }
 
   began = Clock.now()
@@ -243,7 +242,7 @@ fn Daemon.reload(edit self) {
 
 fn Daemon.replace_timetable(edit self) {
   proposed = mosque.read_timetable(@places.timetable, @mosque.rules, @mosque.zone)
-  changes.check_new_timetable(@mosque, proposed, Clock.now())
+  new_timetable.check(@mosque, proposed, Clock.now())
   proposed.save(@places.saved_timetable()) catch e {
     @is_timetable_saved = false  // A save can fail after it has replaced the file.
     @keep_timetable_saved()

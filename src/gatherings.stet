@@ -40,6 +40,12 @@ pub fn Gathering.protected(self) -> Period {
   Period { from: @start - 1m * @timing.quiet_before, to: @end() + 1m * @timing.quiet_after }
 }
 
+// Whether its protected period has begun. Written from the rule, apart from the code that applies
+// it.
+pub spec fn has_begun(gathering: Gathering, now: Moment) -> Bool {
+  gathering.start - 1m * gathering.timing.quiet_before <= now
+}
+
 // The latest time that staff gave it, or else the one in the timetable or in a funeral's entry.
 spec fn has_entered_time(mosque: Mosque, gathering: Gathering) -> Bool {
   id = gathering.id

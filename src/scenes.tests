@@ -80,6 +80,15 @@ pub fn edit_file(file: Str, from: Str, to: Str) {
   scenarios.write_file(file, text_of(file).replace(from, to))
 }
 
+// Writes this timetable, with the example's other columns left empty.
+pub fn write_with_every_column(timetable: Str) {
+  (header, some(rows)) = timetable.cut('\n') else panic("it has a header")
+  all = example_timetable.cut('\n').0.utf8_lossy()
+  others = all.split(',').filter(name => not header.contains(name))
+  padded = rows.replace("\n", "{",".repeat(others.size)}\n")
+  scenarios.write_file("times.csv", "{header},{others.join(",")}\n{padded}")
+}
+
 pub fn set_zone(name: Str) {
   edit_file("rules.json", Rules.parse(text_of("rules.json")).time_zone, name)
 }
