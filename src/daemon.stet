@@ -12,6 +12,7 @@ import ./commands { Commands }
 import ./control { Call, Control }
 import ./day_ahead { Progress }
 import ./entries { Entries }
+import ./month_starts
 import ./mosque { Mosque }
 import ./new_timetable
 import ./problems { Problem }
@@ -206,8 +207,8 @@ fn Daemon.carry_out(edit self, call: Call) -> Text {
     :delay(delay) => @apply(changes.delay(@mosque, delay, now), call)
     :funeral(funeral) => @apply(changes.add_funeral(@mosque, funeral, now), call)
     :cancel(cancel) => @apply(changes.cancel_funeral(@mosque, cancel, now), call)
-    :ramadan(start) => @apply(changes.confirm_ramadan(@mosque, start.date, now), call)
-    :shawwal(start) => @apply(changes.confirm_shawwal(@mosque, start.date, now), call)
+    :ramadan(start) => @apply(month_starts.confirm_ramadan(@mosque, start.date, now), call)
+    :shawwal(start) => @apply(month_starts.confirm_shawwal(@mosque, start.date, now), call)
     :announce(asked) => {
       @follow_plan(now)  // A planned one may have fallen due since the loop looked, and goes first.
       @announcer.play_by_hand(edit @commands, @mosque, asked.announcement)
