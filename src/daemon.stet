@@ -12,6 +12,7 @@ import ./commands { Commands }
 import ./control { Call, Control }
 import ./day_ahead { Progress }
 import ./entries { Entries }
+import ./funerals
 import ./month_starts
 import ./mosque { Mosque }
 import ./new_timetable
@@ -205,8 +206,8 @@ fn Daemon.carry_out(edit self, call: Call) -> Text {
       @day_ahead(now)
     }
     :delay(delay) => @apply(changes.delay(@mosque, delay, now), call)
-    :funeral(funeral) => @apply(changes.add_funeral(@mosque, funeral, now), call)
-    :cancel(cancel) => @apply(changes.cancel_funeral(@mosque, cancel, now), call)
+    :funeral(funeral) => @apply(funerals.add(@mosque, funeral, now), call)
+    :cancel(cancel) => @apply(funerals.cancel(@mosque, cancel, now), call)
     :ramadan(start) => @apply(month_starts.confirm_ramadan(@mosque, start.date, now), call)
     :shawwal(start) => @apply(month_starts.confirm_shawwal(@mosque, start.date, now), call)
     :announce(asked) => {

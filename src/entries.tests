@@ -1,8 +1,8 @@
 // What a restart keeps of staff's changes.
 import server/scenarios { main_host, run_command, set_disk_fault, wait, write_file }
 import ./scenes {
-  Stop, accept, commands_run, edit_file, plan, plan_for, restart, start_again, start_at, stop,
-  text_of, wait_until, watch_until, with_example,
+  Stop, accept, commands_run, edit_file, plan, plan_for, restart, serve_line, start_again, start_at,
+  stop, text_of, wait_until, watch_until, with_example,
 }
 
 with scenarios
@@ -176,5 +176,16 @@ test "the saved changes of each earlier version still open" {
     start_at("2027-03-03T10:00")
     lines = ["21:00  ISHA, moved from 19:30", "14:00  FUNERAL-1", "in Ramadan"]
     expect lines[..version].all(line => plan().contains(line))
+  })
+}
+
+test "a saved time that's days from its date stops the daemon from starting" {
+  with_example(() => {
+    start_at("09:00")
+    accept(each("funeral 20:00", "delay isha 20:00"))
+    stop(:cleanly)
+    saved = text_of("state/entries.json")
+    write_file("state/entries.json", saved.replace("03-01T20:00", "03-09T20:00"))
+    expect run_command(serve_line).stderr.starts_with("miqat: state/entries.json: ")
   })
 }

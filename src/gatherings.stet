@@ -330,7 +330,7 @@ pub fn on_date(mosque: Mosque, date: Date) -> List<Gathering> {
     makes_up_no_time(mosque, held)
   }
 
-  timetabled(mosque, date) + funerals(mosque, date)
+  timetabled(mosque, date) + added_funerals(mosque, date)
 }
 
 fn timetabled(mosque: Mosque, date: Date) -> List<Gathering> {
@@ -361,7 +361,7 @@ fn timetabled(mosque: Mosque, date: Date) -> List<Gathering> {
   found
 }
 
-fn funerals(mosque: Mosque, date: Date) -> List<Gathering> {
+fn added_funerals(mosque: Mosque, date: Date) -> List<Gathering> {
   claim every gathering in result { is_held(mosque, gathering) and gathering.id.date == date }
   claim every gathering: Gathering {
     if is_held(mosque, gathering)

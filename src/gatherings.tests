@@ -2,6 +2,7 @@ import ./announcements
 import ./changes
 import ./clock_time { ClockTime }
 import ./equipment
+import ./funerals
 import ./rules { Announcement, Equipment, Need, Rules }
 import ./samples { today }
 import ./timetable { Timetable }
@@ -51,7 +52,7 @@ test "the longest rules find a follower that waits for the longest gaps" {
   var mosque = Mosque { rules: approved, zone: approved.zone(), timetable }
   now = samples.at("00:00")
   mosque.entries =
-    changes.add_funeral(mosque, requests.Funeral { after: "isha", date: today }, now).entries
+    funerals.add(mosque, requests.Funeral { after: "isha", date: today }, now).entries
   later = requests.Delay {
     gathering: "isha",
     time: ClockTime { hour: 47, minute: 59 },

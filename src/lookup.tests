@@ -1,5 +1,6 @@
 import server/scenarios { run_command, wait, write_file }
 import ./changes
+import ./funerals
 import ./requests { Cancel, Delay }
 import ./rules
 import ./samples
@@ -85,7 +86,7 @@ test "a request with no date never passes over the nearest funeral of that name"
 fn dates_changed(mosque: Mosque, asked: Asked, day: Int, date: Date?, now: Moment) -> List<Date> {
   clock = ClockTime { hour: if day == 0 { 38 } else { 14 }, minute: 30 }
   change = match asked {
-    :cancel => changes.cancel_funeral(mosque, Cancel { funeral: "funeral-1", date }, now)
+    :cancel => funerals.cancel(mosque, Cancel { funeral: "funeral-1", date }, now)
     :delay(_) => changes.delay(mosque, Delay { gathering: "funeral-1", time: clock, date }, now)
   } catch _ {
     return []
