@@ -1,17 +1,14 @@
-// Decides whether a change that staff ask for makes sense, and what it does to their entries.
+// A change to staff's entries, and the last step of a delay, a funeral or a cancel, which deals
+// with the other gatherings that it affects. Changes come from delays, funerals and month_starts.
 import time { Date }
-import ./announcements { Cue, is_cue_for }
 import ./clock_time { is_within_following }
-import ./double_funerals { doubled_funeral, doubles_no_funeral, funerals_at, hold_together }
+import ./double_funerals { doubled_funeral, doubles_no_funeral, hold_together }
 import ./entries { Entries, Move }
-import ./following
 import ./gatherings { Gathering, Id, has_begun, is_held }
-import ./lookup { check_is_nearest, find, has_passed, upcoming }
+import ./lookup { has_passed }
 import ./mosque { Mosque }
 import ./prayer_order { comes_before, must_precede }
 import ./problems { Problem }
-import ./requests { Delay }
-import ./rules
 
 // The entries as they'll be once they're saved, and a line for each thing that changed.
 pub data Change { entries: Entries, summary: Text }
@@ -21,22 +18,6 @@ pub spec fn changes_only_times(before: Entries, after: Entries) -> Bool {
     and identical(after.funerals, before.funerals)
     and after.ramadans == before.ramadans
     and identical(after.kept_seasons, before.kept_seasons)
-}
-
-spec fn are_out_of_order(earlier: Gathering, later: Gathering) -> Bool {
-  earlier.id.date == later.id.date
-    and comes_before(earlier.id.name, later.id.name)
-    and earlier.start > later.start
-}
-
-pub spec fn is_in_order(mosque: Mosque, id: Id) -> Bool {
-  every named: Gathering {
-    every held: Gathering {
-      if is_held(mosque, named) and is_held(mosque, held) and named.id == id {
-        not are_out_of_order(named, held) and not are_out_of_order(held, named)
-      }
-    }
-  }
 }
 
 // Its equipment is held on by a record of the time that it had, and until when.
@@ -70,88 +51,6 @@ pub spec fn changes_only_date(before: Entries, after: Entries, date: Date) -> Bo
     and every other: Date {
       other == date or after.funerals.get(other) == before.funerals.get(other)
     }
-}
-
-pub fn delay(mosque: Mosque, request: Delay, now: Moment) -> Change {
-  // The gathering that was named gets the time that was given, and no other gets one of its own.
-  claim if succeeds {
-    any id: Id {
-      id.name == request.gathering
-        and (request.date is none or request.date == id.date)
-        and request.time.on(id.date, mosque.zone) returns given
-        and result.entries.given_time(id) == given
-        and every other: Id {
-          other == id or result.entries.given_time(other) == mosque.entries.given_time(other)
-        }
-    }
-  }
-
-  claim if succeeds { changes_only_times(mosque.entries, result.entries) }
-  claim if succeeds and upcoming(mosque, request.time, request.date, now) returns (day, _) {
-    is_fair_to_others(mosque, result.entries, Id { date: day, name: request.gathering }, now)
-  }
-
-  // Equipment that's on for it is held on by the record of the time that it had, and until when.
-  claim if succeeds
-      and upcoming(mosque, request.time, request.date, now) returns (day, given)
-      and find(mosque, day, request.gathering) returns moved
-      and moved.start != given {
-    result.entries.moves.get(moved.id)?.last()
-      == Move(mosque.zone, from: moved.start, to: given, entered: now, is_given: true)
-  }
-
-  // One funeral prayer isn't listed as two, which would each be announced.
-  claim if succeeds
-      and upcoming(mosque, request.time, request.date, now) returns (day, given)
-      and find(mosque, day, request.gathering) returns moved
-      and moved.kind == rules.funeral {
-    every held: Gathering {
-      if is_held(mosque, held) and held.kind == rules.funeral and held.start == given {
-        held.id == moved.id
-      }
-    }
-  }
-
-  // It's left in order with every other prayer of its date.
-  claim if succeeds and upcoming(mosque, request.time, request.date, now) returns (day, _) {
-    is_in_order(
-      Mosque { ..mosque, entries: result.entries },
-      Id { date: day, name: request.gathering },
-    )
-  }
-
-  (date, start) = upcoming(mosque, request.time, request.date, now)
-  name = request.gathering
-  if request.date is none { check_is_nearest(mosque, Id { date, name }, now) }
-  gathering = find(mosque, date, name)
-  if following.wait_of(mosque, gathering.id) is some(wait) and start < wait.until {
-    earliest = mosque.clock(wait.until)
-    fail Problem("{name} waits for {wait.ahead}, so it can't be earlier than {earliest}")
-  }
-
-  if mosque.timetable.start(date, name) is some(approved) and start < approved {
-    fail Problem("{name} can't be earlier than the timetable's {mosque.clock(approved)}")
-  }
-
-  if gathering.kind == rules.funeral
-      and funerals_at(mosque, start).first_where(each => each.id != gathering.id) is some(other) {
-    taken = "{other.id.name} on {other.id.date} is at that time"
-    fail Problem("{taken}, so cancel {name} on {date} to hold them together")
-  }
-
-  // The timetable's own time is recorded too, so that it stands if the timetable changes.
-  var changed = mosque.entries
-  proof gatherings.stays_near_its_date(mosque, gathering)
-  move = Move(mosque.zone, from: gathering.start, to: start, entered: now, is_given: true)
-  if gathering.start != start
-      or changed.given_time(gathering.id) != start
-      or changed.given_clock(gathering.id) != move.to_clock {
-    changed.add_move(gathering.id, move)
-  }
-
-  prove changes_only_times(mosque.entries, changed)
-  summary = "{name} on {date} is now at {request.time}"
-  settle(mosque, Change { entries: changed, summary }, gathering.id, now)
 }
 
 // A gathering that a request moves without naming it, and its new start.
@@ -271,6 +170,22 @@ fn check_shift(mosque: Mosque, shift: Shift, now: Moment) {
   if has_passed(shift.to, now) { fail Problem("{moving}, which has passed") }
 }
 
+spec fn are_out_of_order(earlier: Gathering, later: Gathering) -> Bool {
+  earlier.id.date == later.id.date
+    and comes_before(earlier.id.name, later.id.name)
+    and earlier.start > later.start
+}
+
+pub spec fn is_in_order(mosque: Mosque, id: Id) -> Bool {
+  every named: Gathering {
+    every held: Gathering {
+      if is_held(mosque, named) and is_held(mosque, held) and named.id == id {
+        not are_out_of_order(named, held) and not are_out_of_order(held, named)
+      }
+    }
+  }
+}
+
 fn check_order(mosque: Mosque, id: Id) {
   claim succeeds == is_in_order(mosque, id)
 
@@ -304,37 +219,4 @@ fn check_order(mosque: Mosque, id: Id) {
 
 fn with_time(mosque: Mosque, gathering: Gathering) -> Text {
   "{gathering.id.name}, which is at {mosque.clock(gathering.start)}"
-}
-
-// A delay makes no announcement new. Each one after it is for a gathering that was already held,
-// and has the identity that it had then, so the record of what was made still has it.
-pub proof fn a_delay_makes_nothing_new(
-  mosque: Mosque,
-  request: Delay,
-  now: Moment,
-  moved: Gathering,
-  cue: Cue,
-) {
-  require is_cue_for(cue, mosque.rules.announcements, moved)
-
-  claim if delay(mosque, request, now) returns change
-      and is_held(Mosque { ..mosque, entries: change.entries }, moved) {
-    any earlier: Gathering {
-      is_held(mosque, earlier) and earlier.id == moved.id and every was: Cue {
-        if is_cue_for(was, mosque.rules.announcements, earlier)
-            and was.occasion.announcement == cue.occasion.announcement {
-          was.occasion == cue.occasion
-        }
-      }
-    }
-  }
-
-  if delay(mosque, request, now) returns change
-      and is_held(Mosque { ..mosque, entries: change.entries }, moved) {
-    gatherings.is_held_whatever_its_time(
-      Mosque { ..mosque, entries: change.entries },
-      mosque,
-      moved,
-    )
-  }
 }

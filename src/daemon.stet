@@ -11,6 +11,7 @@ import ./changes { Change }
 import ./commands { Commands }
 import ./control { Call, Control }
 import ./day_ahead { Progress }
+import ./delays
 import ./entries { Entries }
 import ./funerals
 import ./month_starts
@@ -205,7 +206,7 @@ fn Daemon.carry_out(edit self, call: Call) -> Text {
     } else {
       @day_ahead(now)
     }
-    :delay(delay) => @apply(changes.delay(@mosque, delay, now), call)
+    :delay(delay) => @apply(delays.delay(@mosque, delay, now), call)
     :funeral(funeral) => @apply(funerals.add(@mosque, funeral, now), call)
     :cancel(cancel) => @apply(funerals.cancel(@mosque, cancel, now), call)
     :ramadan(start) => @apply(month_starts.confirm_ramadan(@mosque, start.date, now), call)

@@ -1,6 +1,6 @@
 import ./announcements
-import ./changes
 import ./clock_time { ClockTime }
+import ./delays
 import ./equipment
 import ./funerals
 import ./rules { Announcement, Equipment, Need, Rules }
@@ -59,7 +59,7 @@ test "the longest rules find a follower that waits for the longest gaps" {
     date: today,
   }
 
-  mosque.entries = changes.delay(mosque, later, now).entries
+  mosque.entries = delays.delay(mosque, later, now).entries
 
   start = timetable.days[today]["isha"] + 1m + 96h
   expect near(mosque, start + 72h + 59s).any(each => each.kind == "vigil" and each.start == start)

@@ -1,5 +1,5 @@
 import server/scenarios { run_command, wait, write_file }
-import ./changes
+import ./delays
 import ./funerals
 import ./requests { Cancel, Delay }
 import ./rules
@@ -87,7 +87,7 @@ fn dates_changed(mosque: Mosque, asked: Asked, day: Int, date: Date?, now: Momen
   clock = ClockTime { hour: if day == 0 { 38 } else { 14 }, minute: 30 }
   change = match asked {
     :cancel => funerals.cancel(mosque, Cancel { funeral: "funeral-1", date }, now)
-    :delay(_) => changes.delay(mosque, Delay { gathering: "funeral-1", time: clock, date }, now)
+    :delay(_) => delays.delay(mosque, Delay { gathering: "funeral-1", time: clock, date }, now)
   } catch _ {
     return []
   }
