@@ -17,20 +17,18 @@ import ./funerals
 import ./month_starts
 import ./mosque { Mosque }
 import ./new_timetable
-import ./problems { Problem }
 import ./requests { Reply }
+import ./state_folder { StateFolder }
 import ./switches { Switches }
 import ./timetable { Timetable }
 
 pub data Places { rules: Path, timetable: Path, state: Path, socket: Path }
 
-fn Places.entries(self) -> Path { "{@state}/entries.json" }
-fn Places.saved_timetable(self) -> Path { "{@state}/timetable.json" }
-
 data Refusal { reason: Text, minute: Moment }
 
 type Daemon {
-  places: Places,
+  timetable_file: Path,
+  state: StateFolder,
   mosque: Mosque,
   commands: Commands,
   switches: Switches,
@@ -39,10 +37,6 @@ type Daemon {
   printed_on: Date? = none,
   // Why the timetable's file was last refused, if it hasn't been accepted since the start.
   refusal: Refusal? = none,
-  // Whether the state folder is known to have what's in force. That isn't known at a start, since
-  // the last daemon may have left a file that was never synced, or that has no clock times.
-  is_timetable_saved: Bool = false,
-  are_entries_saved: Bool = false,
 }
   // No entries come into force without having been saved.
   claim every method {
@@ -68,25 +62,22 @@ pub fn serve(places: Places) {
   }
 
   (approved, local) = mosque.read_rules(places.rules)
-  io.make_folders(places.state)
-  _lock = io.lock("{places.state}/lock", 0s) catch io.Error { reason: :busy, .. } {
-    fail Problem("another daemon is using {places.state.display()}")
-  }
-
-  in_force = Timetable.load_saved(places.saved_timetable(), approved, local)
+  state = StateFolder.open(places.state)
+  in_force = Timetable.load_saved(state.timetable.file, approved, local)
     else mosque.read_timetable(places.timetable, approved, local)
   output = commands.Output.open()
   var daemon = Daemon {
-    places,
+    timetable_file: places.timetable,
     commands: Commands.new(local, output),
     mosque: Mosque {
       rules: approved,
       zone: local,
       timetable: in_force,
-      entries: load_entries(places.entries(), local),
+      entries: load_entries(state.entries.file, local),
     },
     switches: Switches.new(),
-    announcer: Announcer.load("{places.state}/announced.json"),
+    announcer: Announcer.load(state.announced),
+    state,
   }
 
   // From here on, log lines that nobody reads are dropped, and don't hold up the building.
@@ -115,13 +106,13 @@ fn Daemon.run(edit self, edit staff: Control, signals: SignalQueue) {
   }
 
   @reload_at_start(Clock.now())
+  @keep_saved(entries_too: false)  // They can wait until the first commands have been sent.
   while not tasks.is_canceled() {
     woke = Clock.now()
     @retry_timetable(woke)
     now = Clock.now()
     @follow_plan(now)
-    @keep_timetable_saved()
-    @keep_entries_saved()
+    @keep_saved()
     if @printed_on != @mosque.date_at(now) { @print_day_ahead(now) }
 
     pause = min(time_to_next_minute(woke), @switches.time_to_retry())
@@ -140,8 +131,7 @@ fn Daemon.run(edit self, edit staff: Control, signals: SignalQueue) {
   }
 
   // The disk may have recovered since the loop last tried.
-  @keep_timetable_saved()
-  @keep_entries_saved()
+  @keep_saved()
   @commands.stop_all()
 }
 
@@ -244,16 +234,15 @@ fn Daemon.reload(edit self) {
 }
 
 fn Daemon.replace_timetable(edit self) {
-  proposed = mosque.read_timetable(@places.timetable, @mosque.rules, @mosque.zone)
-  new_timetable.check(@mosque, proposed, Clock.now())
-  proposed.save(@places.saved_timetable()) catch e {
-    @is_timetable_saved = false  // A save can fail after it has replaced the file.
-    @keep_timetable_saved()
-    fail Problem("the new timetable couldn't be saved, so it isn't in force: {e}")
+  // What's saved over a timetable that the disk refused is the one in force.
+  claim before Timetable.save(saved) {
+    Timetable.save never called or identical(saved, old @mosque.timetable)
   }
 
+  proposed = mosque.read_timetable(@timetable_file, @mosque.rules, @mosque.zone)
+  new_timetable.check(@mosque, proposed, Clock.now())
+  @state.timetable.replace(proposed, in_force: @mosque.timetable)
   @mosque.timetable = proposed
-  @is_timetable_saved = true
   @refusal = none
   @printed_on = none
 }
@@ -261,12 +250,10 @@ fn Daemon.replace_timetable(edit self) {
 fn Daemon.reload_at_start(edit self, now: Moment) {
   {
     // A file that hasn't changed is already in force, so a full disk is no reason to warn.
-    if io.read_text(@places.timetable) != @mosque.timetable.text { @reload() }
+    if io.read_text(@timetable_file) != @mosque.timetable.text { @reload() }
   } catch e {
     @note_refusal("{e}", now)
   }
-
-  @keep_timetable_saved()
 }
 
 // A file that was refused at the start is tried once in each minute, until it passes.
@@ -287,32 +274,13 @@ fn Daemon.note_refusal(edit self, reason: Str, tried_at: Moment) {
   @refusal = Refusal { reason, minute: tried_at.round_down(1m) }
 }
 
-// The building still has to run if the disk is full, so the loop tries this until it works.
-fn Daemon.keep_timetable_saved(edit self) {
+fn Daemon.keep_saved(edit self, entries_too: Bool = true) {
   claim before Timetable.save(saved) { identical(saved, old @mosque.timetable) }
-  claim identical(@mosque, old @mosque)
-
-  if @is_timetable_saved { return }
-  @mosque.timetable.save(@places.saved_timetable()) catch e {
-    Log.line("couldn't save the timetable that's in force: {e}")
-    return
-  }
-
-  @is_timetable_saved = true
-}
-
-// The file may hold a change that was refused, so the loop tries this until it works.
-fn Daemon.keep_entries_saved(edit self) {
   claim before Entries.save(saved) { identical(saved, old @mosque.entries) }
   claim identical(@mosque, old @mosque)
 
-  if @are_entries_saved { return }
-  @mosque.entries.save(@places.entries()) catch e {
-    Log.line("couldn't save the changes that are in force: {e}")
-    return
-  }
-
-  @are_entries_saved = true
+  @state.timetable.keep_current(@mosque.timetable)
+  if entries_too { @state.entries.keep_current(@mosque.entries) }
 }
 
 fn Daemon.apply(edit self, take change: Change, call: Call) -> Text {
@@ -320,15 +288,13 @@ fn Daemon.apply(edit self, take change: Change, call: Call) -> Text {
     identical(@mosque, Mosque { ..old @mosque, entries: (old change).entries })
   }
 
-  change.entries.save(@places.entries()) catch e {
-    // A save can fail after it has replaced the file, and a restart would then find the change.
-    @are_entries_saved = false
-    @keep_entries_saved()
-    fail Problem("the change couldn't be saved, so it isn't in force: {e}")
+  // What's saved over a change that the disk refused is what's in force.
+  claim before Entries.save(saved) {
+    Entries.save never called or identical(saved, old @mosque.entries)
   }
 
+  @state.entries.replace(change.entries, in_force: @mosque.entries)
   @mosque.entries = change.entries
-  @are_entries_saved = true
   @printed_on = none
   @report(change.summary, call)
 }
