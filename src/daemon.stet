@@ -13,6 +13,7 @@ import ./control { Call, Control }
 import ./day_ahead { Progress }
 import ./delays
 import ./entries { Entries }
+import ./fallback { Attempt, Fallback }
 import ./funerals
 import ./month_starts
 import ./mosque { Mosque }
@@ -24,8 +25,6 @@ import ./timetable { Timetable }
 
 pub data Places { rules: Path, timetable: Path, state: Path, socket: Path }
 
-data Refusal { reason: Text, minute: Moment }
-
 type Daemon {
   timetable_file: Path,
   state: StateFolder,
@@ -33,10 +32,9 @@ type Daemon {
   commands: Commands,
   switches: Switches,
   announcer: Announcer,
+  fallback: Fallback = Fallback(),
   // When the plan was last printed, or none if it has changed since.
   printed_on: Date? = none,
-  // Why the timetable's file was last refused, if it hasn't been accepted since the start.
-  refusal: Refusal? = none,
 }
   // No entries come into force without having been saved.
   claim every method {
@@ -105,7 +103,7 @@ fn Daemon.run(edit self, edit staff: Control, signals: SignalQueue) {
         and answer == reply)
   }
 
-  @reload_at_start(Clock.now())
+  @reload_unasked(:start)
   @keep_saved(entries_too: false)  // They can wait until the first commands have been sent.
   while not tasks.is_canceled() {
     woke = Clock.now()
@@ -215,22 +213,50 @@ fn Daemon.carry_out(edit self, call: Call) -> Text {
   }
 }
 
+// The timetable that was last read from the file is in force, and was allowed to replace the old.
+spec fn took_up_the_file(before: Mosque, after: Mosque) -> Bool {
+  last mosque.read_timetable returned found
+    and identical(after, Mosque { ..before, timetable: found })
+    and last Clock.now returned now
+    and new_timetable.may_replace(before, after, now)
+}
+
+// Staff asked for this, so a refusal is passed on to them.
 fn Daemon.reload(edit self) {
   claim if fails { identical(@mosque, old @mosque) }
-  claim if succeeds {
-    last mosque.read_timetable returned found
-      and identical(@mosque, Mosque { ..old @mosque, timetable: found })
-  }
-
-  claim if succeeds {
-    last Clock.now returned now and new_timetable.may_replace(old @mosque, @mosque, now)
-  }
+  claim if succeeds { took_up_the_file(old @mosque, @mosque) }
 
   began = Clock.now()
   @replace_timetable() catch e {
-    if @refusal is not none { @note_refusal("{e}", began) }
+    @fallback.note(:asked, began, refusal: "{e}")
     fail e
   }
+
+  @fallback.note(:asked, began, refusal: none)
+}
+
+// Nobody is waiting for an answer, so a refusal is shown as the warning.
+fn Daemon.reload_unasked(edit self, attempt: Attempt) {
+  claim identical(@mosque, old @mosque) or took_up_the_file(old @mosque, @mosque)
+
+  began = Clock.now()
+  refusal: Text? = {
+    // At a start, a file that hasn't changed is already in force, so a full disk is no reason to
+    // warn.
+    is_in_force = attempt is :start and io.read_text(@timetable_file) == @mosque.timetable.text
+    if not is_in_force { @replace_timetable() }
+    none
+  } catch e {
+    "{e}"
+  }
+
+  @fallback.note(attempt, began, refusal)
+}
+
+fn Daemon.retry_timetable(edit self, now: Moment) {
+  claim if old @fallback.warning is none { identical(self, old self) }
+
+  if @fallback.is_retry_due(now) { @reload_unasked(:retry) }
 }
 
 fn Daemon.replace_timetable(edit self) {
@@ -243,35 +269,7 @@ fn Daemon.replace_timetable(edit self) {
   new_timetable.check(@mosque, proposed, Clock.now())
   @state.timetable.replace(proposed, in_force: @mosque.timetable)
   @mosque.timetable = proposed
-  @refusal = none
   @printed_on = none
-}
-
-fn Daemon.reload_at_start(edit self, now: Moment) {
-  {
-    // A file that hasn't changed is already in force, so a full disk is no reason to warn.
-    if io.read_text(@timetable_file) != @mosque.timetable.text { @reload() }
-  } catch e {
-    @note_refusal("{e}", now)
-  }
-}
-
-// A file that was refused at the start is tried once in each minute, until it passes.
-fn Daemon.retry_timetable(edit self, now: Moment) {
-  claim if old @refusal is none { identical(self, old self) }
-
-  refusal = @refusal else return
-  if refusal.minute == now.round_down(1m) { return }
-  @reload() catch _ { return }  // It has noted the reason.
-  Log.line("the timetable was read again, and is now in force")
-}
-
-fn Daemon.note_refusal(edit self, reason: Str, tried_at: Moment) {
-  if @refusal?.reason != reason {
-    Log.line("running on the previous timetable: {system.unquoted_line(reason)}")
-  }
-
-  @refusal = Refusal { reason, minute: tried_at.round_down(1m) }
 }
 
 fn Daemon.keep_saved(edit self, entries_too: Bool = true) {
@@ -313,8 +311,8 @@ fn log_request(summary: Str, call: Call) {
 fn Daemon.day_ahead(self, now: Moment) -> Text {
   progress = Progress { now, made: @announcer.made, running: @switches.running() }
   var warnings = ""
-  if @refusal is some(refusal) {
-    warnings.add("Warning: running on the previous timetable: {refusal.reason}\n")
+  if @fallback.warning is some(reason) {
+    warnings.add("Warning: running on the previous timetable: {reason}\n")
   }
 
   for name in @switches.failing {

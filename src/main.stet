@@ -34,7 +34,12 @@ claim never uses switches.Switches.follow_plan except [daemon.Daemon.follow_plan
 // Nothing else can overwrite or remove what has been saved.
 claim never uses entries.Entries.save except [daemon.Daemon.apply, daemon.Daemon.keep_saved]
 claim never uses announcer.save except [announcer.Announcer.follow_plan]
-claim never uses Timetable.save except [daemon.Daemon.reload, daemon.Daemon.keep_saved]
+claim never uses Timetable.save except [daemon.Daemon.replace_timetable, daemon.Daemon.keep_saved]
+
+claim never uses daemon.Daemon.replace_timetable except [
+  daemon.Daemon.reload,
+  daemon.Daemon.reload_unasked,
+]
 
 claim never uses files except [
   files.read,
