@@ -7,6 +7,9 @@ import ./scenes {
 
 with scenarios
 
+// A file in today's layout, with every field.
+const entries_file: [u8] = embed "../test/entries.json"
+
 test "a delay that a failing disk refused doesn't come into force at a restart" {
   with_example(() => {
     start_at("2027-03-03T13:59")
@@ -187,5 +190,33 @@ test "a saved time that's days from its date stops the daemon from starting" {
     saved = text_of("state/entries.json")
     write_file("state/entries.json", saved.replace("03-01T20:00", "03-09T20:00"))
     expect run_command(serve_line).stderr.starts_with("miqat: state/entries.json: ")
+  })
+}
+
+test "a start saves the entries again, byte for byte in today's layout" {
+  with_example(() => {
+    write_file("state/entries.json", concat([" ", entries_file]))
+    start_at("2027-03-03T10:00")
+    expect text_of("state/entries.json") == entries_file.utf8_lossy()
+  })
+}
+
+test "damage to the saved entries is described in terms of the layout that they were saved in" {
+  with_example(() => {
+    earlier = scenes.entries_without_clock_times
+    (sound, from, to, reason) = each(
+      (entries_file, `"shown":`, `"shewn":`, "shewn isn't allowed here. Did you mean shown?"),
+      (entries_file, `"is_given":true,`, "", `"moves[1][1][0].is_given": is needed`),
+      (earlier, `"ramadans":[],`, "", `"ramadans": is needed`),
+      (
+        earlier,
+        `"is_given":`,
+        `"is_gaven":`,
+        "is_gaven isn't allowed here. Did you mean is_given?",
+      ),
+    )
+    write_file("state/entries.json", sound.replace(from, to))
+    answer = run_command(serve_line)
+    expect answer.exit_code == 1 and answer.stderr.ends_with("{reason}\n")
   })
 }
