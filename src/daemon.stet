@@ -5,7 +5,6 @@ import sockets { SignalQueue }
 import system
 import tasks
 import time { Date }
-import zone { Zone }
 import ./announcer { Announcer }
 import ./changes { Change }
 import ./commands { Commands }
@@ -71,7 +70,7 @@ pub fn serve(places: Places) {
       rules: approved,
       zone: local,
       timetable: in_force,
-      entries: load_entries(state.entries.file, local),
+      entries: Entries.load(state.entries.file, local),
     },
     switches: Switches.new(),
     announcer: Announcer.load(state.announced),
@@ -84,12 +83,6 @@ pub fn serve(places: Places) {
   sockets.receive_signals([:term, :int, :hup], signals => {
     tasks.cancel_when(() => daemon.run(edit staff, signals), () => output.copy_to_log())
   })
-}
-
-// The time zone may have been corrected since they were saved.
-fn load_entries(file: Path, local: Zone) -> Entries {
-  saved = Entries.load(file, local)
-  saved.in_zone(local) catch problem { fail problem.in_file(file) }
 }
 
 fn Daemon.run(edit self, edit staff: Control, signals: SignalQueue) {

@@ -1,4 +1,8 @@
 // What staff have entered on top of the timetable.
+//
+// Each time is kept as a Reading and as a Moment. The reading governs, since it's what the mosque's
+// clocks showed, and outlasts a corrected time zone. The moment is what that means in the daemon's
+// zone, and is what plans go by. It's saved too, but `Entries.load` works it out afresh.
 import io
 import json { Json }
 import time { Date }
@@ -126,7 +130,7 @@ spec fn are_same_funerals(before: [Funeral], after: [Funeral], local: Zone) -> B
 }
 
 // Puts each time at the moment when this zone's clocks show it.
-pub fn Entries.in_zone(self, local: Zone) -> Entries {
+fn Entries.in_zone(self, local: Zone) -> Entries {
   claim if succeeds {
     every id, was in @moves {
       result.moves.get(id) is some(listed) and are_same_moves(was, listed, local)
@@ -276,8 +280,24 @@ pub fn Entries.seasons_of(self, id: Id) -> List<Season> {
   Season.all.filter(season => season.has(id.date, @ramadans) or @kept_seasons.has((id, season)))
 }
 
-// An earlier version's times count as entered in the zone `local`.
+// The time zone may have been corrected since they were saved, so each moment comes from its
+// reading.
 pub fn Entries.load(file: Path, local: Zone) -> Entries {
+  claim if succeeds {
+    last read_as_saved returned found
+      and last Entries.in_zone(asked, zone_used) returned moved
+      and identical(asked, found)
+      and identical(zone_used, local)
+      and identical(result, moved)
+  }
+
+  saved = read_as_saved(file, local)
+  saved.in_zone(local) catch problem { fail problem.in_file(file) }
+}
+
+// Its moments may be another zone's. An earlier version's times count as entered in the zone
+// `local`.
+fn read_as_saved(file: Path, local: Zone) -> Entries {
   // What was saved is read back whole, and nothing but a missing file counts as empty.
   claim every io.read(_) returned bytes {
     every written: Entries {
@@ -293,9 +313,11 @@ pub fn Entries.load(file: Path, local: Zone) -> Entries {
 
 fn decode(saved: [u8], local: Zone) -> Entries {
   json.decode_strict<Entries>(saved) catch e {
-    has_clock_times = saved.contains(`"shown":`) or saved.contains(`"is_repeat":`)
-    if has_clock_times { fail e }
-    old_entries.decode(saved, local)
+    // A damaged file in today's layout isn't tried as an older one, which would blame a sound
+    // field.
+    layout = old_entries.layout_of(saved)
+    if layout is :with_readings { fail e }
+    old_entries.decode(saved, layout, local)
   }
 }
 
