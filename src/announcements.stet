@@ -88,29 +88,19 @@ fn quiet_period(gathering: Gathering) -> Period {
   Period { from: protected.from - start_margin, to: protected.to }
 }
 
-// Returns a gathering for whose sake no routine announcement may begin now.
-pub fn needing_quiet(all: [Gathering], now: Moment) -> Gathering? {
-  all.first_where(gathering => quiet_period(gathering).has(now))
-}
-
-// Returns the first moment from `now` on at which it may begin, or none if it has to be skipped.
-pub fn Cue.next_chance(self, all: [Gathering], now: Moment) -> Moment? {
-  earliest = max(now, @window.from)
-  chance = if @rule.is_routine {
-    periods.first_free(all.map(gathering => quiet_period(gathering)), earliest)
-  } else {
-    earliest
-  }
-
-  if chance < @window.to { chance } else { none }
-}
-
 // Written from the rule, apart from the code that plans around it.
 pub spec fn is_protected(gathering: Gathering, moment: Moment) -> Bool {
   timing = gathering.timing
   gathering.start - 1m * timing.quiet_before
     <= moment
     < gathering.start + 1m * (timing.lasts + timing.quiet_after)
+}
+
+// Returns a gathering for whose sake the announcement may not begin now. This alone decides that,
+// whether it's planned or by hand.
+pub fn held_back_by(rule: Announcement, all: [Gathering], now: Moment) -> read Gathering? {
+  if not rule.is_routine { return none }
+  all.first_where(gathering => quiet_period(gathering).has(now))
 }
 
 pub fn Cue.may_begin(self, all: [Gathering], made: Set<Occasion>, now: Moment) -> Bool {
@@ -126,5 +116,21 @@ pub fn Cue.may_begin(self, all: [Gathering], made: Set<Occasion>, now: Moment) -
     result
   }
 
-  @window.has(now) and not made.has(@occasion) and @next_chance(all, now) == now
+  @window.has(now) and not made.has(@occasion) and held_back_by(@rule, all, now) is none
+}
+
+// For the printed plan. Returns the first moment from `now` on at which it may begin, or none if it
+// has to be skipped.
+pub fn Cue.next_chance(self, all: [Gathering], now: Moment) -> Moment? {
+  // The plan says that it begins now just when the daemon would begin it.
+  claim (result == now) == (@window.has(now) and held_back_by(@rule, all, now) is none)
+
+  earliest = max(now, @window.from)
+  chance = if @rule.is_routine {
+    periods.first_free(all.map(gathering => quiet_period(gathering)), earliest)
+  } else {
+    earliest
+  }
+
+  if chance < @window.to { chance } else { none }
 }

@@ -137,8 +137,8 @@ pub fn Announcer.play_by_hand(edit self, edit programs: Commands, mosque: Mosque
   rule = mosque.rules.announcements.get(name) else fail unknown(mosque, name)
   if @playing is some(other) { fail Problem("{other} is still playing") }
   now = Clock.now()
-  if rule.is_routine
-      and announcements.needing_quiet(gatherings.near(mosque, now), now) is some(gathering) {
+  nearby = gatherings.near(mosque, now)
+  if announcements.held_back_by(rule, nearby, now) is some(gathering) {
     protected = gathering.protected()
     period = "from {mosque.clock(protected.from)} to {mosque.clock(protected.to)}"
     fail Problem("{name} is routine, and {gathering.id.name} is protected {period}")
