@@ -163,7 +163,7 @@ fn check_shift(mosque: Mosque, shift: Shift, now: Moment) {
 
   id = shift.was.id
   moving = "that would move {id.name} on {id.date} to {mosque.clock_on(id.date, shift.to)}"
-  if shift.was.protected().from <= now {
+  if shift.was.protection_has_begun(now) {
     fail Problem("{moving}, but its protected period has begun")
   }
 

@@ -46,6 +46,12 @@ pub spec fn has_begun(gathering: Gathering, now: Moment) -> Bool {
   gathering.start - 1m * gathering.timing.quiet_before <= now
 }
 
+pub fn Gathering.protection_has_begun(self, now: Moment) -> Bool {
+  claim result == has_begun(self, now)
+
+  @protected().from <= now
+}
+
 // The latest time that staff gave it, or else the one in the timetable or in a funeral's entry.
 spec fn has_entered_time(mosque: Mosque, gathering: Gathering) -> Bool {
   id = gathering.id

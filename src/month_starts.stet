@@ -95,7 +95,7 @@ fn keep_what_has_begun(edit changed: Entries, before: Mosque, now: Moment) {
       }
     }
 
-    if gathering.protected().from > now { continue }
+    if not gathering.protection_has_begun(now) { continue }
     for season in gathering.seasons {
       if not season.has(gathering.id.date, changed.ramadans) {
         changed.kept_seasons.add((gathering.id, season))

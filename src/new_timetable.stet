@@ -53,7 +53,7 @@ fn check_prayers_under_way(mosque: Mosque, after: Mosque, now: Moment) {
   for gathering in gatherings.near(mosque, now) {
     id = gathering.id
     is_changed = not gatherings.on_date(after, id.date).has(gathering)
-    if not is_changed or now < gathering.protected().from { continue }
+    if not is_changed or not gathering.protection_has_begun(now) { continue }
     if now < gathering.protected().to {
       fail Problem("{id.name} is under way, and the new timetable moves or removes it")
     }
