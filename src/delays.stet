@@ -17,8 +17,8 @@ pub fn delay(mosque: Mosque, request: Delay, now: Moment) -> Change {
     any id: Id {
       id.name == request.gathering
         and (request.date is none or request.date == id.date)
-        and request.time.on(id.date, mosque.zone) returns given
-        and result.entries.given_time(id) == given
+        and request.time.on(id.date, mosque.zone) returns new_start
+        and result.entries.given_time(id) == new_start
         and every other: Id {
           other == id or result.entries.given_time(other) == mosque.entries.given_time(other)
         }
@@ -32,20 +32,20 @@ pub fn delay(mosque: Mosque, request: Delay, now: Moment) -> Change {
 
   // Equipment that's on for it is held on by the record of the time that it had, and until when.
   claim if succeeds
-      and upcoming(mosque, request.time, request.date, now) returns (day, given)
+      and upcoming(mosque, request.time, request.date, now) returns (day, new_start)
       and find(mosque, day, request.gathering) returns moved
-      and moved.start != given {
+      and moved.start != new_start {
     result.entries.moves.get(moved.id)?.last()
-      == Move(mosque.zone, from: moved.start, to: given, entered: now, is_given: true)
+      == Move(mosque.zone, from: moved.start, to: new_start, entered: now, is_given: true)
   }
 
   // One funeral prayer isn't listed as two, which would each be announced.
   claim if succeeds
-      and upcoming(mosque, request.time, request.date, now) returns (day, given)
+      and upcoming(mosque, request.time, request.date, now) returns (day, new_start)
       and find(mosque, day, request.gathering) returns moved
       and moved.kind == rules.funeral {
     every held: Gathering {
-      if is_held(mosque, held) and held.kind == rules.funeral and held.start == given {
+      if is_held(mosque, held) and held.kind == rules.funeral and held.start == new_start {
         held.id == moved.id
       }
     }

@@ -4,7 +4,7 @@ import ./clock_time { is_near, is_within_following }
 import ./entries { Funeral }
 import ./gatherings { Id }
 import ./mosque { Mosque }
-import ./rules { Kind }
+import ./rules { Timing }
 
 // A follower of `prayer` can't start `until` its gap has passed since the end of the gathering
 // that's `ahead` of it. That's the prayer, or the funeral after it.
@@ -21,7 +21,7 @@ pub spec fn end_by_rule(mosque: Mosque, date: Date, prayer: Text) -> Moment? {
 pub spec fn funeral_start_by_rule(
   mosque: Mosque,
   date: Date,
-  timing: Kind,
+  timing: Timing,
   funeral: Funeral,
 ) -> Moment {
   opaque
@@ -32,7 +32,7 @@ pub spec fn funeral_start_by_rule(
   max(own else earliest, earliest)
 }
 
-pub spec fn start_by_rule(mosque: Mosque, id: Id, timing: Kind, listed: Moment) -> Moment {
+pub spec fn start_by_rule(mosque: Mosque, id: Id, timing: Timing, listed: Moment) -> Moment {
   opaque
   own = mosque.entries.given_time(id) else listed
   prayer = timing.follows else return own
@@ -57,7 +57,7 @@ proof fn ends_within_four_days(mosque: Mosque, date: Date, prayer: Text) {
 pub proof fn funeral_is_within_following(
   mosque: Mosque,
   date: Date,
-  timing: Kind,
+  timing: Timing,
   funeral: Funeral,
 ) {
   require funeral.fits(date)
@@ -71,7 +71,7 @@ pub proof fn funeral_is_within_following(
   if funeral.after is some(prayer) { ends_within_four_days(mosque, date, prayer) }
 }
 
-pub proof fn start_is_within_following(mosque: Mosque, id: Id, timing: Kind, listed: Moment) {
+pub proof fn start_is_within_following(mosque: Mosque, id: Id, timing: Timing, listed: Moment) {
   require is_near(id.date, listed)
 
   claim is_within_following(id.date, start_by_rule(mosque, id, timing, listed))
@@ -112,7 +112,7 @@ pub fn funeral_start(mosque: Mosque, date: Date, funeral: Funeral) -> Moment {
   own else funeral.start
 }
 
-fn timetabled_wait(mosque: Mosque, date: Date, timing: Kind) -> Wait? {
+fn timetabled_wait(mosque: Mosque, date: Date, timing: Timing) -> Wait? {
   prayer = try timing.follows
   end = try prayer_end(mosque, date, prayer)
   funeral = mosque.entries.funeral_after(date, prayer)
@@ -122,7 +122,7 @@ fn timetabled_wait(mosque: Mosque, date: Date, timing: Kind) -> Wait? {
 }
 
 // `listed` is its time in the timetable.
-pub fn timetabled_start(mosque: Mosque, id: Id, timing: Kind, listed: Moment) -> Moment {
+pub fn timetabled_start(mosque: Mosque, id: Id, timing: Timing, listed: Moment) -> Moment {
   claim result == start_by_rule(mosque, id, timing, listed)
 
   own = mosque.entries.given_time(id) else listed

@@ -40,7 +40,7 @@ pub fn add(mosque: Mosque, request: requests.Funeral, now: Moment) -> Change {
   add_after(mosque, prayer, request.date, now)
 }
 
-fn add_at(mosque: Mosque, clock: ClockTime, given: Date?, now: Moment) -> Change {
+fn add_at(mosque: Mosque, clock: ClockTime, asked_date: Date?, now: Moment) -> Change {
   claim if succeeds { changes_only_funerals(mosque.entries, result.entries) }
   claim if succeeds { identical(result.entries.moves, mosque.entries.moves) }
 
@@ -52,7 +52,7 @@ fn add_at(mosque: Mosque, clock: ClockTime, given: Date?, now: Moment) -> Change
   }
 
   // No other is made up beside it.
-  claim if succeeds and upcoming(mosque, clock, given, now) returns (day, _) {
+  claim if succeeds and upcoming(mosque, clock, asked_date, now) returns (day, _) {
     every each: Date {
       funerals_listed(result.entries, each) - funerals_listed(mosque.entries, each)
         <= if each == day { 1 } else { 0 }
@@ -67,7 +67,7 @@ fn add_at(mosque: Mosque, clock: ClockTime, given: Date?, now: Moment) -> Change
   }
 
   // A second funeral at the same time is the same prayer, whichever date it's listed under.
-  claim if succeeds and upcoming(mosque, clock, given, now) returns (day, wanted) {
+  claim if succeeds and upcoming(mosque, clock, asked_date, now) returns (day, wanted) {
     if any held: Gathering {
       is_held(mosque, held) and held.kind == rules.funeral and held.start == wanted
     } {
@@ -79,7 +79,7 @@ fn add_at(mosque: Mosque, clock: ClockTime, given: Date?, now: Moment) -> Change
     }
   }
 
-  (date, start) = upcoming(mosque, clock, given, now)
+  (date, start) = upcoming(mosque, clock, asked_date, now)
 
   // Two people may enter the same funeral, or one may try again after getting no answer.
   if funerals_at(mosque, start).first() is some(same) {
@@ -103,13 +103,13 @@ fn add_at(mosque: Mosque, clock: ClockTime, given: Date?, now: Moment) -> Change
   Change { entries: changed, summary: "{name} on {date} is at {clock}" }
 }
 
-fn add_after(mosque: Mosque, prayer: Text, given: Date?, now: Moment) -> Change {
+fn add_after(mosque: Mosque, prayer: Text, asked_date: Date?, now: Moment) -> Change {
   claim if succeeds { changes_only_funerals(mosque.entries, result.entries) }
 
   // A second one after the same prayer is the same. Otherwise just one is added, a gap after the
   // prayer's end.
   claim if succeeds {
-    day = given else mosque.date_at(now)
+    day = asked_date else mosque.date_at(now)
     if mosque.entries.funeral_after(day, prayer) is not none {
       identical(result.entries, mosque.entries)
     } else {
@@ -129,8 +129,8 @@ fn add_after(mosque: Mosque, prayer: Text, given: Date?, now: Moment) -> Change 
   }
 
   mosque.rules.check_can_be_followed(prayer)
-  date = given else mosque.date_at(now)
-  if given is none { check_is_nearest(mosque, Id { date, name: prayer }, now) }
+  date = asked_date else mosque.date_at(now)
+  if asked_date is none { check_is_nearest(mosque, Id { date, name: prayer }, now) }
   wait = following.funeral_wait(mosque, date, prayer) else fail not_held(mosque, date, prayer)
 
   same = mosque.entries.funeral_after(date, prayer)

@@ -6,7 +6,7 @@ import ./following
 import ./months { Season }
 import ./mosque { Mosque }
 import ./periods { Period }
-import ./rules { Kind }
+import ./rules { Timing }
 
 // A gathering starts from a day before its date's beginning in UTC until seven days after. It lasts
 // up to a day, and a rule reaches up to a day from it, and waits or joins for up to another.
@@ -18,8 +18,9 @@ pub data Id { date: Date, name: Text }
 
 pub data Gathering {
   id: Id,
+  // The name that the rules list it under. That's its own name too, unless staff added it.
   kind: Text,
-  timing: Kind,
+  timing: Timing,
   start: Moment,
   moves: List<Move> = [],
   seasons: List<Season>,
@@ -122,7 +123,7 @@ pub proof fn never_starts_before_its_prayer_ends(
   claim follower.start >= prayer.start + 1m * prayer.timing.lasts
 }
 
-spec fn as_held(mosque: Mosque, id: Id, kind: Text, timing: Kind, start: Moment) -> Gathering {
+spec fn as_held(mosque: Mosque, id: Id, kind: Text, timing: Timing, start: Moment) -> Gathering {
   moves = mosque.entries.moves.get(id) else []
   Gathering { id, kind, timing, start, moves, seasons: mosque.entries.seasons_of(id) }
 }
@@ -398,7 +399,7 @@ fn added_funerals(mosque: Mosque, date: Date) -> List<Gathering> {
   found
 }
 
-fn with_entries(entered: Entries, id: Id, kind: Str, timing: Kind, start: Moment) -> Gathering {
+fn with_entries(entered: Entries, id: Id, kind: Str, timing: Timing, start: Moment) -> Gathering {
   moves = entered.moves.get(id) else []
   Gathering { id, kind, timing, start, moves, seasons: entered.seasons_of(id) }
 }

@@ -9,7 +9,7 @@ import ./timetable { Timetable }
 import ./requests
 
 test "the longest rules find their gathering, in the furthest zones" {
-  day_long = Kind { lasts: 1440 }
+  day_long = Timing { lasts: 1440 }
   approved = Rules {
     time_zone: each("Pacific/Kiritimati", "Etc/GMT+12"),
     gatherings: Map.of_pairs([("vigil", day_long), ("funeral", day_long)]),
@@ -38,13 +38,13 @@ test "the longest rules find their gathering, in the furthest zones" {
 }
 
 test "the longest rules find a follower that waits for the longest gaps" {
-  day_long = Kind { lasts: 1440 }
+  day_long = Timing { lasts: 1440 }
   approved = Rules {
     time_zone: "Etc/GMT+12",
     gatherings: Map.of_pairs([
       ("isha", day_long),
-      ("vigil", Kind { ..day_long, follows: "isha", gap: 1440 }),
-      ("funeral", Kind { ..day_long, gap: 1440 }),
+      ("vigil", Timing { ..day_long, follows: "isha", gap: 1440 }),
+      ("funeral", Timing { ..day_long, gap: 1440 }),
     ]),
   }
 

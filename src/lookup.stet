@@ -9,10 +9,15 @@ import ./problems { Problem }
 pub fn has_passed(start: Moment, now: Moment) -> Bool { start < now.round_down(1m) }
 
 // With no date, a time is today's. But just after midnight, 24:10 still belongs to last evening.
-pub fn upcoming(mosque: Mosque, clock: ClockTime, given: Date?, now: Moment) -> (Date, Moment) {
+pub fn upcoming(
+  mosque: Mosque,
+  clock: ClockTime,
+  asked_date: Date?,
+  now: Moment,
+) -> (Date, Moment) {
   wall = mosque.zone.to_local(now)
   is_last_evening = (clock.hour, clock.minute) >= (wall.time.hour + 24, wall.time.minute)
-  date = given
+  date = asked_date
     else if is_last_evening {
       wall.date.plus_days(-1) else panic("the clock is past the year 0")
     } else {

@@ -21,13 +21,14 @@ const default_gap = 5
 
 pub data Rules {
   time_zone: Text,
-  gatherings: Map<Text, Kind>,
+  gatherings: Map<Text, Timing>,
   equipment: Map<Text, Equipment> = Map(),
   announcements: Map<Text, Announcement> = Map(),
 }
 
-// A kind of gathering. It's protected while it lasts, and for the quiet time on each side.
-pub data Kind {
+// When a kind of gathering is held, and for how long. It's protected while it lasts, and for the
+// quiet time on each side.
+pub data Timing {
   lasts: Length,
   quiet_before: Minutes = 0,
   quiet_after: Minutes = 0,
@@ -78,11 +79,11 @@ pub fn Rules.zone(self) -> Zone {
   tzdata.load(@time_zone) else fail Problem("there's no time zone named {@time_zone}")
 }
 
-pub fn Rules.funeral_timing(self) -> read Kind {
+pub fn Rules.funeral_timing(self) -> read Timing {
   @gatherings.get(funeral) else panic("the rules have to describe one")
 }
 
-pub fn Kind.gap_length(self) -> Duration { 1m * (@gap else default_gap) }
+pub fn Timing.gap_length(self) -> Duration { 1m * (@gap else default_gap) }
 
 // A prayer that's followed has no season, so confirming a month can't move its followers.
 pub fn Rules.can_be_followed(self, name: Str) -> Bool {
@@ -93,9 +94,9 @@ pub fn Rules.can_be_followed(self, name: Str) -> Bool {
       and its.follows is none)
 
   prayers.has(name)
-    and @gatherings.get(name) is some(kind)
-    and kind.season is :all_year
-    and kind.follows is none
+    and @gatherings.get(name) is some(timing)
+    and timing.season is :all_year
+    and timing.follows is none
 }
 
 pub fn Rules.check_can_be_followed(self, name: Str) {
@@ -118,12 +119,12 @@ pub fn Rules.parse(text: [u8]) -> Rules {
 
   // The day of a funeral is the wrong time to find this out.
   if not rules.gatherings.has(funeral) { fail Problem("the gatherings have to include {funeral}") }
-  for name, kind in rules.gatherings {
+  for name, timing in rules.gatherings {
     if name.starts_with("{funeral}-") {
       fail Problem("{name} is kept for a funeral that staff add")
     }
 
-    rules.check_following(name, kind)
+    rules.check_following(name, timing)
   }
 
   for name, equipment in rules.equipment {
@@ -134,11 +135,11 @@ pub fn Rules.parse(text: [u8]) -> Rules {
   rules
 }
 
-fn Rules.check_following(self, name: Str, kind: Kind) {
-  if kind.follows is some(prayer) {
+fn Rules.check_following(self, name: Str, timing: Timing) {
+  if timing.follows is some(prayer) {
     if prayers.has(name) or name == funeral { fail Problem("{name} can't have follows") }
     @check_can_be_followed(prayer) catch problem { fail Problem("{name}: {problem.message}") }
-  } else if kind.gap is not none and name != funeral {
+  } else if timing.gap is not none and name != funeral {
     fail Problem("{name} has a gap, but follows nothing")
   }
 }

@@ -2,7 +2,7 @@
 import time { Date }
 import ./gatherings { Gathering, Id }
 import ./periods { Period }
-import ./rules { Kind }
+import ./rules { Timing }
 
 pub const example_rules: [u8] = embed "../example/rules.json"
 pub const example_timetable: [u8] = embed "../example/timetable.csv"
@@ -17,7 +17,7 @@ pub fn between(from: Str, to: Str) -> Period { Period { from: at(from), to: at(t
 
 // It lasts ten minutes, and is protected from two minutes before until three minutes after.
 pub fn prayer(name: Str, start: Str) -> Gathering {
-  timing = Kind { lasts: 10, quiet_before: 2, quiet_after: 3 }
+  timing = Timing { lasts: 10, quiet_before: 2, quiet_after: 3 }
   Gathering {
     id: Id { date: today, name },
     kind: name,
