@@ -104,7 +104,7 @@ fn needs_recording(entered: Entries, id: Id, move: Move) -> Bool {
 
   // Staff may have given 01:30, which a corrected zone skips, and now give the 02:00 that it
   // became. That's the same moment here, but not in a zone that shows both.
-  reads_differently = entered.given_clock(id) != move.to_clock
+  reads_differently = entered.given_reading(id) != move.to_reading
 
   moves_it or is_newly_given or reads_differently
 }

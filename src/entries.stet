@@ -36,8 +36,8 @@ pub data Move {
   to: Moment,
   entered: Moment,
   is_given: Bool,
-  from_clock: Reading,
-  to_clock: Reading,
+  from_reading: Reading,
+  to_reading: Reading,
 }
 
 pub fn Move.new(local: Zone, from: Moment, to: Moment, entered: Moment, is_given: Bool) -> Move {
@@ -46,15 +46,15 @@ pub fn Move.new(local: Zone, from: Moment, to: Moment, entered: Moment, is_given
     to,
     entered,
     is_given,
-    from_clock: Reading(local, from),
-    to_clock: Reading(local, to),
+    from_reading: Reading(local, from),
+    to_reading: Reading(local, to),
   }
 }
 
 // `entered` keeps its distance from the old start, so the same equipment is held on.
 fn Move.in_zone(self, local: Zone) -> Move {
-  from = @from_clock.moment_in(local)
-  Move { ..self, from, to: @to_clock.moment_in(local), entered: from + (@entered - @from) }
+  from = @from_reading.moment_in(local)
+  Move { ..self, from, to: @to_reading.moment_in(local), entered: from + (@entered - @from) }
 }
 
 pub fn Move.fits(self, date: Date) -> Bool {
@@ -65,14 +65,14 @@ pub fn Move.fits(self, date: Date) -> Bool {
 // A canceled funeral stays listed, so that its name and its announcements aren't taken for
 // another's. If it's `after` a prayer, `start` is the time that staff were first told, and counts
 // only if that prayer is no longer held.
-pub data Funeral { name: Text, start: Moment, is_canceled: Bool, after: Text?, clock: Reading }
+pub data Funeral { name: Text, start: Moment, is_canceled: Bool, after: Text?, reading: Reading }
 
 pub fn Funeral.new(local: Zone, name: Text, start: Moment, after: Text?) -> Funeral {
-  Funeral { name, start, is_canceled: false, after, clock: Reading(local, start) }
+  Funeral { name, start, is_canceled: false, after, reading: Reading(local, start) }
 }
 
 fn Funeral.in_zone(self, local: Zone) -> Funeral {
-  Funeral { ..self, start: @clock.moment_in(local) }
+  Funeral { ..self, start: @reading.moment_in(local) }
 }
 
 pub fn Funeral.fits(self, date: Date) -> Bool {
@@ -80,6 +80,14 @@ pub fn Funeral.fits(self, date: Date) -> Bool {
 }
 
 Entries is Json { is_saved = true }
+
+// The file keeps the names that these were first saved under.
+Move is Json {
+  from_reading as "from_clock"
+  to_reading as "to_clock"
+}
+
+Funeral is Json { reading as "clock" }
 
 pub fn Entries.new() -> Entries {
   Entries { moves: Map(), funerals: Map(), ramadans: [], kept_seasons: Set() }
@@ -117,15 +125,15 @@ pub fn Entries.checked(
 spec fn are_same_moves(before: [Move], after: [Move], local: Zone) -> Bool {
   after.size == before.size and every i, move in after {
     move == Move { ..before[i], from: move.from, to: move.to, entered: move.entered }
-      and move.from_clock.may_mean(local, move.from)
-      and move.to_clock.may_mean(local, move.to)
+      and move.from_reading.may_mean(local, move.from)
+      and move.to_reading.may_mean(local, move.to)
   }
 }
 
 spec fn are_same_funerals(before: [Funeral], after: [Funeral], local: Zone) -> Bool {
   after.size == before.size and every i, funeral in after {
     funeral == Funeral { ..before[i], start: funeral.start }
-      and funeral.clock.may_mean(local, funeral.start)
+      and funeral.reading.may_mean(local, funeral.start)
   }
 }
 
@@ -190,8 +198,8 @@ pub fn Entries.given_time(self, id: Id) -> Moment? {
 }
 
 // That time as staff gave it, which the clocks may since have come to skip.
-pub fn Entries.given_clock(self, id: Id) -> Reading? {
-  (try @moves.get(id)).last_where(move => move.is_given)?.to_clock
+pub fn Entries.given_reading(self, id: Id) -> Reading? {
+  (try @moves.get(id)).last_where(move => move.is_given)?.to_reading
 }
 
 pub fn Entries.add_move(edit self, id: Id, move: Move) {
@@ -230,7 +238,7 @@ pub fn Entries.add_funeral(
   proved require if after is none { is_near(date, start) } else { is_within_following(date, start) }
   claim @funerals.get(date)
     == ((old @funerals).get(date) else [])
-      + [Funeral { name: result, start, is_canceled: false, after, clock: Reading(local, start) }]
+      + [Funeral { name: result, start, is_canceled: false, after, reading: Reading(local, start) }]
   claim every other: Date {
     other == date or @funerals.get(other) == (old @funerals).get(other)
   }

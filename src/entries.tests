@@ -156,7 +156,7 @@ test "a misspelled or missing field in an earlier version's entries stops a star
     file = "state/entries.json"
     start_at("2027-03-03T10:00")
     stop(:cleanly)
-    write_file(file, scenes.entries_without_clock_times)
+    write_file(file, scenes.entries_without_readings)
     expect_each_damage_noticed(file, optional: ["after", "is_given", "2027-03-28", "2027-03-29"])
     expect_no_start(file, text_of(file).replace(`"ramadans":[]`, `"ramadans":null`))
     for clock in ["14:00", "18:45"] {
@@ -203,7 +203,7 @@ test "a start saves the entries again, byte for byte in today's layout" {
 
 test "damage to the saved entries is described in terms of the layout that they were saved in" {
   with_example(() => {
-    earlier = scenes.entries_without_clock_times
+    earlier = scenes.entries_without_readings
     (sound, from, to, reason) = each(
       (entries_file, `"shown":`, `"shewn":`, "shewn isn't allowed here. Did you mean shown?"),
       (entries_file, `"is_given":true,`, "", `"moves[1][1][0].is_given": is needed`),

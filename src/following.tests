@@ -206,7 +206,7 @@ test "a funeral after isha goes first, and taraweeh waits for it" {
   })
 }
 
-test "nothing waits for a funeral that has a clock time, or whose prayer is gone" {
+test "nothing waits for a funeral that follows nothing, or whose prayer is gone" {
   with_example(() => {
     start_in_ramadan("09:00")
     expect accept("funeral 19:55").size == 1 and plan().contains("20:00  TARAWEEH, protected")

@@ -97,7 +97,7 @@ fn add_at(mosque: Mosque, clock: ClockTime, asked_date: Date?, now: Moment) -> C
   prove every held: Gathering {
     if is_held(mosque, held) { is_held(after, held) }
   } by {
-    gatherings.ignores_a_clock_time(mosque, after, date, entry, held)
+    gatherings.ignores_a_funeral_that_follows_nothing(mosque, after, date, entry, held)
   }
 
   Change { entries: changed, summary: "{name} on {date} is at {clock}" }

@@ -192,8 +192,8 @@ pub proof fn depends_on_its_date(one: Mosque, other: Mosque, gathering: Gatherin
   claim keeps_its_time(other, gathering)
 }
 
-// Nothing waits for a funeral that has a clock time, so adding one moves nothing.
-pub proof fn ignores_a_clock_time(
+// Nothing waits for a funeral that follows nothing, so adding one moves nothing.
+pub proof fn ignores_a_funeral_that_follows_nothing(
   one: Mosque,
   other: Mosque,
   date: Date,

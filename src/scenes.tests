@@ -13,7 +13,7 @@ pub const phones = "Please silence your phones."
 pub const serve_line = "serve rules.json times.csv --state state"
 
 // The requests of time_zone.tests' first test, as an earlier version saved them under UTC.
-pub const entries_without_clock_times: [u8] = embed "../test/entries_without_clock_times.json"
+pub const entries_without_readings: [u8] = embed "../test/entries_without_readings.json"
 
 with scenarios
 

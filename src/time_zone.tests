@@ -59,7 +59,7 @@ test "an earlier version's times count as entered in the zone of the first start
   with_example(() => {
     set_zone("UTC")
     write_file("times.csv", summer_timetable)
-    write_file("state/entries.json", scenes.entries_without_clock_times)
+    write_file("state/entries.json", scenes.entries_without_readings)
     start_at("2027-03-03T10:00")
     expect_summer_times("01:30")
     set_zone("Europe/London")
@@ -80,7 +80,7 @@ test "a time that the new zone's clocks show twice means the first" {
   })
 }
 
-test "giving the time that a skipped one had become makes that its clock time" {
+test "giving the time that a skipped one had become makes that its reading" {
   with_example(() => {
     set_zone("UTC")
     start_at("2027-03-28T00:00")
