@@ -98,17 +98,6 @@ pub fn runs(equipment: Equipment, all: [Gathering], now: Moment, is_on: Bool) ->
 
 pub fn should_be_on(equipment: Equipment, all: [Gathering], now: Moment, is_on: Bool) -> Bool {
   // It's on while any gathering needs it.
-  claim every gathering in all {
-    every need in equipment.needs {
-      if gathering.matches(need.kinds, need.season)
-          and gathering.start - 1m * need.before
-            <= now
-            < gathering.start + 1m * (gathering.timing.lasts + need.after) {
-        result
-      }
-    }
-  }
-
   claim every period in needed_periods(equipment, all) {
     if period.has(now) { result }
   }

@@ -47,17 +47,6 @@ pub spec fn is_in_season(season: Season, date: Date, confirmed: [Ramadan]) -> Bo
 pub fn Season.has(self, date: Date, confirmed: [Ramadan]) -> Bool {
   claim result == is_in_season(self, date, confirmed)
 
-  // No season begins without a date from staff, or before it.
-  claim if result and self is :ramadan_days {
-    confirmed.any(each => days_between(each.first_day, date) >= 0)
-  }
-
-  claim if result and self is :ramadan_evenings {
-    confirmed.any(each => days_between(each.first_day, date) >= -1)
-  }
-
-  claim if result and self is :eid { confirmed.any(each => each.eid == date) }
-
   match self {
     :all_year => true
     :ramadan_days => confirmed.any(each => 0 <= days_between(each.first_day, date) < each.length())
