@@ -25,80 +25,75 @@ There are no open questions.
     while a reload would accept the file.
 
 ## Other rules
-- Equipment that's already on for a gathering when it's delayed stays on, however long the delay.
+SPEC.md and README.md give the rest. A gathering is *held* if it's in the timetable and in season,
+or is a funeral that staff added and haven't canceled.
+
+### Equipment
+- Equipment that's already on for a gathering when it's delayed stays on, however long the delay,
+  and in a new time zone too. The same goes for one that a delay, funeral or cancel moves without
+  naming it, but not for one that a reload moves.
 - Starting the daemon sends every piece of equipment a command. Stopping it switches nothing.
 - A switch that fails is tried again every 15 seconds, and the day ahead warns of it.
 - A process that a command leaves behind gets SIGPIPE if it prints after the daemon has stopped.
-- Announcements play in the order that they fall due. Each is playing until its command exits.
+
+### Announcements
+- They play in the order that they fall due, and one that's due goes before one by hand. One that
+  falls due while another is playing waits, and is skipped if it can't wait long enough.
 - One that's due before a gathering is skipped once the gathering starts.
-- A routine one isn't started in the last two seconds before a protected period.
-- One that has begun isn't cut off when a protected period begins.
-- Every one is routine, unless the rules mark it `"routine": false`.
-- One whose command fails, or that a crash cuts off, counts as made. One that can't be recorded
-  isn't made.
-- Staff can play any of the rules' announcements by hand, and again once it has ended. It's for no
-  gathering, so it isn't planned or recorded, and neither a failure nor a restart plays it again.
-- A routine one by hand is refused in a protected period, naming the gathering and its period.
-- Any is refused while another is playing. A planned one that's due goes first, so the refusal names
-  it. One that falls due later waits, and is skipped if it can't wait long enough.
-- A request that gets no answer in 30 seconds hasn't been refused. A daemon that was held up still
-  carries it out, judging it by the time then.
-- A new time can't be in the past, or before the timetable's. A prayer whose time has come can still
-  be delayed, and its protected period moves with it.
+- A routine one isn't started in the last two seconds before a protected period. One that has
+  already begun plays on. A refusal of one by hand names the gathering and its period.
+- One whose command fails, or that a crash cuts off, counts as made. A planned one that can't be
+  recorded isn't made.
+- A funeral that's canceled and added again is a new one, and is announced again.
+
+### Requests
+- One that gets no answer in 30 seconds hasn't been refused. A daemon that was held up still carries
+  it out, judging it by the time then.
+- With no date, it's about today, but just after midnight a time such as 24:10 is last evening's. A
+  delay or a cancel with no date is refused if the day ahead has a nearer gathering of that name
+  under another date. So is a funeral after a prayer, by the prayer's name.
+- A reply gives a time as it would be entered for that date, so ten past midnight is 24:10.
+
+### Delays and following
+- A new time can't be before the timetable's, or in the past. A time hasn't passed until its minute
+  is over. A prayer whose time has come can still be delayed, and its protected period moves too.
+- A time from staff stands if the timetable later changes, even if that leaves it out of order.
 - A follower starts at the later of its own time and the end of that date's prayer plus its gap.
   It still needs its cell and its season. With no such prayer that date, it has its own time.
-- A funeral that's added after a prayer has no time of its own until staff delay it. If the prayer
-  leaves the timetable, it's held at its own time, or else at the time in the first reply. The same
-  goes if new rules give the prayer a season.
-- That funeral goes first, so whatever else follows the prayer counts its gap from the funeral's
-  end. Nothing waits for one that was added with a clock time, or whose prayer isn't held.
 - Delaying a follower gives it its own time, and it goes on following. A time earlier than following
-  allows is refused, naming what it waits for.
-- A gathering that a delay, funeral or cancel moves without naming it counts as delayed, but gets no
-  time of its own. The request is refused if that gathering's protected period has begun, or if its
-  new time has passed. A time hasn't passed until its minute is over.
-- A reload moves followers too, and is judged by the times that result. That isn't a delay, so no
-  equipment is held on for them.
-- The plan says `after isha` only if following makes a gathering later than its own time, or it has
-  none. It names the prayer even when a funeral comes between.
-- A reply gives a time as it would be entered for that date, so ten past midnight is 24:10.
-- With no date, a request is about today, but just after midnight a time such as 24:10 is last
-  evening's. A delay or a cancel with no date is refused if the day ahead has a nearer gathering of
-  that name under another date. So is a funeral after a prayer, by the prayer's name.
-- A time from staff stands even if the timetable later changes, and even if it was the timetable's
-  own time when they gave it.
-- A funeral that's added with the clock time of another is the same prayer, even if one was entered
-  as 24:10 and the other as 00:10 on the next date. So is a second one after the same prayer. Any
-  other delay, funeral, cancel or reload that would newly put two at one time is refused, on any
-  date, even a past one, and names one to cancel, or else the cell to empty. Confirming a month
-  isn't checked for that.
-- A funeral after a prayer doesn't take over one that was added at that clock time. It's refused,
-  and names that one to cancel.
-- A funeral that's canceled and added again is a new one, and is announced again.
+  allows is refused, naming what it waits for. Being moved by following gives it no time of its own.
+- The plan's `after isha` names the prayer even when a funeral comes between.
+
+### Funerals
+- One that's added after a prayer has no time of its own until staff delay it. If the prayer leaves
+  the timetable, or new rules give it a season, the funeral is held at its own time, or else at the
+  time in the first reply.
+- Whatever else follows that prayer counts its gap from the funeral's end. Nothing waits for a
+  funeral that follows nothing, or whose prayer isn't held.
+- `funeral` with the time of another adds nothing, even if one was entered as 24:10 and the other as
+  00:10 on the next date. Nor does a second `funeral --after` for the same prayer.
+- Any other delay, funeral, cancel or reload that would newly put two at one time is refused, on any
+  date, even a past one, and names one to cancel, or else the cell to empty. That includes a
+  `funeral --after` that would fall at another's time.
+- Two that a change of time zone puts at one time stay two, and each is announced once. Each has its
+  own time again in a zone that shows it.
+
+### Months
 - A start of Ramadan can be corrected, but not withdrawn. One within 300 days of another corrects
-  it, and Shawwal has to be confirmed again.
+  it.
 - Ramadan ends when staff confirm Shawwal, 28 to 30 days after its start. If they don't, it ends
   after the 30th day, and there's no Eid.
-- Confirming a month doesn't remove a gathering whose protected period has begun.
-- A reload is refused if the new timetable moves or removes a prayer that's under way. That's from
-  the start of its protected period until that's over and it needs no equipment.
-- Before that, changing or emptying its cell takes effect at once, even if people are gathering.
-- A reload is refused if it has no row for the date of a timetabled gathering that's held and starts
-  within 24 hours, counting any delay. A funeral that staff added needs no row.
-- It's also refused if it lacks the column of a timetabled gathering that's held and has yet to
-  start, on any date, counting any delay. One that's out of season needs no column, and nor does a
-  funeral that staff added. The refusal names one column, and any other reason is given first.
-- A reload may leave a delayed prayer out of order, since only the file's own rows are checked.
-- While the warning about the previous timetable stands, the file is tried as each minute begins,
-  before that minute's commands. A refused reload updates the reason, but never adds the warning.
+- A gathering whose protected period has begun keeps its seasons when a month is confirmed.
+
+### The timetable
+- Nothing runs for a date that it lacks, apart from funerals.
+- It's refused if the clocks skip one of its times. A time that they show twice means the first.
+- For a reload, a prayer is under way from the start of its protected period until that's over and
+  it needs no equipment. Before that, its cell can be changed or emptied, even if people are
+  gathering. A reload is judged by the times that result from following.
+- A reload needs rows and columns only for timetabled gatherings that are held, at their times after
+  any delay. The refusal names one column, and any other reason is given first.
+- While the warning about the previous timetable stands, the file is tried before each minute's
+  commands. A refused reload updates the reason, but never adds the warning.
 - If a start can't save the timetable, a changed file is refused, as in a reload. With an unchanged
   file or no previous timetable, the daemon runs with no warning, and tries to save it each minute.
-- A timetable is refused if the clocks skip one of its times. A time that the clocks show twice
-  means the first.
-- Two funerals that a change of time zone puts at one time stay two, and each is announced once.
-  Each has its own time again in a zone that shows it.
-- A delay that held equipment on still does in a new zone, from the clock time that it came on.
-- Nothing runs for a date that the timetable lacks, apart from funerals.
-- The daemon won't start if a file in its state folder is damaged. That includes its copy of the
-  timetable, a field that it doesn't know, a missing one that it has always written, a time that's
-  days from its date, and a Ramadan that isn't 28 to 30 days long.
